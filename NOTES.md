@@ -1,0 +1,18 @@
+# Notes
+
+## Open questions about the spec
+- **What is "the previous line" when several mail programs broke the same line?** The latest break is
+  undone first. An earlier break is then measured against the line as it stood before the later one,
+  with a width of its own. So a paragraph can have one estimated width for each depth of fragment.
+- **Who gets a fragment that could just as well be an answer?** It stays where it is. A stray word
+  that's left behind is ugly, but an answer in the wrong mouth is a lie.
+- **Are initials, as in `JD> text`, a quoting prefix?** Not here. Unifying them would lose who spoke,
+  and they look just like a pasted prompt such as `SQL>`. They count as words.
+
+## Rules that must always hold
+1. Every word of my mail survives, whole and in its original order.
+2. Words move to another speaker only if the first of them wouldn't have fit on the line above, at
+   the estimated width.
+3. A short answer that's set off by blank lines stays mine.
+4. Rewrapping never hands a word to another speaker.
+5. Lists, pasted code and signatures keep their own line breaks.
