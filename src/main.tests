@@ -1,0 +1,37 @@
+// These tests run the real main on a simulated machine.
+import server/scenarios { CommandResult, run_command, start_command }
+
+fn with_tool(scene: fn()) {
+  scenarios.run(main, autostart: false, files: [("mail", "> > a\n\nb\n")], scene)
+}
+
+test "reads a file or standard input" with scenarios {
+  with_tool(() => {
+    expect run_command("mail") == CommandResult { stdout: ">> a\n\nb\n" }
+    expect run_command("", input: "| a") == CommandResult { stdout: "> a\n" }
+    expect run_command("-", input: "| a") == CommandResult { stdout: "> a\n" }
+    expect run_command("", input: "") == CommandResult {}
+  })
+}
+
+test "keeps CR LF line endings, and drops a byte-order mark" with scenarios {
+  with_tool(() => {
+    expect run_command("", input: "\u{feff}>a\r\n>\r\n>b").stdout == "> a\r\n>\r\n> b\r\n"
+  })
+}
+
+test "reports a missing file and a wrong option" with scenarios {
+  with_tool(() => {
+    expect run_command("x")
+      == CommandResult { exit_code: 1, stderr: "mendquotes: \"x\": no such file or folder\n" }
+    expect run_command("--nonsense").exit_code == 2
+  })
+}
+
+test "a reader that goes away ends the tool with 141" with scenarios {
+  with_tool(() => {
+    process = start_command("mail")
+    process.close_output()
+    expect process.wait_for_exit(1m) == 141
+  })
+}

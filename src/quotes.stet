@@ -1,0 +1,54 @@
+// Splits a line of mail into its quote marks and its text, and writes it back with uniform marks.
+// Text stays as bytes, so that mail in any ASCII-based encoding comes through unharmed.
+
+pub data Line {
+  depth: Size,     // The number of quote marks, which identifies the speaker.
+  margin: Size,    // The columns that the marks took up in the input.
+  text: List<u8>,  // What follows the marks, including its indentation.
+}
+
+// A `>` that's indented further than this belongs to the text, as in a pasted Python session.
+const max_gap = 2
+
+const space = ascii_set(" ")
+const marks_and_spaces = ascii_set(">|: ")
+
+// Parses a line that has no line ending.
+pub fn parse(raw: [u8]) -> Line {
+  allows_bars = not is_drawing(raw[raw.skip(0, marks_and_spaces)..])
+  var depth: Size = 0, margin: Size = 0
+  while find_mark(raw, margin, allows_bars) is some(at) {
+    depth += 1
+    margin = at + 1
+  }
+
+  if depth > 0 and raw.get(margin) == ' ' { margin += 1 }
+  Line { depth, margin, text: raw[margin..] }
+}
+
+// Returns the position of the quote mark that comes next after `from`, if one does.
+fn find_mark(raw: [u8], from: Size, allows_bars: Bool) -> Size? {
+  at = raw.skip(from, space)
+  gap = at - from
+  is_mark = match try raw.get(at) {
+    '>' => gap <= max_gap
+    // These have other uses, such as `:-)` and an indented `| guard`, so they get less leeway.
+    '|' | ':' => allows_bars and gap <= min(from, 1) and raw.get(at + 1) is none | some(' ' | '>')
+    else => false
+  }
+
+  if is_mark { at } else { none }
+}
+
+// Whether a bar in front of this text would be part of a table or a tree of files.
+fn is_drawing(text: [u8]) -> Bool {
+  text.has('|') or text.starts_with("`--") or text.starts_with("+--")
+}
+
+// Returns the line with one `>` for each level of quoting, and no line ending.
+pub fn Line.render(self) -> List<u8> {
+  var output = List.filled(@depth, u8('>'))
+  if @depth > 0 and not @text.is_empty() { output.push(' ') }
+  output.extend(@text)
+  output
+}

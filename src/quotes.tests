@@ -1,0 +1,25 @@
+fn unified(raw: Str) -> Text { parse(raw).render().utf8_lossy() }
+
+test "every style of quoting is written the same way" {
+  expect unified(each(">a", "> a", " > a", "| a", ": a")) == "> a"
+  expect unified(each(">>a", "> > a", ">  > a", "| > a", "> : a", "|> a", "| | a")) == ">> a"
+  expect unified(each("> > ", ">>", "> |")) == ">>"
+}
+
+test "the margin is measured as it was written" {
+  expect parse("> > a") == Line { depth: 2, margin: 4, text: "a".bytes }
+  expect parse(">>a") == Line { depth: 2, margin: 2, text: "a".bytes }
+  expect parse(" a") == Line { depth: 0, margin: 0, text: " a".bytes }
+}
+
+test "text that only resembles a quote is left alone" {
+  text = each(":-) ok", "| a | b |", "|-- src", "|   `-- a", "  | x = 1", "    >>> x", "JD> hi")
+  expect parse(text).depth == 0
+  expect unified(text) == text
+  expect unified("> > {text}") == ">> {text}"
+}
+
+test "indentation and trailing spaces are kept" {
+  expect unified("> >     return 0") == ">>     return 0"
+  expect unified(">-- ") == "> -- "
+}
