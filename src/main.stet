@@ -3,7 +3,8 @@
 // Reads mail from the named file, or standard input if there's none, and prints it mended.
 import cli
 import io
-import ./quotes
+import ./filter { Filter }
+import ./quotes { Line }
 
 // Repairs the broken quoting in an email reply.
 data Options {
@@ -12,18 +13,24 @@ data Options {
 
 Options is cli.Cli { file as "FILE" }
 
+fn print_lines(lines: [Line], ending: Str, print: fn([u8]) fails io.Error) {
+  for line in lines {
+    print(line.render())
+    print(ending)
+  }
+}
+
 fn run(options: Options) {
   var input = io.reader_or_stdin(options.file?.path())
+  first = input.read_until('\n') else return
+
+  // The output's lines all end as the input's first line does.
+  ending = if first.ends_with("\r") { "\r\n" } else { "\n" }
+  var filter = Filter.new()
   io.with_stdout(print => {
-    // The output's lines all end as the input's first line does.
-    var ending: Str? = none
-    while input.read_until('\n') is some(raw) {
-      line_ending = ending else if raw.ends_with("\r") { "\r\n" } else { "\n" }
-      content = if ending is none { raw.strip_prefix("\u{feff}") else raw } else { raw[..] }
-      ending = line_ending
-      print(quotes.parse(content.strip_suffix("\r") else content).render())
-      print(line_ending)
-    }
+    print_lines(filter.add(first.strip_prefix("\u{feff}") else first), ending, print)
+    while input.read_until('\n') is some(raw) { print_lines(filter.add(raw), ending, print) }
+    print_lines(filter.finish_paragraph(), ending, print)
   })
 }
 

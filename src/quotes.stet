@@ -1,5 +1,6 @@
 // Splits a line of mail into its quote marks and its text, and writes it back with uniform marks.
 // Text stays as bytes, so that mail in any ASCII-based encoding comes through unharmed.
+import ./words
 
 pub data Line {
   depth: Size,     // The number of quote marks, which identifies the speaker.
@@ -43,6 +44,23 @@ fn find_mark(raw: [u8], from: Size, allows_bars: Bool) -> Size? {
 // Whether a bar in front of this text would be part of a table or a tree of files.
 fn is_drawing(text: [u8]) -> Bool {
   text.has('|') or text.starts_with("`--") or text.starts_with("+--")
+}
+
+pub fn Line.is_blank(self) -> Bool { @text.trim().is_empty() }
+
+// The column at which the line's last word ended in the input.
+pub fn Line.columns(self) -> Int { @margin + words.columns(@text.trim_end()) }
+
+// How wide this line would have been with the next line's first word on it.
+pub fn Line.columns_with(self, next: Line) -> Int {
+  @columns() + 1 + words.columns(words.first(next.text))
+}
+
+// Adds more words to the line, after a single space.
+pub fn Line.append(edit self, more: [u8]) {
+  @text.truncate(@text.trim_end().size)
+  @text.push(' ')
+  @text.extend(more.trim_start())
 }
 
 // Returns the line with one `>` for each level of quoting, and no line ending.

@@ -1,0 +1,22 @@
+import ./helpers { render_all }
+
+fn filtered(mail: Str) -> Text {
+  var filter = Filter.new(), output = List<Line>()
+  for raw in mail.lines() { output.append(filter.add(raw)) }
+  render_all(output + filter.finish_paragraph())
+}
+
+const unfinished = "> The committee met on Tuesday and agreed that the new bridge should be"
+
+test "a short answer that's set off by blank lines stays with its speaker" {
+  blank = each("", ">", ">>", "  ")
+  mail = "{unfinished}\n{blank}\ngreen\n{blank}\n{unfinished}"
+  expect filtered(mail) == mail
+}
+
+test "a paragraph is ready as soon as its blank line arrives" {
+  var filter = Filter.new()
+  expect filter.add("> a").is_empty()
+  expect render_all(filter.add(">")) == "> a\n>"
+  expect filter.finish_paragraph().is_empty()
+}

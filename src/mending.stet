@@ -1,0 +1,63 @@
+// Returns a paragraph's stray fragments to the lines that they were broken from.
+//
+// A mail program that breaks a quoted line leaves the overflow with no quote marks, and each later
+// reply adds one. So all the fragments at one depth come from one program and one width, and the
+// shallowest are the most recent. Mending undoes the programs one at a time, latest first.
+import ./clues
+import ./quotes { Line }
+import ./words
+
+pub fn mend(take paragraph: List<Line>) -> List<Line> {
+  var lines = paragraph
+  for depth in fragment_depths(lines) {
+    width = estimate_width(lines, depth)
+    lines = rejoin(lines, find_strays(lines, depth, width))
+  }
+
+  lines
+}
+
+// Returns the depths at which there could be fragments, from shallowest to deepest.
+fn fragment_depths(lines: [Line]) -> List<Size> {
+  var depths = Set.of(lines.map(line => line.depth)).keys().sorted()
+  _ = depths.pop()
+  depths
+}
+
+// Estimates the width of the program that left fragments at this depth. Every deeper line got past
+// that program, so the width is at least that of the widest. A line of one word shows nothing,
+// since it has nowhere to break.
+fn estimate_width(lines: [Line], depth: Size) -> Int {
+  var width = 0
+  for line in lines {
+    if line.depth > depth and words.has_several(line.text) { width = max(width, line.columns()) }
+  }
+
+  width
+}
+
+// Says, for each line, whether it's a fragment at this depth of the line above it.
+fn find_strays(lines: [Line], depth: Size, width: Int) -> List<Bool> {
+  var is_stray = List<Bool>()
+  for at, line in lines {
+    is_stray.push(
+      at > 0
+        and line.depth == depth
+        and lines[at - 1].depth > depth
+        and lines[at - 1].columns_with(line) > width
+        and clues.reads_as_fragment(lines[at - 1], line, width)
+    )
+  }
+
+  is_stray
+}
+
+// Appends each stray to the line above it.
+fn rejoin(lines: [Line], is_stray: [Bool]) -> List<Line> {
+  var joined = List<Line>()
+  for at, line in lines {
+    if is_stray[at] { joined[joined.size - 1].append(line.text) } else { joined.push(line) }
+  }
+
+  joined
+}
