@@ -16,3 +16,10 @@
 3. A short answer that's set off by blank lines stays mine.
 4. Rewrapping never hands a word to another speaker.
 5. Lists, pasted code and signatures keep their own line breaks.
+
+## Other rules
+- A paragraph's estimated width is that of its widest deeper line, leaving out lines of one word.
+  Nothing is mended below 30 columns, and at 60 or less it takes two signs that a sentence runs on.
+- A line that wouldn't have fit still stays if it reads as an answer: a new sentence after a finished
+  one, an interruption, or an English stock reply such as "yes" or "thanks".
+- Overflow that takes several lines is returned up to the first line that ends a sentence.

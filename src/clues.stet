@@ -1,13 +1,127 @@
 // Judges from its wording whether a line is a fragment of the quote above it, or an answer to it.
+// The width can't tell them apart, since no answer would have fit after a full line either.
 import ./quotes { Line }
 import ./words
 
-// Mail programs wrap at this width or more.
+// Mail programs usually wrap at 60 columns or more, and none is believed to wrap below 30.
 const narrowest_usual_width = 60
+const narrowest_width = 30
 
-pub fn reads_as_fragment(above: Line, line: Line, width: Int) -> Bool {
-  above.columns_with(line) > narrowest_usual_width
-    and words.columns(line.text) <= width / 2
-    and words.is_unfinished(above.text)
-    and words.opening(line.text) is :lower_case
+// How much the lengths of an author's full lines can differ.
+const raggedness = 8
+
+const stock_answers: List<Text> = [
+  "yes", "yep", "yeah", "no", "nope", "ok", "okay", "sure", "agreed", "done", "fixed", "thanks",
+  "thank you", "will do", "me too", "ack", "nak", "lgtm", "+1", "-1",
+]
+
+// What the wording says about a line whose first word wouldn't have fit on the quote above it.
+type Reading =
+  | answer
+  | doubtful       // It's a fragment only if others in the paragraph show the damage.
+  | fragment(Int)  // This many signs show that a sentence runs through it.
+
+// What a paragraph's clear fragments show about the program that broke it.
+pub type Damage {
+  width: Int,
+  author_width: Int,  // The width of the longest line that a clear fragment restores.
+}
+
+// Weighs the suspects, which are the positions of lines that wouldn't have fit on a deeper line
+// above them. Returns none if they don't show that the paragraph was damaged.
+pub fn find_damage(lines: [Line], suspects: [Int], width: Int) -> Damage? {
+  var weight = 0, author_width = 0
+  for at in suspects {
+    :fragment(signs) = reading(lines, at, width) else continue
+    is_usual_width = lines[at - 1].columns_with(lines[at]) > narrowest_usual_width
+    weight += signs + Int(is_usual_width)
+    author_width = max(author_width, restored_columns(lines, at))
+  }
+
+  if weight >= 2 and width >= narrowest_width { Damage { width, author_width } } else { none }
+}
+
+// Whether the suspect at this position is part of the damage.
+pub fn Damage.includes(self, lines: [Line], at: Int) -> Bool {
+  match reading(lines, at, @width) {
+    :answer => false
+    :doubtful => restored_columns(lines, at) <= @author_width + raggedness
+    :fragment(_) => true
+  }
+}
+
+// Whether a line carries on from a fragment that filled its own line, as happens when a whole
+// paragraph was sent as one line.
+pub fn continues_fragment(fragment: Line, line: Line) -> Bool {
+  words.is_unfinished(fragment.text)
+    and could_be_overflow(fragment, line)
+    and (words.has_several(fragment.text) or words.opening(line.text) is :lower_case)
+}
+
+fn reading(lines: [Line], at: Int, width: Int) -> Reading {
+  above = lines[at - 1]
+  line = lines[at]
+  if not could_be_overflow(above, line) { return :answer }
+
+  opening = words.opening(line.text)
+  is_cut_off = words.is_unfinished(above.text)
+  is_unfinished = words.is_unfinished(line.text)
+  resumes = lines.get(at + 1) is some(below) and below.depth > line.depth
+  resumes_mid_sentence = resumes and words.opening(lines[at + 1].text) is :lower_case
+
+  // These are the two signs: the quote's sentence runs into the line, and it runs out again.
+  runs_in = (is_cut_off and opening is :lower_case) or introduces_link(above, line)
+  runs_out = is_unfinished and resumes_mid_sentence and (is_cut_off or opening is :capital)
+  signs = Int(runs_in) + Int(runs_out)
+
+  // A whole sentence that interrupts the quote's sentence is somebody else's.
+  if opening is :capital and words.ends_sentence(line.text) and resumes_mid_sentence {
+    return :answer
+  }
+
+  if is_stock_answer(line.text) or is_bullet(words.first(line.text)) {
+    return if signs == 2 { :fragment(1) } else if signs == 1 { :doubtful } else { :answer }
+  }
+
+  // Lines that the author wrapped lose only a few words, and lose them all down the paragraph.
+  if is_long(line, width) and follows_unbroken_line(lines, at - 1) { return :answer }
+  if signs > 0 { return :fragment(signs) }
+  if is_cut_off or (is_unfinished and resumes) { :doubtful } else { :answer }
+}
+
+// Overflow isn't indented, and has itself been wrapped by the program that made it.
+fn could_be_overflow(above: Line, line: Line) -> Bool {
+  not ["  ", "\t", "```", "~~~"].any(start => line.text.starts_with(start))
+    and line.text.trim() != "--".bytes
+    and (line.columns() <= above.columns_with(line) or not words.has_several(line.text))
+}
+
+fn introduces_link(above: Line, line: Line) -> Bool {
+  above.text.trim_end().ends_with(":")
+    and words.is_link(line.text)
+    and not words.has_several(line.text)
+}
+
+fn is_stock_answer(text: [u8]) -> Bool {
+  bare = text.trim().trim_end_chars(ascii_set(".,!"))
+  stock_answers.any(answer => bare.equals_no_case_ascii(answer))
+}
+
+fn is_bullet(word: [u8]) -> Bool { ["-", "*", "+", "•"].any(bullet => word == bullet.bytes) }
+
+fn is_long(line: Line, width: Int) -> Bool {
+  words.has_several(line.text) and words.columns(line.text.trim()) > width / 2
+}
+
+// Whether the line at this position carries on a sentence from its own speaker's line above.
+fn follows_unbroken_line(lines: [Line], at: Int) -> Bool {
+  lines.get(at - 1) is some(before)
+    and before.depth == lines[at].depth
+    and before.columns() >= narrowest_width
+    and words.is_unfinished(before.text)
+}
+
+// How wide the line above this position would be with the whole of this line on it.
+fn restored_columns(lines: [Line], at: Int) -> Int {
+  lines[at - 1].columns() + 1 + words.columns(lines[at].text.trim())
 }

@@ -36,17 +36,27 @@ fn estimate_width(lines: [Line], depth: Size) -> Int {
   width
 }
 
+// Whether the line at this position has this depth, and its first word wouldn't have fit above it.
+fn overflows(lines: [Line], at: Int, depth: Size, width: Int) -> Bool {
+  at > 0 and lines[at].depth == depth and lines[at - 1].columns_with(lines[at]) > width
+}
+
 // Says, for each line, whether it's a fragment at this depth of the line above it.
 fn find_strays(lines: [Line], depth: Size, width: Int) -> List<Bool> {
-  var is_stray = List<Bool>()
-  for at, line in lines {
-    is_stray.push(
-      at > 0
-        and line.depth == depth
-        and lines[at - 1].depth > depth
-        and lines[at - 1].columns_with(line) > width
-        and clues.reads_as_fragment(lines[at - 1], line, width)
-    )
+  var suspects = List<Int>()
+  for at in 1..lines.size {
+    if lines[at - 1].depth > depth and overflows(lines, at, depth, width) { suspects.push(at) }
+  }
+
+  var is_stray = List.filled(lines.size, false)
+  damage = clues.find_damage(lines, suspects, width) else return is_stray
+  for at in 1..lines.size {
+    if not overflows(lines, at, depth, width) { continue }
+    is_stray[at] = if lines[at - 1].depth > depth {
+      damage.includes(lines, at)
+    } else {
+      is_stray[at - 1] and clues.continues_fragment(lines[at - 1], lines[at])
+    }
   }
 
   is_stray

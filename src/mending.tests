@@ -50,3 +50,60 @@ test "a deeper line never joins a shallower one" {
     "> painted green, although several members would have preferred the\n>> blue"
   )
 }
+
+const cut_off = "> The committee met on Tuesday and agreed that the new bridge should be"
+const question = "> Did the committee agree on Tuesday that the bridge should be green?"
+
+test "an answer straight after a full line stays with its speaker" {
+  answer = each("Yes", "yes", "No.", "+1", "It did.", "- it did", "https://example.com/minutes")
+  after = each("", "\n> And who is to pay for it?")
+  expect is_left_alone("{each(cut_off, question)}\n{answer}{after}")
+}
+
+test "an answer stays even in a damaged paragraph" {
+  answer = each("Yes", "Agreed.", "I don't believe a word of it.", "--", "    code")
+  expect mended("{cut_off}\npainted\n{cut_off}\n{answer}")
+    == "{cut_off} painted\n{cut_off}\n{answer}"
+  expect mended("{cut_off}\npainted.\n{answer}") == "{cut_off} painted.\n{answer}"
+}
+
+test "an interruption stays with its speaker" {
+  expect is_left_alone("{cut_off}\nWhich bridge?\n> painted green.")
+}
+
+test "a comment under quoted code stays with its speaker" {
+  expect is_left_alone("> +  buffer = allocate(committee->members, committee->count * 2);\nleaks")
+}
+
+test "a long reply in lower case stays, under a quote that was trimmed" {
+  expect is_left_alone("{cut_off}\n{cut_off}\nthat is not at all how i remember the meeting")
+}
+
+test "a capital doesn't hide a sentence that runs on" {
+  expect mended("{question}\nThe\n> minutes don't say.") == "{question} The\n> minutes don't say."
+  expect mended("{cut_off}\nOxford\n> blue.") == "{cut_off} Oxford\n> blue."
+  expect mended("{cut_off}\nno\n> wider.") == "{cut_off} no\n> wider."
+}
+
+test "a doubtful fragment moves only if others show the damage" {
+  expect is_left_alone("{cut_off}\nAnn's.")
+  expect mended("{cut_off}\npainted\n{cut_off}\nAnn's.") == "{cut_off} painted\n{cut_off} Ann's."
+}
+
+test "a narrow width takes two signs to be believed" {
+  narrow = "> can you send me the file when you get a"
+  expect is_left_alone("{narrow}\nsending it now")
+  expect mended("{narrow}\nchance\n> to look") == "{narrow} chance\n> to look"
+  expect is_left_alone("> lunch today\nmaybe\n> or tomorrow\nbetter")
+}
+
+test "a link returns to the line that introduces it" {
+  above = "> The minutes of Tuesday's meeting are here:"
+  expect mended("{above}\nhttps://example.com/minutes") == "{above} https://example.com/minutes"
+}
+
+test "a paragraph that was sent as one line gets all of its overflow back" {
+  full = "painted green, although several members would have preferred the old"
+  expect mended("{cut_off}\n{full}\nOxford blue.\nSo would I.")
+    == "{cut_off} {full} Oxford blue.\nSo would I."
+}
