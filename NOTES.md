@@ -23,3 +23,7 @@
 - A line that wouldn't have fit still stays if it reads as an answer: a new sentence after a finished
   one, an interruption, or an English stock reply such as "yes" or "thanks".
 - Overflow that takes several lines is returned up to the first line that ends a sentence.
+- Rewrapping keeps a break that the author seems to have meant, such as after a greeting or a short
+  sentence. It leaves one space between words, and never splits one.
+- A word that would read as a quote mark, a list marker or a fence stays on the line of the word
+  before it, even past the width. A line whose quote marks alone fill the width isn't wrapped.

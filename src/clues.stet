@@ -79,7 +79,7 @@ fn reading(lines: [Line], at: Int, width: Int) -> Reading {
     return :answer
   }
 
-  if is_stock_answer(line.text) or is_bullet(words.first(line.text)) {
+  if is_stock_answer(line.text) or words.is_bullet(words.first(line.text)) {
     return if signs == 2 { :fragment(1) } else if signs == 1 { :doubtful } else { :answer }
   }
 
@@ -91,7 +91,8 @@ fn reading(lines: [Line], at: Int, width: Int) -> Reading {
 
 // Overflow isn't indented, and has itself been wrapped by the program that made it.
 fn could_be_overflow(above: Line, line: Line) -> Bool {
-  not ["  ", "\t", "```", "~~~"].any(start => line.text.starts_with(start))
+  not words.is_indented(line.text)
+    and not words.is_fence(line.text)
     and line.text.trim() != "--".bytes
     and (line.columns() <= above.columns_with(line) or not words.has_several(line.text))
 }
@@ -106,8 +107,6 @@ fn is_stock_answer(text: [u8]) -> Bool {
   bare = text.trim().trim_end_chars(ascii_set(".,!"))
   stock_answers.any(answer => bare.equals_no_case_ascii(answer))
 }
-
-fn is_bullet(word: [u8]) -> Bool { ["-", "*", "+", "•"].any(bullet => word == bullet.bytes) }
 
 fn is_long(line: Line, width: Int) -> Bool {
   words.has_several(line.text) and words.columns(line.text.trim()) > width / 2

@@ -1,7 +1,7 @@
 import ./helpers { render_all }
 
 fn filtered(mail: Str) -> Text {
-  var filter = Filter.new(), output = List<Line>()
+  var filter = Filter.new(72), output = List<Line>()
   for raw in mail.lines() { output.append(filter.add(raw)) }
   render_all(output + filter.finish_paragraph())
 }
@@ -15,7 +15,7 @@ test "a short answer that's set off by blank lines stays with its speaker" {
 }
 
 test "a paragraph is ready as soon as its blank line arrives" {
-  var filter = Filter.new()
+  var filter = Filter.new(72)
   expect filter.add("> a").is_empty()
   expect render_all(filter.add(">")) == "> a\n>"
   expect filter.finish_paragraph().is_empty()

@@ -1,4 +1,4 @@
-// mendquotes [FILE]
+// mendquotes [--width N] [FILE]
 //
 // Reads mail from the named file, or standard input if there's none, and prints it mended.
 import cli
@@ -6,12 +6,15 @@ import io
 import ./filter { Filter }
 import ./quotes { Line }
 
+type Width = Int where it >= 1, "has to be at least 1"
+
 // Repairs the broken quoting in an email reply.
 data Options {
   file: cli.FileOrDash?,  // the mail to read, in place of standard input
+  width: Width = 72,      // the columns to rewrap to, including quote marks
 }
 
-Options is cli.Cli { file as "FILE" }
+Options is cli.Cli { file as "FILE", width as "-w --width" }
 
 fn print_lines(lines: [Line], ending: Str, print: fn([u8]) fails io.Error) {
   for line in lines {
@@ -26,7 +29,7 @@ fn run(options: Options) {
 
   // The output's lines all end as the input's first line does.
   ending = if first.ends_with("\r") { "\r\n" } else { "\n" }
-  var filter = Filter.new()
+  var filter = Filter.new(options.width)
   io.with_stdout(print => {
     print_lines(filter.add(first.strip_prefix("\u{feff}") else first), ending, print)
     while input.read_until('\n') is some(raw) { print_lines(filter.add(raw), ending, print) }

@@ -20,6 +20,13 @@ test "keeps CR LF line endings, and drops a byte-order mark" with scenarios {
   })
 }
 
+test "rewraps to the width that's given" with scenarios {
+  with_tool(() => {
+    expect run_command("-w 9", input: "> > one two three").stdout == ">> one\n>> two\n>> three\n"
+    expect run_command("--width 0").exit_code == 2
+  })
+}
+
 test "reports a missing file and a wrong option" with scenarios {
   with_tool(() => {
     expect run_command("x")

@@ -11,7 +11,7 @@ pub fn mend(take paragraph: List<Line>) -> List<Line> {
   var lines = paragraph
   for depth in fragment_depths(lines) {
     width = estimate_width(lines, depth)
-    lines = rejoin(lines, find_strays(lines, depth, width))
+    lines = quotes.rejoin(lines, find_strays(lines, depth, width))
   }
 
   lines
@@ -60,14 +60,4 @@ fn find_strays(lines: [Line], depth: Size, width: Int) -> List<Bool> {
   }
 
   is_stray
-}
-
-// Appends each stray to the line above it.
-fn rejoin(lines: [Line], is_stray: [Bool]) -> List<Line> {
-  var joined = List<Line>()
-  for at, line in lines {
-    if is_stray[at] { joined[joined.size - 1].append(line.text) } else { joined.push(line) }
-  }
-
-  joined
 }

@@ -3,9 +3,10 @@
 import ./words
 
 pub data Line {
-  depth: Size,     // The number of quote marks, which identifies the speaker.
-  margin: Size,    // The columns that the marks took up in the input.
-  text: List<u8>,  // What follows the marks, including its indentation.
+  depth: Size,                // The number of quote marks, which identifies the speaker.
+  margin: Size,               // The columns that the marks took up in the input.
+  text: List<u8>,             // What follows the marks, including its indentation.
+  is_verbatim: Bool = false,  // Whether it keeps its own line breaks and spacing.
 }
 
 // A `>` that's indented further than this belongs to the text, as in a pasted Python session.
@@ -46,6 +47,9 @@ fn is_drawing(text: [u8]) -> Bool {
   text.has('|') or text.starts_with("`--") or text.starts_with("+--")
 }
 
+// Whether the word could be taken for a quote mark, if it came first on a line.
+pub fn resembles_mark(word: [u8]) -> Bool { word.first() is some('>' | '|' | ':') }
+
 pub fn Line.is_blank(self) -> Bool { @text.trim().is_empty() }
 
 // The column at which the line's last word ended in the input.
@@ -56,11 +60,26 @@ pub fn Line.columns_with(self, next: Line) -> Int {
   @columns() + 1 + words.columns(words.first(next.text))
 }
 
+// Appends each line that's flagged to the line above it.
+pub fn rejoin(lines: [Line], joins_above: [Bool]) -> List<Line> {
+  var joined = List<Line>()
+  for at, line in lines {
+    if joins_above[at] { joined[joined.size - 1].append(line.text) } else { joined.push(line) }
+  }
+
+  joined
+}
+
 // Adds more words to the line, after a single space.
-pub fn Line.append(edit self, more: [u8]) {
+fn Line.append(edit self, more: [u8]) {
   @text.truncate(@text.trim_end().size)
   @text.push(' ')
   @text.extend(more.trim_start())
+}
+
+// The columns that `render` puts in front of the text.
+pub fn Line.uniform_margin(self) -> Int {
+  if @depth == 0 { 0 } else { @depth + 1 }
 }
 
 // Returns the line with one `>` for each level of quoting, and no line ending.

@@ -58,3 +58,28 @@ pub fn opening(text: [u8]) -> Opening {
 pub fn is_link(word: [u8]) -> Bool {
   word.contains("://") or word.starts_with("www.") or word.has('@')
 }
+
+// Whether the text has no letter or digit. Anything outside ASCII counts as a letter.
+pub fn is_only_symbols(text: [u8]) -> Bool {
+  text.all(byte => byte < 128 and not byte.is_letter() and not byte.is_digit())
+}
+
+// A single space doesn't count, since some mail programs leave one where they break a line.
+pub fn is_indented(text: [u8]) -> Bool { ["  ", "\t", " \t"].any(start => text.starts_with(start)) }
+
+pub fn is_fence(word: [u8]) -> Bool { word.starts_with("```") or word.starts_with("~~~") }
+
+pub fn is_bullet(word: [u8]) -> Bool {
+  ["-", "*", "+", "•", "·", "–"].any(bullet => word == bullet.bytes)
+}
+
+// Whether the word is a bullet, or a label such as `1.`, `2)`, `(b)`, `iv.` or `[3]`.
+pub fn is_list_marker(word: [u8]) -> Bool {
+  if is_bullet(word) { return true }
+  if word.last() is not some('.' | ')' | ']') { return false }
+
+  label = word[..word.size - 1].trim_chars(ascii_set("(["))
+  is_number = label.all(byte => byte.is_digit())
+  is_roman = label.all(byte => byte is 'i' | 'v' | 'x')
+  (1 <= label.size <= 3 and (is_number or is_roman)) or (label.size == 1 and label[0].is_letter())
+}

@@ -17,3 +17,8 @@ test "the first letter says how a text opens" {
   expect opening(each("yes", "(yes", "été", "שלום")) == :lower_case
   expect opening(each("", "42", "- a", "https://example.com", "ann@example.com")) == :other
 }
+
+test "list markers are told from words and years" {
+  expect is_list_marker(each("-", "•", "1.", "12)", "(b)", "iv.", "[3]"))
+  expect not is_list_marker(each("", ".", "()", "2019.", "so.", "1", "--"))
+}

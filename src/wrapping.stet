@@ -1,0 +1,97 @@
+// Rewraps prose to a width, and keeps the line breaks that its author meant.
+import ./quotes { Line }
+import ./words
+
+// No author's editor is taken to wrap at more than this.
+const widest_wrapped_line = 80
+
+// A line that's wider than this was sent without wrapping.
+const unwrapped_line = 100
+
+pub fn rewrap(lines: [Line], width: Int) -> List<Line> {
+  var output = List<Line>()
+  for line in quotes.rejoin(lines, find_continuations(lines)) {
+    // If the marks alone fill the width, then no wrapping could make the line fit.
+    if line.is_verbatim or line.uniform_margin() >= width {
+      output.push(line)
+    } else {
+      output.append(fill(line, width))
+    }
+  }
+
+  output
+}
+
+// Says, for each line, whether it's prose that carries on from the same speaker's line above.
+fn find_continuations(lines: [Line]) -> List<Bool> {
+  widest = min(lines.map(line => line.columns()).max() else 0, widest_wrapped_line)
+  var continues = List.filled(lines.size, false)
+  for at in 1..lines.size {
+    above = lines[at - 1]
+    line = lines[at]
+    continues[at] = above.depth == line.depth
+      and not above.is_verbatim
+      and not line.is_verbatim
+      and is_soft_break(above, line, widest, continues[at - 1])
+  }
+
+  continues
+}
+
+// Whether the break between two lines was made by a program, and not by the author. It takes a
+// fuller line to show that after a sentence than inside one.
+fn is_soft_break(above: Line, line: Line, widest: Int, is_mid_paragraph: Bool) -> Bool {
+  if not words.is_unfinished(above.text) {
+    return above.columns() <= unwrapped_line and above.columns_with(line) > max(widest * 7 / 8, 50)
+  }
+
+  full = max(widest * 3 / 4, 40)
+  if above.columns_with(line) > full { return true }
+
+  // In mid-paragraph, a short line is a fragment that kept its quote marks. Elsewhere it may be a
+  // greeting or an item.
+  if is_mid_paragraph and line.columns() > full { return true }
+  words.opening(line.text) is :lower_case and (is_mid_paragraph or above.text.words().count() >= 4)
+}
+
+// Breaks a line into as few lines as fit the width.
+fn fill(line: Line, width: Int) -> List<Line> {
+  all = line.text.words().list()
+  var output = List<Line>(), current = Line { ..line, text: [] }, used = line.uniform_margin()
+  for at, word in all {
+    if at > 0 and can_start_line(word) and used + 1 + unbreakable_columns(all[at..]) > width {
+      output.push(replace(edit current, Line { depth: line.depth, margin: line.margin, text: [] }))
+      used = line.uniform_margin()
+    }
+
+    if not current.text.is_empty() {
+      current.text.push(' ')
+      used += 1
+    }
+
+    current.text.extend(word)
+    used += words.columns(word)
+  }
+
+  output + [current]
+}
+
+// At the start of a line, other words could pass for a quote mark, a list item, a fence or the
+// start of a signature.
+fn can_start_line(word: [u8]) -> Bool {
+  not quotes.resembles_mark(word)
+    and not words.is_list_marker(word)
+    and not words.is_fence(word)
+    and not words.is_only_symbols(word)
+}
+
+// Returns the columns of the first word, together with those after it that can't start a line.
+fn unbreakable_columns(rest: [[u8]]) -> Int {
+  var total = words.columns(rest[0])
+  for word in rest[1..] {
+    if can_start_line(word) { break }
+    total += 1 + words.columns(word)
+  }
+
+  total
+}
