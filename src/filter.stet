@@ -1,11 +1,14 @@
 // Gathers lines into paragraphs, and repairs each one as soon as it's complete.
 import ./mending
 import ./quotes { Line }
+import ./verbatim
 import ./wrapping
 
-pub type Filter { width: Int, paragraph: List<Line> }
+pub type Filter { width: Int, finder: verbatim.Finder, paragraph: List<Line> }
 
-pub fn Filter.new(width: Int) -> Filter { Filter { width, paragraph: [] } }
+pub fn Filter.new(width: Int) -> Filter {
+  Filter { width, finder: verbatim.Finder.new(), paragraph: [] }
+}
 
 // Takes the next line of input, without its LF, and returns the lines that are now ready to print.
 pub fn Filter.add(edit self, raw: [u8]) -> List<Line> {
@@ -17,6 +20,10 @@ pub fn Filter.add(edit self, raw: [u8]) -> List<Line> {
 
 // Returns the repaired lines of the paragraph so far. Call this at the end of the input.
 pub fn Filter.finish_paragraph(edit self) -> List<Line> {
-  lines = mending.mend(replace(edit @paragraph, []))
+  var lines = mending.mend(replace(edit @paragraph, []))
+  for at, is_kept in @finder.find(lines) {
+    if is_kept { lines[at].is_verbatim = true }
+  }
+
   wrapping.rewrap(lines, @width)
 }

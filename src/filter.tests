@@ -20,3 +20,22 @@ test "a paragraph is ready as soon as its blank line arrives" {
   expect render_all(filter.add(">")) == "> a\n>"
   expect filter.finish_paragraph().is_empty()
 }
+
+test "a list gets its strays back, and keeps its own line breaks" {
+  expect filtered("""
+    > > - The committee met on Tuesday and agreed that the new bridge should
+    > be
+    > >   painted green
+    > > - no date was set
+    """)
+    == """
+      >> - The committee met on Tuesday and agreed that the new bridge should be
+      >>   painted green
+      >> - no date was set
+      """
+}
+
+test "a stray doesn't end a signature" {
+  expect filtered("> -- \n{unfinished}\npainted\n> green, as the motto says\n> and so it was")
+    == "> -- \n{unfinished} painted\n> green, as the motto says\n> and so it was"
+}

@@ -1,0 +1,95 @@
+// Finds the lines that keep their own line breaks. It runs after mending, so that a stray in the
+// middle of a list or a signature doesn't look like a change of speaker.
+import ./quotes { Line }
+import ./words
+
+const sign_offs: List<Text> = [
+  "regards", "best regards", "kind regards", "warm regards", "best", "best wishes", "all the best",
+  "cheers", "thanks", "many thanks", "thank you", "sincerely", "yours", "yours sincerely", "love",
+]
+
+const header_names: List<Text> = ["From:", "To:", "Cc:", "Bcc:", "Subject:", "Date:", "Sent:"]
+
+// A stretch of one speaker's lines that are all kept, once one line has begun it.
+type Section =
+  | block      // A list, headers or a sign-off, which last until the paragraph ends.
+  | signature  // It begins with `--`, and lasts through blank lines.
+
+pub type Finder { depth: Size, section: Section? }
+
+pub fn Finder.new() -> Finder { Finder { depth: 0, section: none } }
+
+// Says which lines of the next paragraph are kept.
+pub fn Finder.find(edit self, paragraph: [Line]) -> List<Bool> {
+  if @section is some(:block) { @section = none }
+
+  var is_kept = List<Bool>()
+  for line in paragraph {
+    if line.depth != @depth { @section = none }
+    @depth = line.depth
+    if @section is not some(:signature) { @section = section_begun_by(line.text) else @section }
+
+    // Losing the space in front of a word such as `|` would turn it into a quote mark.
+    is_kept.push(@section is not none or quotes.resembles_mark(words.first(line.text)))
+  }
+
+  for (from, to) in unkept_runs(paragraph, is_kept) {
+    if is_name_and_address(paragraph[from..to]) { is_kept[from..to].fill(true) }
+  }
+
+  is_kept
+}
+
+fn section_begun_by(text: [u8]) -> Section? {
+  if text.trim() == "--".bytes { return :signature }
+  if is_list_item(text) or is_header(words.first(text)) or is_sign_off(text) { return :block }
+  none
+}
+
+fn is_list_item(text: [u8]) -> Bool {
+  words.is_list_marker(words.first(text)) and words.has_several(text)
+}
+
+// This covers names with a hyphen too, such as `Content-Type:` and `Signed-off-by:`.
+fn is_header(word: [u8]) -> Bool {
+  header_names.any(name => word == name.bytes)
+    or (words.opening(word) is :capital and word.has('-') and word.ends_with(":"))
+}
+
+fn is_sign_off(text: [u8]) -> Bool {
+  bare = text.trim().trim_end_chars(",")
+  sign_offs.any(sign_off => bare.equals_no_case_ascii(sign_off)) and words.opening(bare) is :capital
+}
+
+// Returns the start and end of each run of one speaker's lines that aren't kept yet.
+fn unkept_runs(lines: [Line], is_kept: [Bool]) -> List<(Int, Int)> {
+  var runs = List<(Int, Int)>()
+  for at, line in lines {
+    if is_kept[at] { continue }
+    if at > 0 and not is_kept[at - 1] and lines[at - 1].depth == line.depth {
+      runs[runs.size - 1].1 = at + 1
+    } else {
+      runs.push((at, at + 1))
+    }
+  }
+
+  runs
+}
+
+// A signature that nothing introduces has several lines, and most of its words are names.
+fn is_name_and_address(run: [Line]) -> Bool {
+  var names = 0, plain = 0
+  for line in run {
+    for word in line.text.words() {
+      match words.opening(word) {
+        :capital => names += Int(word.any(byte => byte is 'a'..='z'))
+        :lower_case => plain += 1
+        :other => {}
+      }
+    }
+  }
+
+  run.size > 1
+    and names > 2 * plain
+    and run.all(line => words.opening(line.text) is not :lower_case)
+}

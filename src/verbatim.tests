@@ -1,0 +1,39 @@
+import ./helpers { parse_all }
+
+// Returns a letter for each line of the paragraphs: K if it's kept, and w if it may be wrapped.
+fn verdicts(paragraphs: [Str]) -> Text {
+  var finder = Finder.new(), letters = List<Text>()
+  for paragraph in paragraphs {
+    is_kept = finder.find(parse_all(paragraph))
+    letters.push(is_kept.map(kept => if kept { "K" } else { "w" }).join(""))
+  }
+
+  letters.join(" ")
+}
+
+test "a list lasts until its paragraph ends or the speaker changes" {
+  marker = each("-", "*", "1.", "(a)")
+  expect verdicts(["We need:\n{marker} paint, and\nbrushes", "That is all."]) == "wKK w"
+  expect verdicts(["> {marker} paint\nWe have some."]) == "Kw"
+}
+
+test "a signature lasts through blank lines, until the speaker changes" {
+  expect verdicts(["> Bye.\n> {each("--", "-- ")}\n> ann\n> - a", "> a motto", "Hello."])
+    == "wKKK K w"
+}
+
+test "a sign-off begins a signature" {
+  expect verdicts(["See you.\nBest regards,\nann\nchair of the committee", "A postscript."])
+    == "wKKK w"
+  expect verdicts(["it is the\nbest\nwe have"]) == "www"
+}
+
+test "a name and address need no introduction" {
+  expect verdicts(["Ann Lee\nChair of the Bridge Committee, Acme Inc.\n+1 555 0100"]) == "KKK"
+  expect verdicts(["THIS MESSAGE IS MEANT ONLY FOR\nTHE PERSON IT NAMES."]) == "ww"
+}
+
+test "headers and trailers are kept" {
+  expect verdicts(["From: ann\nSubject: the bridge", "Signed-off-by: ann", "Note: it is"])
+    == "KK K w"
+}
