@@ -1,18 +1,24 @@
 // Gathers lines into paragraphs, and repairs each one as soon as it's complete.
+import ./fences
 import ./mending
 import ./quotes { Line }
 import ./verbatim
 import ./wrapping
 
-pub type Filter { width: Int, finder: verbatim.Finder, paragraph: List<Line> }
+pub type Filter {
+  width: Int,
+  reader: fences.Reader,
+  finder: verbatim.Finder,
+  paragraph: List<Line>,
+}
 
 pub fn Filter.new(width: Int) -> Filter {
-  Filter { width, finder: verbatim.Finder.new(), paragraph: [] }
+  Filter { width, reader: fences.Reader.new(), finder: verbatim.Finder.new(), paragraph: [] }
 }
 
 // Takes the next line of input, without its LF, and returns the lines that are now ready to print.
 pub fn Filter.add(edit self, raw: [u8]) -> List<Line> {
-  line = quotes.parse(raw.strip_suffix("\r") else raw)
+  line = @reader.parse(raw.strip_suffix("\r") else raw)
   if line.is_blank() { return @finish_paragraph() + [line] }
   @paragraph.push(line)
   []

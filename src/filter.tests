@@ -39,3 +39,8 @@ test "a stray doesn't end a signature" {
   expect filtered("> -- \n{unfinished}\npainted\n> green, as the motto says\n> and so it was")
     == "> -- \n{unfinished} painted\n> green, as the motto says\n> and so it was"
 }
+
+test "fenced code is not rewrapped" {
+  mail = "> ```\n> {"word ".repeat(30)}\n> more\n>\n> >>> a  b\n> ```"
+  expect filtered(mail) == mail
+}

@@ -15,11 +15,11 @@ const max_gap = 2
 const space = ascii_set(" ")
 const marks_and_spaces = ascii_set(">|: ")
 
-// Parses a line that has no line ending.
-pub fn parse(raw: [u8]) -> Line {
+// Parses a line that has no line ending. Any marks past `max_depth` are left in its text.
+pub fn parse(raw: [u8], max_depth: Int = Int.max_value()) -> Line {
   allows_bars = not is_drawing(raw[raw.skip(0, marks_and_spaces)..])
   var depth: Size = 0, margin: Size = 0
-  while find_mark(raw, margin, allows_bars) is some(at) {
+  while depth < max_depth and find_mark(raw, margin, allows_bars) is some(at) {
     depth += 1
     margin = at + 1
   }
