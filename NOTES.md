@@ -27,3 +27,11 @@
   sentence. It leaves one space between words, and never splits one.
 - A word that would read as a quote mark, a list marker or a fence stays on the line of the word
   before it, even past the width. A line whose quote marks alone fill the width isn't wrapped.
+- A list, or a sign-off such as "Regards,", keeps its breaks to the end of its paragraph. A `--`
+  signature keeps them until the speaker changes. Kept lines still get their strays back, and may
+  then be wider than the width.
+- Any line that's indented by two spaces or a tab counts as code. A fence that's never closed lasts
+  until a shallower speaker takes over after a blank line.
+- `|` and `:` are quote marks only before a space or `>`, and not in a table row. Outside a fence, an
+  unindented `>>>` prompt is read as three quote marks.
+- Every line ends as the input's first line does, with LF or CR LF. A byte-order mark is dropped.

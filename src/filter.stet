@@ -27,9 +27,7 @@ pub fn Filter.add(edit self, raw: [u8]) -> List<Line> {
 // Returns the repaired lines of the paragraph so far. Call this at the end of the input.
 pub fn Filter.finish_paragraph(edit self) -> List<Line> {
   var lines = mending.mend(replace(edit @paragraph, []))
-  for at, is_kept in @finder.find(lines) {
-    if is_kept { lines[at].is_verbatim = true }
-  }
+  for at, is_kept in @finder.find(lines) { lines[at].is_verbatim = is_kept }
 
   wrapping.rewrap(lines, @width)
 }

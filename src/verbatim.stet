@@ -1,5 +1,6 @@
 // Finds the lines that keep their own line breaks. It runs after mending, so that a stray in the
 // middle of a list or a signature doesn't look like a change of speaker.
+import ./code
 import ./quotes { Line }
 import ./words
 
@@ -14,6 +15,7 @@ const header_names: List<Text> = ["From:", "To:", "Cc:", "Bcc:", "Subject:", "Da
 type Section =
   | block      // A list, headers or a sign-off, which last until the paragraph ends.
   | signature  // It begins with `--`, and lasts through blank lines.
+  | patch      // It lasts until a paragraph begins as no line of a patch could.
 
 pub type Finder { depth: Size, section: Section? }
 
@@ -21,27 +23,41 @@ pub fn Finder.new() -> Finder { Finder { depth: 0, section: none } }
 
 // Says which lines of the next paragraph are kept.
 pub fn Finder.find(edit self, paragraph: [Line]) -> List<Bool> {
-  if @section is some(:block) { @section = none }
+  is_ended = match @section {
+    none | some(:block) => true
+    some(:signature) => false
+    some(:patch) => paragraph.first() is some(first) and not code.could_be_in_patch(first.text)
+  }
+
+  if is_ended { @section = none }
 
   var is_kept = List<Bool>()
   for line in paragraph {
     if line.depth != @depth { @section = none }
     @depth = line.depth
-    if @section is not some(:signature) { @section = section_begun_by(line.text) else @section }
+    if @section is none | some(:block) and not line.is_verbatim {
+      @section = section_begun_by(line.text) else @section
+    }
 
-    // Losing the space in front of a word such as `|` would turn it into a quote mark.
-    is_kept.push(@section is not none or quotes.resembles_mark(words.first(line.text)))
+    is_kept.push(@section is not none or line.is_verbatim or is_kept_alone(line.text))
   }
 
   for (from, to) in unkept_runs(paragraph, is_kept) {
-    if is_name_and_address(paragraph[from..to]) { is_kept[from..to].fill(true) }
+    run = paragraph[from..to]
+    if code.is_code_run(run) or is_name_and_address(run) { is_kept[from..to].fill(true) }
   }
 
   is_kept
 }
 
+// Losing the space in front of a word such as `|` would turn it into a quote mark.
+fn is_kept_alone(text: [u8]) -> Bool {
+  code.is_code_line(text) or quotes.resembles_mark(words.first(text))
+}
+
 fn section_begun_by(text: [u8]) -> Section? {
   if text.trim() == "--".bytes { return :signature }
+  if code.begins_patch(text) { return :patch }
   if is_list_item(text) or is_header(words.first(text)) or is_sign_off(text) { return :block }
   none
 }

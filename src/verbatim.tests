@@ -37,3 +37,12 @@ test "headers and trailers are kept" {
   expect verdicts(["From: ann\nSubject: the bridge", "Signed-off-by: ann", "Note: it is"])
     == "KK K w"
 }
+
+test "code is kept, and the prose around it isn't" {
+  expect verdicts(["Try this one.\n    paint(bridge)\nIt should work."]) == "wKw"
+}
+
+test "a patch lasts until prose begins" {
+  expect verdicts(["@@ -1 +1 @@\n It was.\n- red.", " It is.\n+Green.", "That's all."])
+    == "KKK KK w"
+}
