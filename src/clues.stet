@@ -15,6 +15,12 @@ const stock_answers: List<Text> = [
   "thank you", "will do", "me too", "ack", "nak", "lgtm", "+1", "-1",
 ]
 
+// English sentences seldom end with these, so a name may follow one.
+const leading_words: List<Text> = [
+  "a", "an", "the", "this", "my", "our", "your", "and", "or", "at", "by", "for", "from", "in", "of",
+  "on", "to", "until", "with",
+]
+
 // What the wording says about a line whose first word wouldn't have fit on the quote above it.
 type Reading =
   | answer
@@ -70,7 +76,7 @@ fn reading(lines: [Line], at: Int, width: Int) -> Reading {
   resumes_mid_sentence = resumes and words.opening(lines[at + 1].text) is :lower_case
 
   // These are the two signs: the quote's sentence runs into the line, and it runs out again.
-  runs_in = (is_cut_off and opening is :lower_case) or introduces_link(above, line)
+  runs_in = (is_cut_off and completes_phrase(above, line)) or introduces_link(above, line)
   runs_out = is_unfinished and resumes_mid_sentence and (is_cut_off or opening is :capital)
   signs = Int(runs_in) + Int(runs_out)
 
@@ -95,6 +101,21 @@ fn could_be_overflow(above: Line, line: Line) -> Bool {
     and not words.is_fence(line.text)
     and line.text.trim() != "--".bytes
     and (line.columns() <= above.columns_with(line) or not words.has_several(line.text))
+}
+
+// A capital usually begins a new sentence, but not in a name or when everything is in capitals.
+fn completes_phrase(above: Line, line: Line) -> Bool {
+  if words.opening(line.text) is :lower_case { return true }
+  if is_in_capitals(above.text) and is_in_capitals(line.text) { return true }
+
+  last = above.text.words().last() else return false
+  line.text.words().count() <= 2
+    and leading_words.any(word => last == word.bytes)
+    and not is_stock_answer(line.text)
+}
+
+fn is_in_capitals(text: [u8]) -> Bool {
+  text.any(byte => byte is 'A'..='Z') and not text.any(byte => byte is 'a'..='z')
 }
 
 fn introduces_link(above: Line, line: Line) -> Bool {

@@ -107,3 +107,15 @@ test "a paragraph that was sent as one line gets all of its overflow back" {
   expect mended("{cut_off}\n{full}\nOxford blue.\nSo would I.")
     == "{cut_off} {full} Oxford blue.\nSo would I."
 }
+
+test "a name completes a phrase that can't end without it" {
+  above = "> The committee agreed that the new bridge should be painted green on"
+  expect mended("{above}\nTuesday.") == "{above} Tuesday."
+  expect is_left_alone("{above}\n{each("Agreed.", "That is not so.")}")
+}
+
+test "a capital means nothing when everything is in capitals" {
+  above = cut_off.upper_ascii()
+  expect mended("{above}\nGREEN.") == "{above} GREEN."
+  expect is_left_alone("{above}\nStop shouting.")
+}
