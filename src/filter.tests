@@ -1,10 +1,4 @@
-import ./helpers { render_all }
-
-fn filtered(mail: Str) -> Text {
-  var filter = Filter.new(72), output = List<Line>()
-  for raw in mail.lines() { output.append(filter.add(raw)) }
-  render_all(output + filter.finish_paragraph())
-}
+import ./helpers { filtered, render_all }
 
 const unfinished = "> The committee met on Tuesday and agreed that the new bridge should be"
 
@@ -43,4 +37,15 @@ test "a stray doesn't end a signature" {
 test "fenced code is not rewrapped" {
   mail = "> ```\n> {"word ".repeat(30)}\n> more\n>\n> >>> a  b\n> ```"
   expect filtered(mail) == mail
+}
+
+test "any bytes at all keep their letters, in order" (lines: List<List<u8>>, width: u8) {
+  var filter = Filter.new(Int(width) + 1), output = List<Line>()
+  for raw in lines { output.append(filter.add(raw)) }
+  output.append(filter.finish_paragraph())
+  expect letters(output.flat_map(line => line.render())) == letters(lines.flatten())
+}
+
+fn letters(text: [u8]) -> List<u8> {
+  text.filter(byte => not byte.is_space() and not ">|:".has(byte))
 }

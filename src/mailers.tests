@@ -1,0 +1,105 @@
+// Sends generated mail through imitation mail programs, and checks what the filter makes of it.
+// The imitations and the readers here share no code with the filter.
+import ./helpers { filtered }
+
+type MailerWidth = Int where 66 <= it <= 80
+type Mailers = List<MailerWidth> where 1 <= it.size <= 4
+type OutputWidth = Int where 20 <= it <= 100
+
+const vocabulary: List<Text> = [
+  "a", "we", "the", "that", "paint", "bridge", "members,", "committee",
+]
+
+// Fills lines with words, after a margin that only the first line gets unless `repeats` is set.
+fn fold(margin: Str, text: Str, width: Int, repeats: Bool) -> List<Text> {
+  var lines = List<Text>(), line: Text = margin, separator = ""
+  for word in text.words() {
+    if separator == " " and line.size + 1 + word.size > width {
+      lines.push(line)
+      line = if repeats { margin } else { "" }
+      separator = ""
+    }
+
+    line += "{separator}{word}"
+    separator = " "
+  }
+
+  lines + [line]
+}
+
+// Quotes the mail, and then breaks its long lines without quoting the overflow.
+fn reply_badly(lines: [Text], width: Int) -> List<Text> {
+  lines.flat_map(line => {
+    text = line.trim_start_chars(ascii_set("> "))
+    fold("> {line[..line.size - text.size]}", text, width, false)
+  })
+}
+
+test "a mangled paragraph comes back as if it had been quoted properly" (
+  choices: [u8; 80],
+  mailers: Mailers,
+  width: OutputWidth,
+) {
+  text = "Today {choices.map(choice => vocabulary[Int(choice) % vocabulary.size]).join(" ")} met."
+  var mail = fold("", text, 72, false)
+  for mailer in mailers { mail = reply_badly(mail, mailer) }
+
+  expected = fold("{">".repeat(mailers.size)} ", text, width, true).join("\n")
+  expect filtered("{mail.join("\n")}\n\nno\n\n> so", width) == "{expected}\n\nno\n\n> so"
+}
+
+// Lines are built from these, which between them reach every kind of line that the filter knows.
+table Piece | text: Str {
+  long      | " the committee agreed that the new bridge should be painted green"
+  short     | " so"
+  sentence  | " Yes."
+  arrow     | " > x"
+  bar       | " | x | y"
+  colon     | " : x"
+  dash      | " -"
+  dashes    | " --"
+  fence     | " ~~~"
+  spaces    | "  "
+  tab       | "\t"
+  wide      | " 日本語"
+}
+
+type Depth = Int where 0 <= it <= 3
+
+fn mail_of(lines: [(Depth, List<Piece>)], start: Str) -> Text {
+  lines
+    .map(((depth, pieces)) => {
+      text = pieces.map(piece => piece.text).join("")
+      "{"> ".repeat(depth)}{if text.is_empty() { "" } else { start }}{text}\n"
+    })
+    .join("")
+}
+
+// Returns each word with the number of `>` marks in front of its line.
+fn spoken_words(mail: Str) -> List<(Int, Text)> {
+  var spoken = List<(Int, Text)>()
+  for line in mail.lines() {
+    text = line.trim_start_chars(ascii_set("> "))
+    depth = line[..line.size - text.size].count(">")
+    for word in text.words() { spoken.push((depth, word)) }
+  }
+
+  spoken
+}
+
+test "every word survives in order, and none gets shallower" (
+  lines: List<(Depth, List<Piece>)>,
+  width: OutputWidth,
+) {
+  mail = mail_of(lines, each("so", "1."))
+  before = spoken_words(mail)
+  after = spoken_words(filtered(mail, width))
+  expect after.map(word => word.1) == before.map(word => word.1)
+  for at, word in after { expect word.0 >= before[at].0 }
+}
+
+test "rewrapped lines never look like another speaker's" (pieces: List<Piece>, width: OutputWidth) {
+  output = filtered(mail_of([(2, pieces)], "So."), width)
+  expect output.lines().all(line => line == ">>" or line.starts_with(">> "))
+  expect output.lines().all(line => line.get(3) is not some('>' | '|' | ':'))
+}
