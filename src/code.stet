@@ -8,6 +8,9 @@ const code_ends: List<Text> = ["\{", "}", ");", "];", "\\"]
 const assignments: List<Text> = ["=", ":=", "+=", "-="]
 const punctuation = ascii_set("\"'()*.,:;?!")
 
+// A longer word weighs no more than this, so that one link doesn't turn prose into code.
+const max_word_weight = 12
+
 // Whether the line shows by itself that it isn't prose.
 pub fn is_code_line(text: [u8]) -> Bool {
   trimmed = text.trim()
@@ -33,8 +36,9 @@ fn is_prompt(word: [u8]) -> Bool {
     or (word.ends_with("$") and word.has('@'))
 }
 
-// Whether a run of lines that could each be prose is code or a log, taken together.
-pub fn is_code_run(run: [Line]) -> Bool {
+// Whether a run of lines that could each be prose is code or a log, taken together. It takes
+// less to show that if the run touches a line of code.
+pub fn is_code_run(run: [Line], touches_code: Bool = false) -> Bool {
   first = words.first(run[0].text)
   starts_alike = run.size > 1 and run.all(line => words.first(line.text) == first)
   if starts_alike and is_technical(first) { return true }
@@ -43,11 +47,13 @@ pub fn is_code_run(run: [Line]) -> Bool {
   for line in run {
     for word in line.text.words() {
       if words.ends_sentence(word) and not words.is_only_symbols(word) { return false }
-      total += word.size
-      if is_technical(word) { technical += word.size }
+      weight = min(word.size, max_word_weight)
+      total += weight
+      if is_technical(word) { technical += weight }
     }
   }
 
+  if touches_code and (technical > 0 or words.opening(first) is :lower_case) { return true }
   starts_alike or 4 * technical >= total or run[run.size - 1].text.trim_end().ends_with(";")
 }
 
@@ -56,7 +62,7 @@ fn is_technical(word: [u8]) -> Bool {
   bare = word.trim_chars(punctuation)
   is_number = bare.all(byte => byte.is_digit() or byte is ',' | '.')
   is_plain = bare.all(byte => byte >= 128 or byte.is_letter() or byte is '\'' | '-')
-  not is_number and (not is_plain or bare.starts_with("-"))
+  not is_number and (not is_plain or bare.starts_with("-") or word.contains("()"))
 }
 
 pub fn begins_patch(text: [u8]) -> Bool { text.starts_with("diff -") or text.starts_with("@@ -") }

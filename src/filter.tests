@@ -49,3 +49,25 @@ test "any bytes at all keep their letters, in order" (lines: List<List<u8>>, wid
 fn letters(text: [u8]) -> List<u8> {
   text.filter(byte => not byte.is_space() and not ">|:".has(byte))
 }
+
+test "short commands, verse and the lines around code keep their breaks" {
+  mail = each(
+    "from collections import defaultdict\nimport os",
+    "Roses are red and violets are blue,\nSugar is sweet and so are you.",
+    "from committee.bridges.painting import schedule\ndef main(arguments):\n    pass",
+    "  File \"x.py\", line 1\nValueError: invalid literal for int() with base 10: {"'x' ".repeat(9)}",
+  )
+
+  expect filtered(mail) == mail
+}
+
+test "prose with a long link in it is rewrapped" {
+  link = "https://example.com/a/very/long/path/to/the/minutes/of/the/meeting"
+  expect filtered("See {link} for what the committee agreed about painting the bridge")
+    == "See {link}\nfor what the committee agreed about painting the bridge"
+}
+
+test "narrow prose is widened" {
+  expect filtered("> The committee met and\n> agreed that the new\n> Oxford bridge is red.")
+    == "> The committee met and agreed that the new Oxford bridge is red."
+}

@@ -44,7 +44,15 @@ pub fn Finder.find(edit self, paragraph: [Line]) -> List<Bool> {
 
   for (from, to) in unkept_runs(paragraph, is_kept) {
     run = paragraph[from..to]
-    if code.is_code_run(run) or is_name_and_address(run) { is_kept[from..to].fill(true) }
+    touches_code = [from - 1, to].any(at => {
+      paragraph.get(at) is some(line)
+        and line.depth == run[0].depth
+        and code.is_code_line(line.text)
+    })
+
+    if code.is_code_run(run, touches_code) or is_name_and_address(run) {
+      is_kept[from..to].fill(true)
+    }
   }
 
   is_kept

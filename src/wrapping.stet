@@ -8,6 +8,9 @@ const widest_wrapped_line = 80
 // A line that's wider than this was sent without wrapping.
 const unwrapped_line = 100
 
+// It takes more than the width to show that lines as short as this were wrapped by a program.
+const short_line = 50
+
 pub fn rewrap(lines: [Line], width: Int) -> List<Line> {
   var output = List<Line>()
   for line in quotes.rejoin(lines, find_continuations(lines)) {
@@ -22,9 +25,16 @@ pub fn rewrap(lines: [Line], width: Int) -> List<Line> {
   output
 }
 
+// What a paragraph looks like as a whole.
+type Shape { widest: Int, has_sentences: Bool }
+
 // Says, for each line, whether it's prose that carries on from the same speaker's line above.
 fn find_continuations(lines: [Line]) -> List<Bool> {
-  widest = min(lines.map(line => line.columns()).max() else 0, widest_wrapped_line)
+  shape = Shape {
+    widest: min(lines.map(line => line.columns()).max() else 0, widest_wrapped_line),
+    has_sentences: lines.any(line => line.text.words().any(word => words.ends_sentence(word))),
+  }
+
   var continues = List.filled(lines.size, false)
   for at in 1..lines.size {
     above = lines[at - 1]
@@ -32,7 +42,7 @@ fn find_continuations(lines: [Line]) -> List<Bool> {
     continues[at] = above.depth == line.depth
       and not above.is_verbatim
       and not line.is_verbatim
-      and is_soft_break(above, line, widest, continues[at - 1])
+      and is_soft_break(above, line, shape, continues[at - 1])
   }
 
   continues
@@ -40,18 +50,23 @@ fn find_continuations(lines: [Line]) -> List<Bool> {
 
 // Whether the break between two lines was made by a program, and not by the author. It takes a
 // fuller line to show that after a sentence than inside one.
-fn is_soft_break(above: Line, line: Line, widest: Int, is_mid_paragraph: Bool) -> Bool {
+fn is_soft_break(above: Line, line: Line, shape: Shape, is_mid_paragraph: Bool) -> Bool {
+  reach = above.columns_with(line)
   if not words.is_unfinished(above.text) {
-    return above.columns() <= unwrapped_line and above.columns_with(line) > max(widest * 7 / 8, 50)
+    return above.columns() <= unwrapped_line and reach > max(shape.widest * 7 / 8, short_line)
   }
 
-  full = max(widest * 3 / 4, 40)
-  if above.columns_with(line) > full { return true }
+  full = shape.widest * 3 / 4
+  is_lower_case = words.opening(line.text) is :lower_case
 
   // In mid-paragraph, a short line is a fragment that kept its quote marks. Elsewhere it may be a
-  // greeting or an item.
-  if is_mid_paragraph and line.columns() > full { return true }
-  words.opening(line.text) is :lower_case and (is_mid_paragraph or above.text.words().count() >= 4)
+  // greeting, a verse or a command.
+  if is_mid_paragraph {
+    return reach > full or line.columns() > full or is_lower_case
+  }
+
+  reach > max(full, short_line)
+    or (is_lower_case and shape.has_sentences and above.text.words().count() >= 4)
 }
 
 // Breaks a line into as few lines as fit the width.
