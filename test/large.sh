@@ -1,0 +1,26 @@
+#!/bin/sh
+# Runs megabytes of mail through the built program, in shapes that would show quadratic work.
+set -e
+
+line='The committee met on Tuesday and agreed that the new bridge should'
+
+# Mends the file, and checks that its words survive and that every line fits and has these marks.
+check() {
+  "$PROGRAM" "$1" > output
+  tr -s '> \n' '\n' < "$1" > words_before
+  tr -s '> \n' '\n' < output > words_after
+  cmp words_before words_after
+  awk -v marks="$2" 'NF && (length > 72 || $1 != marks) { print; exit 1 }' output
+}
+
+awk -v line="$line" 'BEGIN { while (n++ < 50000) print "> > " line "\n> be green.\n" }' > paragraphs
+check paragraphs '>>'
+
+awk -v line="$line" 'BEGIN { while (n++ < 50000) print "> > " line "\nbe" }' > one_paragraph
+check one_paragraph '>>'
+
+awk -v line="$line" 'BEGIN { printf ">"; while (n++ < 50000) printf " %s", line; print "" }' > one_line
+check one_line '>'
+
+fold -s -w 76 one_line > one_broken_line
+check one_broken_line '>'
