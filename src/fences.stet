@@ -9,6 +9,8 @@ pub fn Reader.new() -> Reader { Reader { open: none, follows_blank: false } }
 
 // Parses the next line, and marks it as verbatim if it's a fence or is inside one.
 pub fn Reader.parse(edit self, raw: [u8]) -> Line {
+  claim quotes.is_parse_of(result, raw)
+
   var line = quotes.parse(raw, max_depth: @open?.depth else raw.size)
 
   // A quote may be trimmed before its closing fence. A shallower line that touches the code isn't

@@ -1,7 +1,7 @@
 // Gathers lines into paragraphs, and repairs each one as soon as it's complete.
 import ./fences
 import ./mending
-import ./quotes { Line }
+import ./quotes { Line, all_words }
 import ./verbatim
 import ./wrapping
 
@@ -19,6 +19,12 @@ pub fn Filter.new(width: Int) -> Filter {
 // Takes the next line of input, without its LF, and returns the lines that are now ready to print.
 pub fn Filter.add(edit self, raw: [u8]) -> List<Line> {
   line = @reader.parse(raw.strip_suffix("\r") else raw)
+  @add_line(line)
+}
+
+fn Filter.add_line(edit self, take line: Line) -> List<Line> {
+  claim all_words(result) + all_words(@paragraph) == all_words(old @paragraph + [old line])
+
   if line.is_blank() { return @finish_paragraph() + [line] }
   @paragraph.push(line)
   []
@@ -26,8 +32,14 @@ pub fn Filter.add(edit self, raw: [u8]) -> List<Line> {
 
 // Returns the repaired lines of the paragraph so far. Call this at the end of the input.
 pub fn Filter.finish_paragraph(edit self) -> List<Line> {
+  claim all_words(result) == all_words(old @paragraph) and @paragraph.is_empty()
+
   var lines = mending.mend(replace(edit @paragraph, []))
-  for at, is_kept in @finder.find(lines) { lines[at].is_verbatim = is_kept }
+  for at, is_kept in @finder.find(lines) {
+    invariant all_words(lines) == all_words(old @paragraph)
+
+    lines[at].is_verbatim = is_kept
+  }
 
   wrapping.rewrap(lines, @width)
 }

@@ -4,12 +4,16 @@
 // reply adds one. So all the fragments at one depth come from one program and one width, and the
 // shallowest are the most recent. Mending undoes the programs one at a time, latest first.
 import ./clues
-import ./quotes { Line }
+import ./quotes { Line, all_words }
 import ./words
 
 pub fn mend(take paragraph: List<Line>) -> List<Line> {
+  claim all_words(result) == all_words(old paragraph)
+
   var lines = paragraph
   for depth in fragment_depths(lines) {
+    invariant all_words(lines) == all_words(old paragraph)
+
     width = estimate_width(lines, depth)
     lines = quotes.rejoin(lines, find_strays(lines, depth, width))
   }

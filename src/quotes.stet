@@ -1,5 +1,6 @@
 // Splits a line of mail into its quote marks and its text, and writes it back with uniform marks.
 // Text stays as bytes, so that mail in any ASCII-based encoding comes through unharmed.
+import ./splitting
 import ./words
 
 pub data Line {
@@ -7,6 +8,18 @@ pub data Line {
   margin: Size,               // The columns that the marks took up in the input.
   text: List<u8>,             // What follows the marks, including its indentation.
   is_verbatim: Bool = false,  // Whether it keeps its own line breaks and spacing.
+}
+
+// The words of these lines, in order.
+pub spec fn all_words(lines: [Line]) -> [List<u8>] { lines.flat_map(line => line.text.word_list()) }
+
+// Whether the line's text is all of the raw line, apart from leading quote marks and spaces, and
+// its depth is the number of those marks.
+pub spec fn is_parse_of(line: Line, raw: [u8]) -> Bool {
+  line.margin <= raw.size
+    and line.text == raw[line.margin..]
+    and (every at in 0..line.margin { raw[at] is '>' | '|' | ':' | ' ' })
+    and line.depth == raw[..line.margin].count(byte => byte != ' ')
 }
 
 // A `>` that's indented further than this belongs to the text, as in a pasted Python session.
@@ -17,9 +30,17 @@ const marks_and_spaces = ascii_set(">|: ")
 
 // Parses a line that has no line ending. Any marks past `max_depth` are left in its text.
 pub fn parse(raw: [u8], max_depth: Int = Int.max_value()) -> Line {
+  claim is_parse_of(result, raw)
+
   allows_bars = not is_drawing(raw[raw.skip(0, marks_and_spaces)..])
   var depth: Size = 0, margin: Size = 0
   while depth < max_depth and find_mark(raw, margin, allows_bars) is some(at) {
+    invariant margin <= raw.size
+    invariant every before in 0..margin { raw[before] is '>' | '|' | ':' | ' ' }
+    invariant depth == raw[..margin].count(byte => byte != ' ')
+
+    prove raw[margin..at].count(byte => byte != ' ') == 0
+    prove raw[..at + 1] == raw[..margin] + raw[margin..at] + [raw[at]]
     depth += 1
     margin = at + 1
   }
@@ -62,8 +83,12 @@ pub fn Line.columns_with(self, next: Line) -> Int {
 
 // Appends each line that's flagged to the line above it.
 pub fn rejoin(lines: [Line], joins_above: [Bool]) -> List<Line> {
+  claim all_words(result) == all_words(lines)
+
   var joined = List<Line>()
   for at, line in lines {
+    invariant all_words(joined) == all_words(lines[..at])
+
     if joins_above[at] { joined[joined.size - 1].append(line.text) } else { joined.push(line) }
   }
 
@@ -71,7 +96,13 @@ pub fn rejoin(lines: [Line], joins_above: [Bool]) -> List<Line> {
 }
 
 // Adds more words to the line, after a single space.
-fn Line.append(edit self, more: [u8]) {
+pub fn Line.append(edit self, more: [u8]) {
+  claim @text.word_list() == (old @text).word_list() + more.word_list()
+  claim @depth == old @depth and @is_verbatim == old @is_verbatim
+
+  proof splitting.trimming_keeps_words(@text, 0, @text.trim_end().size)
+  proof splitting.trimming_keeps_words(more, more.size - more.trim_start().size, more.size)
+  proof splitting.space_separates_words(@text[..@text.trim_end().size], more.trim_start())
   @text.truncate(@text.trim_end().size)
   @text.push(' ')
   @text.extend(more.trim_start())
@@ -84,6 +115,9 @@ pub fn Line.uniform_margin(self) -> Int {
 
 // Returns the line with one `>` for each level of quoting, and no line ending.
 pub fn Line.render(self) -> List<u8> {
+  claim result.size >= @depth and every at in 0..@depth { result[at] == '>' }
+  claim result[@depth..] == if @depth == 0 or @text.is_empty() { @text } else { [' '] + @text }
+
   var output = List.filled(@depth, u8('>'))
   if @depth > 0 and not @text.is_empty() { output.push(' ') }
   output.extend(@text)

@@ -1,5 +1,6 @@
 // Rewraps prose to a width, and keeps the line breaks that its author meant.
-import ./quotes { Line }
+import ./quotes { Line, all_words }
+import ./splitting
 import ./words
 
 // No author's editor is taken to wrap at more than this.
@@ -12,8 +13,13 @@ const unwrapped_line = 100
 const short_line = 50
 
 pub fn rewrap(lines: [Line], width: Int) -> List<Line> {
+  claim all_words(result) == all_words(lines)
+
+  joined = quotes.rejoin(lines, find_continuations(lines))
   var output = List<Line>()
-  for line in quotes.rejoin(lines, find_continuations(lines)) {
+  for at, line in joined {
+    invariant all_words(output) == all_words(joined[..at])
+
     // If the marks alone fill the width, then no wrapping could make the line fit.
     if line.is_verbatim or line.uniform_margin() >= width {
       output.push(line)
@@ -71,24 +77,24 @@ fn is_soft_break(above: Line, line: Line, shape: Shape, is_mid_paragraph: Bool) 
 
 // Breaks a line into as few lines as fit the width.
 fn fill(line: Line, width: Int) -> List<Line> {
+  claim all_words(result) == line.text.word_list()
+
   all = line.text.words().list()
-  var output = List<Line>(), current = Line { ..line, text: [] }, used = line.uniform_margin()
+  var output = List<Line>(), used = 0
   for at, word in all {
-    if at > 0 and can_start_line(word) and used + 1 + unbreakable_columns(all[at..]) > width {
-      output.push(replace(edit current, Line { depth: line.depth, margin: line.margin, text: [] }))
-      used = line.uniform_margin()
-    }
+    invariant all_words(output) == all[..at]
 
-    if not current.text.is_empty() {
-      current.text.push(' ')
-      used += 1
+    proof splitting.word_is_one_word(word)
+    if at == 0 or (can_start_line(word) and used + 1 + unbreakable_columns(all[at..]) > width) {
+      output.push(Line { depth: line.depth, margin: line.margin, text: word })
+      used = line.uniform_margin() + words.columns(word)
+    } else {
+      output[output.size - 1].append(word)
+      used += 1 + words.columns(word)
     }
-
-    current.text.extend(word)
-    used += words.columns(word)
   }
 
-  output + [current]
+  output
 }
 
 // At the start of a line, other words could pass for a quote mark, a list item, a fence or the
