@@ -1,7 +1,7 @@
 // Gathers lines into paragraphs, and repairs each one as soon as it's complete.
 import ./fences
 import ./mending
-import ./quotes { Line, all_words }
+import ./quotes { Line, all_words, speech }
 import ./verbatim
 import ./wrapping
 
@@ -25,6 +25,9 @@ pub fn Filter.add(edit self, raw: [u8]) -> List<Line> {
 fn Filter.add_line(edit self, take line: Line) -> List<Line> {
   claim all_words(result) + all_words(@paragraph) == all_words(old @paragraph + [old line])
 
+  // A blank line cuts the paragraph off from whatever comes next.
+  claim if (old line).is_blank() { @paragraph.is_empty() }
+
   if line.is_blank() { return @finish_paragraph() + [line] }
   @paragraph.push(line)
   []
@@ -34,9 +37,15 @@ fn Filter.add_line(edit self, take line: Line) -> List<Line> {
 pub fn Filter.finish_paragraph(edit self) -> List<Line> {
   claim all_words(result) == all_words(old @paragraph) and @paragraph.is_empty()
 
+  // An answer that's set off by blank lines stays with its speaker.
+  claim if mending.has_one_speaker(old @paragraph) { speech(result) == speech(old @paragraph) }
+
   var lines = mending.mend(replace(edit @paragraph, []))
+  spec mended = lines
   for at, is_kept in @finder.find(lines) {
     invariant all_words(lines) == all_words(old @paragraph)
+
+    invariant speech(lines) == speech(mended)
 
     lines[at].is_verbatim = is_kept
   }

@@ -4,34 +4,59 @@
 // reply adds one. So all the fragments at one depth come from one program and one width, and the
 // shallowest are the most recent. Mending undoes the programs one at a time, latest first.
 import ./clues
-import ./quotes { Line, all_words }
+import ./quotes { Line, all_words, joined_speech, speech }
 import ./words
+
+pub spec fn has_one_speaker(lines: [Line]) -> Bool {
+  every line in lines { line.depth == lines[0].depth }
+}
 
 pub fn mend(take paragraph: List<Line>) -> List<Line> {
   claim all_words(result) == all_words(old paragraph)
+  claim if has_one_speaker(old paragraph) { speech(result) == speech(old paragraph) }
 
   var lines = paragraph
   for depth in fragment_depths(lines) {
     invariant all_words(lines) == all_words(old paragraph)
 
-    width = estimate_width(lines, depth)
-    lines = quotes.rejoin(lines, find_strays(lines, depth, width))
+    lines = undo_breaks(lines, depth)
   }
 
   lines
 }
 
+// Undoes the breaks of the program that left its fragments at this depth.
+fn undo_breaks(lines: [Line], depth: Size) -> List<Line> {
+  claim all_words(result) == all_words(lines)
+
+  // Only the strays change speaker.
+  claim speech(result)
+    == joined_speech(lines, find_strays(lines, depth, estimate_width(lines, depth)), lines.size)
+
+  quotes.rejoin(lines, find_strays(lines, depth, estimate_width(lines, depth)))
+}
+
 // Returns the depths at which there could be fragments, from shallowest to deepest.
 fn fragment_depths(lines: [Line]) -> List<Size> {
-  var depths = Set.of(lines.map(line => line.depth)).keys().sorted()
-  _ = depths.pop()
-  depths
+  claim if has_one_speaker(lines) { result.is_empty() }
+
+  deepest = lines.map(line => line.depth).max() else return []
+  var depths = Set<Size>()
+  for line in lines {
+    if line.depth < deepest { depths.add(line.depth) }
+  }
+
+  depths.keys().sorted()
 }
 
 // Estimates the width of the program that left fragments at this depth. Every deeper line got past
 // that program, so the width is at least that of the widest. A line of one word shows nothing,
 // since it has nowhere to break.
 fn estimate_width(lines: [Line], depth: Size) -> Int {
+  claim every line in lines {
+    if line.depth > depth and words.has_several(line.text) { line.columns() <= result }
+  }
+
   var width = 0
   for line in lines {
     if line.depth > depth and words.has_several(line.text) { width = max(width, line.columns()) }
@@ -47,6 +72,22 @@ fn overflows(lines: [Line], at: Int, depth: Size, width: Int) -> Bool {
 
 // Says, for each line, whether it's a fragment at this depth of the line above it.
 fn find_strays(lines: [Line], depth: Size, width: Int) -> List<Bool> {
+  claim result.size == lines.size
+
+  // A stray's first word, after a space, would have taken the line above it past the width.
+  claim every at in 0..lines.size {
+    if result[at] {
+      at > 0 and lines[at - 1].columns() + 1 + words.columns(words.first(lines[at].text)) > width
+    }
+  }
+
+  // It comes after a deeper line, or after another stray.
+  claim every at in 1..lines.size {
+    if result[at] {
+      lines[at].depth == depth and (lines[at - 1].depth > depth or result[at - 1])
+    }
+  }
+
   var suspects = List<Int>()
   for at in 1..lines.size {
     if lines[at - 1].depth > depth and overflows(lines, at, depth, width) { suspects.push(at) }

@@ -13,6 +13,37 @@ pub data Line {
 // The words of these lines, in order.
 pub spec fn all_words(lines: [Line]) -> [List<u8>] { lines.flat_map(line => line.text.word_list()) }
 
+// The words of a text, each with the depth of its speaker.
+pub spec fn said_by(depth: Int, text: [u8]) -> [(Int, List<u8>)] {
+  text.word_list().map(word => (depth, word))
+}
+
+// Who says each word of these lines.
+pub spec fn speech(lines: [Line]) -> [(Int, List<u8>)] {
+  lines.flat_map(line => said_by(line.depth, line.text))
+}
+
+// The depth of the nearest line, at or above this position, that doesn't join the one above it.
+pub spec fn joined_depth(lines: [Line], joins_above: [Bool], at: Int) -> Int {
+  require 0 <= at < lines.size, joins_above.size == lines.size
+
+  if at > 0 and joins_above[at] {
+    joined_depth(lines, joins_above, at - 1)
+  } else {
+    lines[at].depth
+  }
+}
+
+// Who says each word of the first `count` lines, once the flagged ones have joined those above.
+pub spec fn joined_speech(lines: [Line], joins_above: [Bool], count: Int) -> [(Int, List<u8>)] {
+  require 0 <= count <= lines.size, joins_above.size == lines.size
+
+  if count == 0 { return [] }
+  last = count - 1
+  joined_speech(lines, joins_above, last)
+    + said_by(joined_depth(lines, joins_above, last), lines[last].text)
+}
+
 // Whether the line's text is all of the raw line, apart from leading quote marks and spaces, and
 // its depth is the number of those marks.
 pub spec fn is_parse_of(line: Line, raw: [u8]) -> Bool {
@@ -83,11 +114,16 @@ pub fn Line.columns_with(self, next: Line) -> Int {
 
 // Appends each line that's flagged to the line above it.
 pub fn rejoin(lines: [Line], joins_above: [Bool]) -> List<Line> {
+  require joins_above.size == lines.size
   claim all_words(result) == all_words(lines)
+  claim speech(result) == joined_speech(lines, joins_above, lines.size)
 
   var joined = List<Line>()
   for at, line in lines {
     invariant all_words(joined) == all_words(lines[..at])
+    invariant (at == 0) == joined.is_empty()
+    invariant at == 0 or joined[joined.size - 1].depth == joined_depth(lines, joins_above, at - 1)
+    invariant speech(joined) == joined_speech(lines, joins_above, at)
 
     if joins_above[at] { joined[joined.size - 1].append(line.text) } else { joined.push(line) }
   }
@@ -98,6 +134,7 @@ pub fn rejoin(lines: [Line], joins_above: [Bool]) -> List<Line> {
 // Adds more words to the line, after a single space.
 pub fn Line.append(edit self, more: [u8]) {
   claim @text.word_list() == (old @text).word_list() + more.word_list()
+  claim said_by(@depth, @text) == said_by(@depth, old @text) + said_by(@depth, more)
   claim @depth == old @depth and @is_verbatim == old @is_verbatim
 
   proof splitting.trimming_keeps_words(@text, 0, @text.trim_end().size)
@@ -122,4 +159,23 @@ pub fn Line.render(self) -> List<u8> {
   if @depth > 0 and not @text.is_empty() { output.push(' ') }
   output.extend(@text)
   output
+}
+
+pub proof fn joining_within_speakers(lines: [Line], joins_above: [Bool], count: Int) {
+  require 0 <= count <= lines.size, joins_above.size == lines.size
+  require every at in 1..lines.size {
+    if joins_above[at] { lines[at].depth == lines[at - 1].depth }
+  }
+
+  claim count == 0 or joined_depth(lines, joins_above, count - 1) == lines[count - 1].depth
+  claim joined_speech(lines, joins_above, count) == speech(lines[..count])
+
+  if count > 0 { joining_within_speakers(lines, joins_above, count - 1) }
+}
+
+pub proof fn speech_of_one_speaker(lines: [Line], depth: Int) {
+  require every line in lines { line.depth == depth }
+  claim speech(lines) == all_words(lines).map(word => (depth, word))
+
+  if lines.size > 0 { speech_of_one_speaker(lines[..lines.size - 1], depth) }
 }

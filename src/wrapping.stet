@@ -1,5 +1,5 @@
 // Rewraps prose to a width, and keeps the line breaks that its author meant.
-import ./quotes { Line, all_words }
+import ./quotes { Line, all_words, said_by, speech }
 import ./splitting
 import ./words
 
@@ -14,11 +14,15 @@ const short_line = 50
 
 pub fn rewrap(lines: [Line], width: Int) -> List<Line> {
   claim all_words(result) == all_words(lines)
+  claim speech(result) == speech(lines)
 
-  joined = quotes.rejoin(lines, find_continuations(lines))
+  continues = find_continuations(lines)
+  joined = quotes.rejoin(lines, continues)
+  proof quotes.joining_within_speakers(lines, continues, lines.size)
   var output = List<Line>()
   for at, line in joined {
     invariant all_words(output) == all_words(joined[..at])
+    invariant speech(output) == speech(joined[..at])
 
     // If the marks alone fill the width, then no wrapping could make the line fit.
     if line.is_verbatim or line.uniform_margin() >= width {
@@ -36,6 +40,16 @@ type Shape { widest: Int, has_sentences: Bool }
 
 // Says, for each line, whether it's prose that carries on from the same speaker's line above.
 fn find_continuations(lines: [Line]) -> List<Bool> {
+  claim result.size == lines.size
+  claim every at in 0..lines.size {
+    if result[at] {
+      at > 0
+        and lines[at].depth == lines[at - 1].depth
+        and not lines[at].is_verbatim
+        and not lines[at - 1].is_verbatim
+    }
+  }
+
   shape = Shape {
     widest: min(lines.map(line => line.columns()).max() else 0, widest_wrapped_line),
     has_sentences: lines.any(line => line.text.words().any(word => words.ends_sentence(word))),
@@ -78,11 +92,14 @@ fn is_soft_break(above: Line, line: Line, shape: Shape, is_mid_paragraph: Bool) 
 // Breaks a line into as few lines as fit the width.
 fn fill(line: Line, width: Int) -> List<Line> {
   claim all_words(result) == line.text.word_list()
+  claim speech(result) == said_by(line.depth, line.text)
+  claim every piece in result { piece.depth == line.depth and not piece.is_verbatim }
 
   all = line.text.words().list()
   var output = List<Line>(), used = 0
   for at, word in all {
     invariant all_words(output) == all[..at]
+    invariant every piece in output { piece.depth == line.depth and not piece.is_verbatim }
 
     proof splitting.word_is_one_word(word)
     if at == 0 or (can_start_line(word) and used + 1 + unbreakable_columns(all[at..]) > width) {
@@ -94,6 +111,7 @@ fn fill(line: Line, width: Int) -> List<Line> {
     }
   }
 
+  proof quotes.speech_of_one_speaker(output, line.depth)
   output
 }
 
