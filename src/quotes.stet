@@ -13,6 +13,16 @@ pub data Line {
 // The words of these lines, in order.
 pub spec fn all_words(lines: [Line]) -> [List<u8>] { lines.flat_map(line => line.text.word_list()) }
 
+pub spec fn verbatim_lines(lines: [Line]) -> [Line] { lines.filter(line => line.is_verbatim) }
+
+pub spec fn joins_only_prose(lines: [Line], joins_above: [Bool]) -> Bool {
+  require joins_above.size == lines.size
+
+  every at in 1..lines.size {
+    if joins_above[at] { not lines[at - 1].is_verbatim and not lines[at].is_verbatim }
+  }
+}
+
 // The words of a text, each with the depth of its speaker.
 pub spec fn said_by(depth: Int, text: [u8]) -> [(Int, List<u8>)] {
   text.word_list().map(word => (depth, word))
@@ -117,6 +127,7 @@ pub fn rejoin(lines: [Line], joins_above: [Bool]) -> List<Line> {
   require joins_above.size == lines.size
   claim all_words(result) == all_words(lines)
   claim speech(result) == joined_speech(lines, joins_above, lines.size)
+  claim if joins_only_prose(lines, joins_above) { verbatim_lines(result) == verbatim_lines(lines) }
 
   var joined = List<Line>()
   for at, line in lines {
@@ -124,6 +135,10 @@ pub fn rejoin(lines: [Line], joins_above: [Bool]) -> List<Line> {
     invariant (at == 0) == joined.is_empty()
     invariant at == 0 or joined[joined.size - 1].depth == joined_depth(lines, joins_above, at - 1)
     invariant speech(joined) == joined_speech(lines, joins_above, at)
+    invariant if joins_only_prose(lines, joins_above) {
+      verbatim_lines(joined) == verbatim_lines(lines[..at])
+        and (at == 0 or joined[joined.size - 1].is_verbatim == lines[at - 1].is_verbatim)
+    }
 
     if joins_above[at] { joined[joined.size - 1].append(line.text) } else { joined.push(line) }
   }

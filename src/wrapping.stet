@@ -1,5 +1,5 @@
 // Rewraps prose to a width, and keeps the line breaks that its author meant.
-import ./quotes { Line, all_words, said_by, speech }
+import ./quotes { Line, all_words, said_by, speech, verbatim_lines }
 import ./splitting
 import ./words
 
@@ -15,6 +15,7 @@ const short_line = 50
 pub fn rewrap(lines: [Line], width: Int) -> List<Line> {
   claim all_words(result) == all_words(lines)
   claim speech(result) == speech(lines)
+  claim verbatim_lines(result) == verbatim_lines(lines)
 
   continues = find_continuations(lines)
   joined = quotes.rejoin(lines, continues)
@@ -23,6 +24,7 @@ pub fn rewrap(lines: [Line], width: Int) -> List<Line> {
   for at, line in joined {
     invariant all_words(output) == all_words(joined[..at])
     invariant speech(output) == speech(joined[..at])
+    invariant verbatim_lines(output) == verbatim_lines(joined[..at])
 
     // If the marks alone fill the width, then no wrapping could make the line fit.
     if line.is_verbatim or line.uniform_margin() >= width {
