@@ -41,14 +41,7 @@ pub fn Filter.finish_paragraph(edit self) -> List<Line> {
   claim if mending.has_one_speaker(old @paragraph) { speech(result) == speech(old @paragraph) }
 
   var lines = mending.mend(replace(edit @paragraph, []))
-  spec mended = lines
-  for at, is_kept in @finder.find(lines) {
-    invariant all_words(lines) == all_words(old @paragraph)
-
-    invariant speech(lines) == speech(mended)
-
-    lines[at].is_verbatim = is_kept
-  }
+  for at, is_kept in @finder.find(lines) { lines[at].is_verbatim = is_kept }
 
   wrapping.rewrap(lines, @width)
 }

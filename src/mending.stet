@@ -16,11 +16,7 @@ pub fn mend(take paragraph: List<Line>) -> List<Line> {
   claim if has_one_speaker(old paragraph) { speech(result) == speech(old paragraph) }
 
   var lines = paragraph
-  for depth in fragment_depths(lines) {
-    invariant all_words(lines) == all_words(old paragraph)
-
-    lines = undo_breaks(lines, depth)
-  }
+  for depth in fragment_depths(lines) { lines = undo_breaks(lines, depth) }
 
   lines
 }

@@ -76,12 +76,9 @@ pub fn parse(raw: [u8], max_depth: Int = Int.max_value()) -> Line {
   allows_bars = not is_drawing(raw[raw.skip(0, marks_and_spaces)..])
   var depth: Size = 0, margin: Size = 0
   while depth < max_depth and find_mark(raw, margin, allows_bars) is some(at) {
-    invariant margin <= raw.size
     invariant every before in 0..margin { raw[before] is '>' | '|' | ':' | ' ' }
     invariant depth == raw[..margin].count(byte => byte != ' ')
 
-    prove raw[margin..at].count(byte => byte != ' ') == 0
-    prove raw[..at + 1] == raw[..margin] + raw[margin..at] + [raw[at]]
     depth += 1
     margin = at + 1
   }
@@ -152,9 +149,9 @@ pub fn Line.append(edit self, more: [u8]) {
   claim said_by(@depth, @text) == said_by(@depth, old @text) + said_by(@depth, more)
   claim @depth == old @depth and @is_verbatim == old @is_verbatim
 
+  // Trimming either side of the seam loses no word.
   proof splitting.trimming_keeps_words(@text, 0, @text.trim_end().size)
   proof splitting.trimming_keeps_words(more, more.size - more.trim_start().size, more.size)
-  proof splitting.space_separates_words(@text[..@text.trim_end().size], more.trim_start())
   @text.truncate(@text.trim_end().size)
   @text.push(' ')
   @text.extend(more.trim_start())
