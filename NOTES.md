@@ -33,5 +33,5 @@
 - Any line that's indented by two spaces or a tab counts as code. A fence that's never closed lasts
   until a shallower speaker takes over after a blank line.
 - `|` and `:` are quote marks only before a space or `>`, and not in a table row. Outside a fence, an
-  unindented `>>>` prompt is read as three quote marks.
+  unindented `>>>` prompt is read as three quote marks, and a mailbox file's `>From` as one.
 - Every line ends as the input's first line does, with LF or CR LF. A byte-order mark is dropped.
