@@ -22,6 +22,9 @@
   Nothing is mended below 30 columns, and at 60 or less it takes two signs that a sentence runs on.
 - A line that wouldn't have fit still stays if it reads as an answer: a new sentence after a finished
   one, an interruption, or an English stock reply such as "yes" or "thanks".
+- A line that looks like a list, code or a signature is no sign of damage. It's taken for a stray
+  only if other lines show the damage, and the quote carries on in lower case straight below it.
+  Under quoted code, a lone line of code can be a stray like any other. A fence never is.
 - Overflow that takes several lines is returned up to the first line that ends a sentence.
 - Rewrapping keeps a break that the author seems to have meant, such as after a greeting or a short
   sentence. It leaves one space between words, and never splits one.

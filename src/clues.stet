@@ -64,6 +64,13 @@ pub fn continues_fragment(fragment: Line, line: Line) -> Bool {
     and (words.has_several(fragment.text) or words.opening(line.text) is :lower_case)
 }
 
+// Whether a deeper line takes up a sentence, in lower case, straight below this position.
+pub fn is_inside_sentence(lines: [Line], at: Int) -> Bool {
+  lines.get(at + 1) is some(below)
+    and below.depth > lines[at].depth
+    and words.opening(below.text) is :lower_case
+}
+
 fn reading(lines: [Line], at: Int, width: Int) -> Reading {
   above = lines[at - 1]
   line = lines[at]
@@ -73,7 +80,7 @@ fn reading(lines: [Line], at: Int, width: Int) -> Reading {
   is_cut_off = words.is_unfinished(above.text)
   is_unfinished = words.is_unfinished(line.text)
   resumes = lines.get(at + 1) is some(below) and below.depth > line.depth
-  resumes_mid_sentence = resumes and words.opening(lines[at + 1].text) is :lower_case
+  resumes_mid_sentence = is_inside_sentence(lines, at)
 
   // These are the two signs: the quote's sentence runs into the line, and it runs out again.
   runs_in = (is_cut_off and completes_phrase(above, line)) or introduces_link(above, line)

@@ -11,7 +11,7 @@ const vocabulary: List<Text> = [
 ]
 
 // Fills lines with words, after a margin that only the first line gets unless `repeats` is set.
-fn fold(margin: Str, text: Str, width: Int, repeats: Bool) -> List<Text> {
+pub fn fold(margin: Str, text: Str, width: Int, repeats: Bool) -> List<Text> {
   var lines = List<Text>(), line: Text = margin, separator = ""
   for word in text.words() {
     if separator == " " and line.size + 1 + word.size > width {
@@ -76,7 +76,7 @@ fn mail_of(lines: [(Depth, List<Piece>)], start: Str) -> Text {
 }
 
 // Returns each word with the number of `>` marks in front of its line.
-fn spoken_words(mail: Str) -> List<(Int, Text)> {
+pub fn spoken_words(mail: Str) -> List<(Int, Text)> {
   var spoken = List<(Int, Text)>()
   for line in mail.lines() {
     text = line.trim_start_chars(ascii_set("> "))

@@ -5,6 +5,7 @@
 // shallowest are the most recent. Mending undoes the programs one at a time, latest first.
 import ./clues
 import ./quotes { Line, all_words, joined_speech, speech }
+import ./verbatim
 import ./words
 
 pub spec fn has_one_speaker(lines: [Line]) -> Bool {
@@ -66,6 +67,13 @@ fn overflows(lines: [Line], at: Int, depth: Size, width: Int) -> Bool {
   at > 0 and lines[at].depth == depth and lines[at - 1].columns_with(lines[at]) > width
 }
 
+// Whether the line at this position is its own speaker's list, code or signature. A stray such as
+// `b) too short` only looks like one, and the quote's sentence carries on below it.
+fn keeps_its_break(lines: [Line], at: Int) -> Bool {
+  lines[at].is_verbatim
+    or (not clues.is_inside_sentence(lines, at) and verbatim.looks_kept(lines, at))
+}
+
 // Says, for each line, whether it's a fragment at this depth of the line above it.
 fn find_strays(lines: [Line], depth: Size, width: Int) -> List<Bool> {
   claim result.size == lines.size
@@ -86,18 +94,23 @@ fn find_strays(lines: [Line], depth: Size, width: Int) -> List<Bool> {
 
   var suspects = List<Int>()
   for at in 1..lines.size {
-    if lines[at - 1].depth > depth and overflows(lines, at, depth, width) { suspects.push(at) }
+    if lines[at - 1].depth <= depth or not overflows(lines, at, depth, width) { continue }
+
+    // A line that looks like a list, code or a signature is no evidence of damage.
+    if not verbatim.looks_kept(lines, at) { suspects.push(at) }
   }
 
   var is_stray = List.filled(lines.size, false)
   damage = clues.find_damage(lines, suspects, width) else return is_stray
   for at in 1..lines.size {
     if not overflows(lines, at, depth, width) { continue }
-    is_stray[at] = if lines[at - 1].depth > depth {
+    is_fragment = if lines[at - 1].depth > depth {
       damage.includes(lines, at)
     } else {
       is_stray[at - 1] and clues.continues_fragment(lines[at - 1], lines[at])
     }
+
+    is_stray[at] = is_fragment and not keeps_its_break(lines, at)
   }
 
   is_stray

@@ -119,3 +119,22 @@ test "a capital means nothing when everything is in capitals" {
   expect mended("{above}\nGREEN.") == "{above} GREEN."
   expect is_left_alone("{above}\nStop shouting.")
 }
+
+test "a stray that looks like a list item returns if the sentence carries on below it" {
+  damaged = "{cut_off}\npainted\n{cut_off}\na) green"
+  expect mended("{damaged}\n> or b) blue.")
+    == "{cut_off} painted\n{cut_off} a) green\n> or b) blue."
+  expect mended(damaged) == "{cut_off} painted\n{cut_off}\na) green"
+}
+
+test "a list isn't taken for more of a long fragment" {
+  full = "painted green, although several members would have preferred one of"
+  list = "a) the old blue\nb) the new red"
+  expect mended("{cut_off}\n{full}\n{list}") == "{cut_off} {full}\n{list}"
+}
+
+test "quoted code gets back the end of a statement" {
+  code = "> buffer = allocate(committee->members, committee->count * 2, bridge,"
+  after = each("", "\n> }", "\nThat leaks.")
+  expect mended("{code}\ncolour);{after}") == "{code} colour);{after}"
+}

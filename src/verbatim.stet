@@ -1,5 +1,6 @@
-// Finds the lines that keep their own line breaks. It runs after mending, so that a stray in the
-// middle of a list or a signature doesn't look like a change of speaker.
+// Finds the lines that keep their own line breaks. They're marked after mending, so that a stray in
+// the middle of a list or a signature doesn't look like a change of speaker. Mending only asks
+// about the lines that it could take.
 import ./code
 import ./quotes { Line }
 import ./words
@@ -56,6 +57,32 @@ pub fn Finder.find(edit self, paragraph: [Line]) -> List<Bool> {
   }
 
   is_kept
+}
+
+// Whether the line at this position looks like its own speaker's list, code or signature, and not
+// like the end of the line above it.
+pub fn looks_kept(lines: [Line], at: Int) -> Bool {
+  above = lines[at - 1]
+  line = lines[at]
+  if section_begun_by(line.text) is not none { return true }
+
+  // What overflows from a line of code looks like code too.
+  if code.is_code_line(line.text) and not is_code(above) { return true }
+  above.depth != line.depth and begins_with_kept_lines(lines[at..])
+}
+
+fn is_code(line: Line) -> Bool {
+  line.is_verbatim or code.is_code_line(line.text) or code.is_code_run([line])
+}
+
+// Whether the first speaker has two lines or more, and the first two are kept.
+fn begins_with_kept_lines(lines: [Line]) -> Bool {
+  count = lines.find_where(line => line.depth != lines[0].depth) else lines.size
+  if count < 2 { return false }
+
+  var finder = Finder.new()
+  is_kept = finder.find(lines[..count])
+  is_kept[0] and is_kept[1]
 }
 
 // Losing the space in front of a word such as `|` would turn it into a quote mark.
