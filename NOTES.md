@@ -21,7 +21,10 @@
 - A paragraph's estimated width is that of its widest deeper line, leaving out lines of one word.
   Nothing is mended below 30 columns, and at 60 or less it takes two signs that a sentence runs on.
 - A line that wouldn't have fit still stays if it reads as an answer: a new sentence after a finished
-  one, an interruption, or an English stock reply such as "yes" or "thanks".
+  one, an interruption, a question that begins with a capital, or an English stock reply such as
+  "yes" or "thanks".
+- A line that begins with a capital moves only if other lines show the damage, the quote's sentence
+  carries on below it, everything is in capitals, or it's a day or a month after a word like "on".
 - A line that looks like a list, code or a signature is no sign of damage. It's taken for a stray
   only if other lines show the damage, and the quote carries on in lower case straight below it.
   Under quoted code, a lone line of code can be a stray like any other. A fence never is.

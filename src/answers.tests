@@ -76,3 +76,53 @@ test "each list, code and signature stays in a damaged paragraph" {
   kept = each(Kept.all)
   expect filtered("{cut_off}\nboth of\n{cut_off}\n{kept.text}", 76).ends_with(" for\n{kept.text}")
 }
+
+// Answers are built from these, so that most of them are a word or two.
+const openings: List<Text> = [
+  "Why", "Not", "Which", "Nonsense", "Good", "I", "Ann", "May we", "Émile", "\"Green\"",
+]
+
+data Wording { opening: u8, choices: List<u8> }
+
+fn Wording.text(self) -> Text {
+  rest = @choices.map(choice => " {vocabulary[Int(choice) % (vocabulary.size - 1)]}").join("")
+  "{openings[Int(@opening) % openings.size]}{rest}"
+}
+
+fn expect_same_speakers(mail: Str) { expect spoken_words(filtered(mail)) == spoken_words(mail) }
+
+test "a sentence in reply stays with its speaker, wherever it cuts into the quote" (
+  exchange: Exchange,
+  wording: Wording,
+) {
+  sentence = "{wording.text()}{each(".", "?", "!")}"
+  expect_same_speakers(exchange.mail(fold("", sentence, exchange.width, false).join("\n")))
+}
+
+// If the quote carried on below it, this would be just what a stray name looks like.
+test "an answer with a capital and no full stop stays below a trimmed quote" (
+  exchange: Exchange,
+  wording: Wording,
+) {
+  expect_same_speakers(Exchange { ..exchange, is_trimmed: true }.mail(wording.text()))
+}
+
+test "an answer in lower case stays below a finished sentence" (
+  exchange: Exchange,
+  wording: Wording,
+) {
+  whole = exchange.mail("").trim_end_chars(ascii_set(",.\n")) + each(".", "?", "!", ".\"")
+  answer = exchange.quoted(wording.text().lower_ascii())
+  expect_same_speakers("{whole}\n{answer}{each("", exchange.mail(""))}")
+}
+
+test "a stock answer stays below a trimmed quote, even in lower case" (exchange: Exchange) {
+  answer = each("yes", "no.", "ok!", "thanks", "will do", "+1")
+  expect_same_speakers(Exchange { ..exchange, is_trimmed: true }.mail(answer))
+}
+
+test "a short answer isn't taken for the name that a phrase was waiting for" {
+  quote = "> The committee met on Tuesday and agreed that we would not repaint the"
+  answer = each("Why not?", "Which?", "Nonsense.", "Good idea.", "Hi Ann,", "May I?")
+  expect filtered("{quote}\n{answer}") == "{quote}\n{answer}"
+}

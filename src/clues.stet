@@ -15,10 +15,17 @@ const stock_answers: List<Text> = [
   "thank you", "will do", "me too", "ack", "nak", "lgtm", "+1", "-1",
 ]
 
-// English sentences seldom end with these, so a name may follow one.
+// English sentences seldom end with these, so a date may follow one.
 const leading_words: List<Text> = [
   "a", "an", "the", "this", "my", "our", "your", "and", "or", "at", "by", "for", "from", "in", "of",
   "on", "to", "until", "with",
+]
+
+// Any other word that has a capital could just as well begin an answer, as `Nonsense.` does.
+const days_and_months: List<Text> = [
+  "Monday", "Tuesday", "Wednesday", "Thursday", "Friday", "Saturday", "Sunday", "January",
+  "February", "March", "April", "May", "June", "July", "August", "September", "October",
+  "November", "December",
 ]
 
 // What the wording says about a line whose first word wouldn't have fit on the quote above it.
@@ -99,6 +106,9 @@ fn reading(lines: [Line], at: Int, width: Int) -> Reading {
   // Lines that the author wrapped lose only a few words, and lose them all down the paragraph.
   if is_long(line, width) and follows_unbroken_line(lines, at - 1) { return :answer }
   if signs > 0 { return :fragment(signs) }
+
+  // A question is the likeliest thing to find below a sentence that has been cut short.
+  if opening is :capital and line.text.trim_end().ends_with("?") { return :answer }
   if is_cut_off or (is_unfinished and resumes) { :doubtful } else { :answer }
 }
 
@@ -110,15 +120,15 @@ fn could_be_overflow(above: Line, line: Line) -> Bool {
     and (line.columns() <= above.columns_with(line) or not words.has_several(line.text))
 }
 
-// A capital usually begins a new sentence, but not in a name or when everything is in capitals.
+// A capital usually begins a new sentence, but not in a date or when everything is in capitals.
 fn completes_phrase(above: Line, line: Line) -> Bool {
   if words.opening(line.text) is :lower_case { return true }
   if is_in_capitals(above.text) and is_in_capitals(line.text) { return true }
 
-  last = above.text.words().last() else return false
-  line.text.words().count() <= 2
+  bare = line.text.trim().trim_end_chars(ascii_set(".,?!"))
+  days_and_months.any(name => bare == name.bytes)
+    and above.text.words().last() is some(last)
     and leading_words.any(word => last == word.bytes)
-    and not is_stock_answer(line.text)
 }
 
 fn is_in_capitals(text: [u8]) -> Bool {

@@ -108,7 +108,7 @@ test "a paragraph that was sent as one line gets all of its overflow back" {
     == "{cut_off} {full} Oxford blue.\nSo would I."
 }
 
-test "a name completes a phrase that can't end without it" {
+test "a date completes a phrase that can't end without it" {
   above = "> The committee agreed that the new bridge should be painted green on"
   expect mended("{above}\nTuesday.") == "{above} Tuesday."
   expect is_left_alone("{above}\n{each("Agreed.", "That is not so.")}")
@@ -137,4 +137,16 @@ test "quoted code gets back the end of a statement" {
   code = "> buffer = allocate(committee->members, committee->count * 2, bridge,"
   after = each("", "\n> }", "\nThat leaks.")
   expect mended("{code}\ncolour);{after}") == "{code} colour);{after}"
+}
+
+test "a question stays even in a damaged paragraph" {
+  answer = each("Why not?", "Really?")
+  expect mended("{cut_off}\npainted green\n{cut_off}\n{answer}")
+    == "{cut_off} painted green\n{cut_off}\n{answer}"
+}
+
+test "another name after a phrase returns only if others show the damage" {
+  above = "> The committee agreed that the new bridge should be painted green by"
+  expect is_left_alone("{above}\nAcme.")
+  expect mended("{cut_off}\npainted\n{above}\nAcme.") == "{cut_off} painted\n{above} Acme."
 }
