@@ -16,6 +16,7 @@
 3. A short answer that's set off by blank lines stays mine.
 4. Rewrapping never hands a word to another speaker.
 5. Lists, pasted code and signatures keep their own line breaks.
+6. A printed line, read back as mail, has the speaker and the words that it was printed for.
 
 ## Other rules
 - A paragraph's estimated width is that of its widest deeper line, leaving out lines of one word.
@@ -36,8 +37,9 @@
 - A list, or a sign-off such as "Regards,", keeps its breaks to the end of its paragraph. A `--`
   signature keeps them until the speaker changes. Kept lines still get their strays back, and may
   then be wider than the width.
+- A line that begins with three backticks or tildes is never rewrapped, and gets no strays back.
 - Any line that's indented by two spaces or a tab counts as code. A fence that's never closed lasts
   until a shallower speaker takes over after a blank line.
-- `|` and `:` are quote marks only before a space or `>`, and not in a table row. Outside a fence, an
+- `|` and `:` are quote marks only before a space, `>` or the end of the line, and not in a table row. Outside a fence, an
   unindented `>>>` prompt is read as three quote marks, and a mailbox file's `>From` as one.
 - Every line ends as the input's first line does, with LF or CR LF. A byte-order mark is dropped.

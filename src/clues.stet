@@ -112,10 +112,12 @@ fn reading(lines: [Line], at: Int, width: Int) -> Reading {
   if is_cut_off or (is_unfinished and resumes) { :doubtful } else { :answer }
 }
 
-// Overflow isn't indented, and has itself been wrapped by the program that made it.
+// Overflow isn't indented, and has itself been wrapped by the program that made it. A fence has
+// none, and would stop being a fence if it were given some.
 fn could_be_overflow(above: Line, line: Line) -> Bool {
   not words.is_indented(line.text)
-    and not words.is_fence(line.text)
+    and not words.is_fence(words.first(above.text))
+    and not words.is_fence(words.first(line.text))
     and line.text.trim() != "--".bytes
     and (line.columns() <= above.columns_with(line) or not words.has_several(line.text))
 }

@@ -94,11 +94,16 @@ fn find_mark(raw: [u8], from: Size, allows_bars: Bool) -> Size? {
   is_mark = match try raw.get(at) {
     '>' => gap <= max_gap
     // These have other uses, such as `:-)` and an indented `| guard`, so they get less leeway.
-    '|' | ':' => allows_bars and gap <= min(from, 1) and raw.get(at + 1) is none | some(' ' | '>')
+    '|' | ':' => allows_bars and gap <= min(from, 1) and can_follow_bar(raw[at + 1..])
     else => false
   }
 
   if is_mark { at } else { none }
+}
+
+// White space at the end of a line may be trimmed later, so it mustn't decide what's a mark.
+fn can_follow_bar(rest: [u8]) -> Bool {
+  rest.first() is some(' ' | '>') or rest.trim_start().is_empty()
 }
 
 // Whether a bar in front of this text would be part of a table or a tree of files.

@@ -4,6 +4,7 @@ test "every style of quoting is written the same way" {
   expect unified(each(">a", "> a", " > a", "| a", ": a")) == "> a"
   expect unified(each(">>a", "> > a", ">  > a", "| > a", "> : a", "|> a", "| | a")) == ">> a"
   expect unified(each("> > ", ">>", "> |")) == ">>"
+  expect parse(each("> |\t", "> :\r")).depth == 2
 }
 
 test "the margin is measured as it was written" {

@@ -85,9 +85,11 @@ fn begins_with_kept_lines(lines: [Line]) -> Bool {
   is_kept[0] and is_kept[1]
 }
 
-// Losing the space in front of a word such as `|` would turn it into a quote mark.
+// Losing the space in front of a word such as `|` would turn it into a quote mark, and a line
+// such as `~~~ Ann ~~~` would open a fence if it lost its end.
 fn is_kept_alone(text: [u8]) -> Bool {
-  code.is_code_line(text) or quotes.resembles_mark(words.first(text))
+  first = words.first(text)
+  code.is_code_line(text) or quotes.resembles_mark(first) or words.is_fence(first)
 }
 
 fn section_begun_by(text: [u8]) -> Section? {

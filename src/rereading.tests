@@ -1,0 +1,73 @@
+// Reads what the filter prints as the next reader would, with its fences, and checks that each line
+// has the speaker and the words that it was printed for.
+import ./fences
+import ./filter { Filter }
+import ./quotes { Line }
+
+fn spoken(line: Line) -> (Int, List<List<u8>>) {
+  (line.depth, line.text.words().map(word => copy word))
+}
+
+fn expect_read_back(mail: [Text], width: Int) {
+  var filter = Filter.new(width), output = List<Line>()
+  for raw in mail { output.append(filter.add(raw)) }
+  output.append(filter.finish_paragraph())
+
+  var reader = fences.Reader.new()
+  for line in output {
+    printed = line.render()
+    expect spoken(reader.parse(printed.strip_suffix("\r") else printed)) == spoken(line)
+  }
+}
+
+table Marks | text: Str {
+  unquoted  | ""
+  once      | "> "
+  tight     | ">"
+  bar       | "| "
+  twice     | "> > "
+}
+
+// Nothing separates these, so they also make words such as `|>` and `:~~~`.
+table Piece | text: Str {
+  long      | "the committee agreed that the new bridge should be painted by the"
+  long_word | "donaudampfschifffahrtsgesellschaftskapitaensmuetzenabzeichenhersteller"
+  short     | "so"
+  sentence  | "Yes."
+  space     | " "
+  tab       | "\t"
+  cr        | "\r"
+  arrow     | ">"
+  bar       | "|"
+  colon     | ":"
+  tree      | "`--"
+  backticks | "```"
+  tildes    | "~~~"
+}
+
+type Pieces = List<Piece> where it.size <= 5
+type Width = Int where 1 <= it <= 100
+
+test "printed lines read back as they were meant" (lines: List<(Marks, Pieces)>, width: Width) {
+  mail = lines.map(((marks, pieces)) => marks.text + pieces.map(piece => piece.text).join(""))
+  expect_read_back(mail, width)
+}
+
+const cut_off = "> The committee met on Tuesday and agreed that the new bridge should be"
+
+test "a bar doesn't become a quote mark when the white space after it goes" {
+  bar = each(":", "|")
+  expect_read_back([cut_off, "painted", "> {bar}\t", Piece.long_word.text, "> green."], 72)
+  expect_read_back(["{bar}\r\r"], 72)
+}
+
+test "rewrapping opens no fence" {
+  line = each("```paint it``` is what I typed, and it worked.", "~~~ Ann Lee, of Acme Inc. ~~~")
+  expect_read_back([line, "", ">> Why?"], 12)
+}
+
+test "mending neither spoils a fence nor leaves it open" {
+  long_word = Piece.long_word.text
+  expect_read_back(["> ```", cut_off, "> ```", long_word, "> so", ">> Why?"], 72)
+  expect_read_back(["> ```{Piece.long.text}", "new `brush`", "> > a", "> ```"], 72)
+}
