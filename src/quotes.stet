@@ -54,6 +54,32 @@ pub spec fn joined_speech(lines: [Line], joins_above: [Bool], count: Int) -> [(I
     + said_by(joined_depth(lines, joins_above, last), lines[last].text)
 }
 
+// A line as proofs build it, with no limit on its size.
+pub spec data Draft { depth: Int, margin: Int, text: List<u8>, is_verbatim: Bool }
+
+pub spec fn draft_of(line: Line) -> Draft {
+  Draft { depth: line.depth, margin: line.margin, text: line.text, is_verbatim: line.is_verbatim }
+}
+
+// The draft with more words after a single space.
+pub spec fn appended(draft: Draft, more: [u8]) -> Draft {
+  Draft { ..draft, text: splitting.trimmed_end(draft.text) + [' '] + splitting.trimmed_start(more) }
+}
+
+// The first `count` lines, once the flagged ones have joined those above. Every other break stays.
+pub spec fn rejoined(lines: [Line], joins_above: [Bool], count: Int) -> [Draft] {
+  require 0 <= count <= lines.size, joins_above.size == lines.size
+
+  if count == 0 { return [] }
+  line = lines[count - 1]
+  before = rejoined(lines, joins_above, count - 1)
+  if joins_above[count - 1] and before.last() is some(above) {
+    before[..before.size - 1] + [appended(above, line.text)]
+  } else {
+    before + [draft_of(line)]
+  }
+}
+
 // Whether the line's text is all of the raw line, apart from leading quote marks and spaces, and
 // its depth is the number of those marks.
 pub spec fn is_parse_of(line: Line, raw: [u8]) -> Bool {
@@ -127,12 +153,14 @@ pub fn Line.columns_with(self, next: Line) -> Int {
 // Appends each line that's flagged to the line above it.
 pub fn rejoin(lines: [Line], joins_above: [Bool]) -> List<Line> {
   require joins_above.size == lines.size
+  claim result.map(line => draft_of(line)) == rejoined(lines, joins_above, lines.size)
   claim all_words(result) == all_words(lines)
   claim speech(result) == joined_speech(lines, joins_above, lines.size)
   claim if joins_only_prose(lines, joins_above) { verbatim_lines(result) == verbatim_lines(lines) }
 
   var joined = List<Line>()
   for at, line in lines {
+    invariant joined.map(each => draft_of(each)) == rejoined(lines, joins_above, at)
     invariant all_words(joined) == all_words(lines[..at])
     invariant (at == 0) == joined.is_empty()
     invariant at == 0 or joined[joined.size - 1].depth == joined_depth(lines, joins_above, at - 1)
@@ -150,6 +178,7 @@ pub fn rejoin(lines: [Line], joins_above: [Bool]) -> List<Line> {
 
 // Adds more words to the line, after a single space.
 pub fn Line.append(edit self, more: [u8]) {
+  claim draft_of(self) == appended(draft_of(old self), more)
   claim @text.word_list() == (old @text).word_list() + more.word_list()
   claim said_by(@depth, @text) == said_by(@depth, old @text) + said_by(@depth, more)
   claim @depth == old @depth and @is_verbatim == old @is_verbatim
@@ -157,6 +186,8 @@ pub fn Line.append(edit self, more: [u8]) {
   // Trimming either side of the seam loses no word.
   proof splitting.trimming_keeps_words(@text, 0, @text.trim_end().size)
   proof splitting.trimming_keeps_words(more, more.size - more.trim_start().size, more.size)
+  proof splitting.end_is_trimmed(@text, @text.trim_end().size)
+  proof splitting.start_is_trimmed(more, more.size - more.trim_start().size)
   @text.truncate(@text.trim_end().size)
   @text.push(' ')
   @text.extend(more.trim_start())

@@ -8,6 +8,30 @@ pub spec fn is_word(text: [u8]) -> Bool {
   text.size > 0 and every byte in text { not byte.is_space() }
 }
 
+pub spec fn trimmed_start(text: [u8]) -> [u8] {
+  if text.size > 0 and text[0].is_space() { trimmed_start(text[1..]) } else { text }
+}
+
+pub spec fn trimmed_end(text: [u8]) -> [u8] {
+  last = text.size - 1
+  if last >= 0 and text[last].is_space() { trimmed_end(text[..last]) } else { text }
+}
+
+pub proof fn start_is_trimmed(text: [u8], from: Int) {
+  require 0 <= from <= text.size, is_blank(text[..from])
+  require from == text.size or not text[from].is_space()
+  claim trimmed_start(text) == text[from..]
+
+  if from > 0 { start_is_trimmed(text[1..], from - 1) }
+}
+
+pub proof fn end_is_trimmed(text: [u8], to: Int) {
+  require 0 <= to <= text.size, is_blank(text[to..]), to == 0 or not text[to - 1].is_space()
+  claim trimmed_end(text) == text[..to]
+
+  if to < text.size { end_is_trimmed(text[..text.size - 1], to) }
+}
+
 pub proof fn word_is_one_word(text: [u8]) {
   require is_word(text)
   claim text.word_list() == [text]

@@ -9,9 +9,17 @@ pub fn columns(text: [u8]) -> Size {
 }
 
 // Returns the first word, which is empty if the text is blank.
-pub fn first(text: [u8]) -> [u8] { text.words().first() else text[..0] }
+pub fn first(text: [u8]) -> [u8] {
+  claim result == (text.word_list().first() else [])
 
-pub fn has_several(text: [u8]) -> Bool { first(text).size < text.trim().size }
+  text.words().first() else text[..0]
+}
+
+pub fn has_several(text: [u8]) -> Bool {
+  claim result == (text.word_list().size > 1)
+
+  first(text).size < text.trim().size
+}
 
 const openers: List<Char> = "\"'([*_“‘«„¿¡".char_list()
 const closers: List<Text> = ["\"", "'", ")", "]", "*", "_", "”", "’", "»"]

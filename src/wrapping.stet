@@ -108,7 +108,10 @@ fn fill(line: Line, width: Int) -> List<Line> {
       output.push(Line { depth: line.depth, margin: line.margin, text: word })
       used = line.uniform_margin() + words.columns(word)
     } else {
+      // Naming the words before and after the change keeps this proof quick.
+      spec before = all_words(output)
       output[output.size - 1].append(word)
+      prove all_words(output) == before + [word]
       used += 1 + words.columns(word)
     }
   }
