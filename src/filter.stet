@@ -1,7 +1,9 @@
 // Gathers lines into paragraphs, and repairs each one as soon as it's complete.
 import ./fences
 import ./mending
+import ./moves
 import ./quotes { Line, all_words, speech }
+import ./splitting
 import ./verbatim
 import ./wrapping
 
@@ -12,18 +14,38 @@ pub type Filter {
   paragraph: List<Line>,
 }
 
+// Whether every word has the speaker that a fair mending of the paragraph gives it.
+pub spec fn is_repair_of(repaired: [Line], paragraph: [Line]) -> Bool {
+  any mended: List<Line> {
+    moves.is_mending_of(mended, paragraph) and speech(repaired) == speech(mended)
+  }
+}
+
+// Whether the line has just joined the paragraph, or is blank and has come out after its repair.
+pub spec fn is_step(before: [Line], line: Line, after: [Line], output: [Line]) -> Bool {
+  if not splitting.is_blank(line.text) { return after == before + [line] and output.is_empty() }
+  after.is_empty() and output.last() == line and is_repair_of(output[..output.size - 1], before)
+}
+
 pub fn Filter.new(width: Int) -> Filter {
   Filter { width, reader: fences.Reader.new(), finder: verbatim.Finder.new(), paragraph: [] }
 }
 
 // Takes the next line of input, without its LF, and returns the lines that are now ready to print.
 pub fn Filter.add(edit self, raw: [u8]) -> List<Line> {
+  claim any line: Line {
+    quotes.is_parse_of(line, raw.strip_suffix("\r") else raw)
+      and is_step(old @paragraph, line, @paragraph, result)
+      and all_words(result) + all_words(@paragraph) == all_words(old @paragraph + [line])
+  }
+
   line = @reader.parse(raw.strip_suffix("\r") else raw)
   @add_line(line)
 }
 
 fn Filter.add_line(edit self, take line: Line) -> List<Line> {
   claim all_words(result) + all_words(@paragraph) == all_words(old @paragraph + [old line])
+  claim is_step(old @paragraph, old line, @paragraph, result)
 
   // A blank line cuts the paragraph off from whatever comes next.
   claim if (old line).is_blank() { @paragraph.is_empty() }
@@ -36,6 +58,7 @@ fn Filter.add_line(edit self, take line: Line) -> List<Line> {
 // Returns the repaired lines of the paragraph so far. Call this at the end of the input.
 pub fn Filter.finish_paragraph(edit self) -> List<Line> {
   claim all_words(result) == all_words(old @paragraph) and @paragraph.is_empty()
+  claim is_repair_of(result, old @paragraph)
 
   // An answer that's set off by blank lines stays with its speaker.
   claim if mending.has_one_speaker(old @paragraph) { speech(result) == speech(old @paragraph) }

@@ -4,6 +4,7 @@
 // reply adds one. So all the fragments at one depth come from one program and one width, and the
 // shallowest are the most recent. Mending undoes the programs one at a time, latest first.
 import ./clues
+import ./moves
 import ./quotes { Line, all_words, joined_speech, speech }
 import ./verbatim
 import ./words
@@ -15,9 +16,19 @@ pub spec fn has_one_speaker(lines: [Line]) -> Bool {
 pub fn mend(take paragraph: List<Line>) -> List<Line> {
   claim all_words(result) == all_words(old paragraph)
   claim if has_one_speaker(old paragraph) { speech(result) == speech(old paragraph) }
+  claim moves.is_mending_of(result, old paragraph)
 
   var lines = paragraph
-  for depth in fragment_depths(lines) { lines = undo_breaks(lines, depth) }
+  depths = fragment_depths(lines)
+  for round, depth in depths {
+    invariant moves.is_mended_below(
+      old paragraph,
+      if round == 0 { 0 } else { depths[round - 1] + 1 },
+      lines,
+    )
+
+    lines = undo_breaks(lines, depth)
+  }
 
   lines
 }
@@ -25,6 +36,7 @@ pub fn mend(take paragraph: List<Line>) -> List<Line> {
 // Undoes the breaks of the program that left its fragments at this depth.
 fn undo_breaks(lines: [Line], depth: Size) -> List<Line> {
   claim all_words(result) == all_words(lines)
+  claim moves.is_round(lines, depth, result)
 
   // Only the strays change speaker.
   claim speech(result)
@@ -36,6 +48,7 @@ fn undo_breaks(lines: [Line], depth: Size) -> List<Line> {
 // Returns the depths at which there could be fragments, from shallowest to deepest.
 fn fragment_depths(lines: [Line]) -> List<Size> {
   claim if has_one_speaker(lines) { result.is_empty() }
+  claim every at in 1..result.size { result[at - 1] < result[at] }
 
   deepest = lines.map(line => line.depth).max() else return []
   var depths = Set<Size>()
@@ -77,6 +90,9 @@ fn keeps_its_break(lines: [Line], at: Int) -> Bool {
 // Says, for each line, whether it's a fragment at this depth of the line above it.
 fn find_strays(lines: [Line], depth: Size, width: Int) -> List<Bool> {
   claim result.size == lines.size
+
+  // Nothing is mended below 30 columns.
+  claim every is_stray in result { width >= 30 or not is_stray }
 
   // A stray's first word, after a space, would have taken the line above it past the width.
   claim every at in 0..lines.size {

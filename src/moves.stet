@@ -1,0 +1,53 @@
+// Says when mending may move words to another speaker. Only claims use these definitions.
+import ./quotes { Line, draft_of, joined_speech, rejoined, speech }
+import ./words
+
+// Whether the first word at this position, after a space, would have taken the line above it past
+// the estimated width. That's at least 30 columns, and the width of every deeper line that could
+// have been broken.
+pub spec fn would_not_have_fit(lines: [Line], at: Int) -> Bool {
+  require 0 < at < lines.size
+
+  reach = lines[at - 1].columns() + 1 + words.columns(words.first(lines[at].text))
+  reach > 30 and every line in lines {
+    if line.depth > lines[at].depth and line.text.word_list().size > 1 { line.columns() < reach }
+  }
+}
+
+// Whether every flagged line has this depth, wouldn't have fit, and comes after a deeper line or
+// another flagged one.
+pub spec fn may_move(lines: [Line], depth: Int, is_stray: [Bool]) -> Bool {
+  is_stray.size == lines.size and every at in 0..lines.size {
+    if is_stray[at] {
+      at > 0
+        and lines[at].depth == depth
+        and (lines[at - 1].depth > depth or is_stray[at - 1])
+        and would_not_have_fit(lines, at)
+    }
+  }
+}
+
+// Whether all that has changed is that some lines which may move have joined those above them.
+pub spec fn is_round(before: [Line], depth: Int, after: [Line]) -> Bool {
+  any is_stray: List<Bool> {
+    may_move(before, depth, is_stray)
+      and after.map(line => draft_of(line)) == rejoined(before, is_stray, before.size)
+      and speech(after) == joined_speech(before, is_stray, before.size)
+  }
+}
+
+// Whether the paragraph has only been through rounds at depths below the limit, shallowest first.
+// A second round at one depth could measure an answer against a line that the first had lengthened.
+pub spec fn is_mended_below(paragraph: [Line], limit: Int, mended: [Line]) -> Bool {
+  decreases limit
+
+  mended == paragraph or any depth in 0..limit {
+    any before: List<Line> {
+      is_mended_below(paragraph, depth, before) and is_round(before, depth, mended)
+    }
+  }
+}
+
+pub spec fn is_mending_of(mended: [Line], paragraph: [Line]) -> Bool {
+  any limit: Int { is_mended_below(paragraph, limit, mended) }
+}
