@@ -2,7 +2,7 @@
 import ./fences
 import ./mending
 import ./moves
-import ./quotes { Line, all_words, speech }
+import ./quotes { Line, all_words, speech, verbatim_lines }
 import ./splitting
 import ./verbatim
 import ./wrapping
@@ -14,10 +14,16 @@ pub type Filter {
   paragraph: List<Line>,
 }
 
-// Whether every word has the speaker that a fair mending of the paragraph gives it.
+// Whether every word has the speaker that a fair mending of the paragraph gives it, and the lists,
+// code and signatures have come through just as that mending left them.
 pub spec fn is_repair_of(repaired: [Line], paragraph: [Line]) -> Bool {
   any mended: List<Line> {
-    moves.is_mending_of(mended, paragraph) and speech(repaired) == speech(mended)
+    moves.is_mending_of(mended, paragraph)
+      and speech(repaired) == speech(mended)
+      and any marked: List<Line> {
+        verbatim.is_marking_of(marked, mended)
+          and verbatim_lines(repaired) == verbatim_lines(marked)
+      }
   }
 }
 

@@ -108,6 +108,9 @@ fn find_strays(lines: [Line], depth: Size, width: Int) -> List<Bool> {
     }
   }
 
+  // A list, code or a signature keeps its break.
+  claim every at in 1..lines.size { not (result[at] and moves.is_plainly_own(lines, at)) }
+
   var suspects = List<Int>()
   for at in 1..lines.size {
     if lines[at - 1].depth <= depth or not overflows(lines, at, depth, width) { continue }

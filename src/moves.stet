@@ -1,5 +1,7 @@
 // Says when mending may move words to another speaker. Only claims use these definitions.
+import ./code
 import ./quotes { Line, draft_of, joined_speech, rejoined, speech }
+import ./verbatim
 import ./words
 
 // Whether the first word at this position, after a space, would have taken the line above it past
@@ -14,8 +16,25 @@ pub spec fn would_not_have_fit(lines: [Line], at: Int) -> Bool {
   }
 }
 
-// Whether every flagged line has this depth, wouldn't have fit, and comes after a deeper line or
-// another flagged one.
+// Whether the line at this position is plainly its own speaker's list, code or signature. Unless
+// it's fenced or indented, it may be a stray if a deeper line carries on below it in lower case.
+pub spec fn is_plainly_own(lines: [Line], at: Int) -> Bool {
+  require 0 < at < lines.size
+
+  line = lines[at]
+  if line.is_verbatim or words.is_indented(line.text) { return true }
+  if lines.get(at + 1) is some(below)
+      and below.depth > line.depth
+      and words.opening(below.text) is :lower_case {
+    return false
+  }
+
+  verbatim.begins_section(line.text)
+    or (code.is_code_line(line.text) and not verbatim.is_code(lines[at - 1]))
+}
+
+// Whether every flagged line has this depth, comes after a deeper line or another flagged one,
+// wouldn't have fit, and isn't plainly a list, code or a signature.
 pub spec fn may_move(lines: [Line], depth: Int, is_stray: [Bool]) -> Bool {
   is_stray.size == lines.size and every at in 0..lines.size {
     if is_stray[at] {
@@ -23,6 +42,7 @@ pub spec fn may_move(lines: [Line], depth: Int, is_stray: [Bool]) -> Bool {
         and lines[at].depth == depth
         and (lines[at - 1].depth > depth or is_stray[at - 1])
         and would_not_have_fit(lines, at)
+        and not is_plainly_own(lines, at)
     }
   }
 }

@@ -20,10 +20,36 @@ type Section =
 
 pub type Finder { depth: Size, section: Section? }
 
+// Whether one speaker's lines lead down to this position from one that begins a section.
+pub spec fn is_in_section(lines: [Line], at: Int) -> Bool {
+  require 0 <= at < lines.size
+
+  (begins_section(lines[at].text) and not lines[at].is_verbatim)
+    or (at > 0 and lines[at - 1].depth == lines[at].depth and is_in_section(lines, at - 1))
+}
+
+// Whether the line at this position has to be kept. Others may be kept too.
+pub spec fn must_be_kept(lines: [Line], at: Int) -> Bool {
+  require 0 <= at < lines.size
+
+  lines[at].is_verbatim or code.is_code_line(lines[at].text) or is_in_section(lines, at)
+}
+
+// Whether the lines are the same, except that all those that have to be kept are marked.
+pub spec fn is_marking_of(marked: [Line], lines: [Line]) -> Bool {
+  marked.size == lines.size and every at in 0..lines.size {
+    marked[at] == Line { ..lines[at], is_verbatim: marked[at].is_verbatim }
+      and (marked[at].is_verbatim or not must_be_kept(lines, at))
+  }
+}
+
 pub fn Finder.new() -> Finder { Finder { depth: 0, section: none } }
 
 // Says which lines of the next paragraph are kept.
 pub fn Finder.find(edit self, paragraph: [Line]) -> List<Bool> {
+  claim result.size == paragraph.size
+  claim every at in 0..paragraph.size { result[at] or not must_be_kept(paragraph, at) }
+
   is_ended = match @section {
     none | some(:block) => true
     some(:signature) => false
@@ -33,7 +59,13 @@ pub fn Finder.find(edit self, paragraph: [Line]) -> List<Bool> {
   if is_ended { @section = none }
 
   var is_kept = List<Bool>()
-  for line in paragraph {
+  for at, line in paragraph {
+    invariant is_kept.size == at
+    invariant every done in 0..at { is_kept[done] or not must_be_kept(paragraph, done) }
+    invariant if at > 0 and is_in_section(paragraph, at - 1) {
+      @section is not none and @depth == paragraph[at - 1].depth
+    }
+
     if line.depth != @depth { @section = none }
     @depth = line.depth
     if @section is none | some(:block) and not line.is_verbatim {
@@ -44,6 +76,9 @@ pub fn Finder.find(edit self, paragraph: [Line]) -> List<Bool> {
   }
 
   for (from, to) in unkept_runs(paragraph, is_kept) {
+    invariant is_kept.size == paragraph.size
+    invariant every at in 0..paragraph.size { is_kept[at] or not must_be_kept(paragraph, at) }
+
     run = paragraph[from..to]
     touches_code = [from - 1, to].any(at => {
       paragraph.get(at) is some(line)
@@ -64,14 +99,14 @@ pub fn Finder.find(edit self, paragraph: [Line]) -> List<Bool> {
 pub fn looks_kept(lines: [Line], at: Int) -> Bool {
   above = lines[at - 1]
   line = lines[at]
-  if section_begun_by(line.text) is not none { return true }
+  if begins_section(line.text) { return true }
 
   // What overflows from a line of code looks like code too.
   if code.is_code_line(line.text) and not is_code(above) { return true }
   above.depth != line.depth and begins_with_kept_lines(lines[at..])
 }
 
-fn is_code(line: Line) -> Bool {
+pub fn is_code(line: Line) -> Bool {
   line.is_verbatim or code.is_code_line(line.text) or code.is_code_run([line])
 }
 
@@ -91,6 +126,9 @@ fn is_kept_alone(text: [u8]) -> Bool {
   first = words.first(text)
   code.is_code_line(text) or quotes.resembles_mark(first) or words.is_fence(first)
 }
+
+// Whether the line is a list item, a header or a sign-off, or begins a signature or a patch.
+pub fn begins_section(text: [u8]) -> Bool { section_begun_by(text) is not none }
 
 fn section_begun_by(text: [u8]) -> Section? {
   if text.trim() == "--".bytes { return :signature }
