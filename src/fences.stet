@@ -7,7 +7,7 @@ pub type Reader { open: Fence?, follows_blank: Bool }
 
 pub fn Reader.new() -> Reader { Reader { open: none, follows_blank: false } }
 
-// Parses the next line, and marks it as verbatim if it's a fence or is inside one.
+// Parses the next line, and marks it as fenced if it's a fence or is inside one.
 pub fn Reader.parse(edit self, raw: [u8]) -> Line {
   claim quotes.is_parse_of(result, raw)
 
@@ -21,10 +21,10 @@ pub fn Reader.parse(edit self, raw: [u8]) -> Line {
 
   @follows_blank = line.is_blank()
   if @open is some(fence) {
-    line.is_verbatim = line.depth == fence.depth
-    if line.is_verbatim and closes(line.text.trim(), fence.marker) { @open = none }
+    line.is_fenced = line.depth == fence.depth
+    if line.is_fenced and closes(line.text.trim(), fence.marker) { @open = none }
   } else if opening_marker(line.text.trim()) is some(marker) {
-    line.is_verbatim = true
+    line.is_fenced = true
     @open = Fence { depth: line.depth, marker }
   }
 

@@ -3,7 +3,7 @@ fn verdicts(mail: Str) -> Text {
   var reader = Reader.new(), results = List<Text>()
   for raw in mail.lines() {
     line = reader.parse(raw)
-    results.push("{line.depth}{if line.is_verbatim { "K" } else { "" }}")
+    results.push("{line.depth}{if line.is_fenced { "K" } else { "" }}")
   }
 
   results.join(" ")

@@ -83,7 +83,7 @@ fn overflows(lines: [Line], at: Int, depth: Size, width: Int) -> Bool {
 // Whether the line at this position is its own speaker's list, code or signature. A stray such as
 // `b) too short` only looks like one, and the quote's sentence carries on below it.
 fn keeps_its_break(lines: [Line], at: Int) -> Bool {
-  lines[at].is_verbatim
+  lines[at].is_fenced
     or (not clues.is_inside_sentence(lines, at) and verbatim.looks_kept(lines, at))
 }
 

@@ -22,7 +22,7 @@ pub spec fn is_plainly_own(lines: [Line], at: Int) -> Bool {
   require 0 < at < lines.size
 
   line = lines[at]
-  if line.is_verbatim or words.is_indented(line.text) { return true }
+  if line.is_fenced or words.is_indented(line.text) { return true }
   if lines.get(at + 1) is some(below)
       and below.depth > line.depth
       and words.opening(below.text) is :lower_case {

@@ -7,6 +7,7 @@ pub data Line {
   depth: Size,                // The number of quote marks, which identifies the speaker.
   margin: Size,               // The columns that the marks took up in the input.
   text: List<u8>,             // What follows the marks, including its indentation.
+  is_fenced: Bool = false,    // Whether it's a fence or inside one, where no more marks are read.
   is_verbatim: Bool = false,  // Whether it keeps its own line breaks and spacing.
 }
 
@@ -55,10 +56,16 @@ pub spec fn joined_speech(lines: [Line], joins_above: [Bool], count: Int) -> [(I
 }
 
 // A line as proofs build it, with no limit on its size.
-pub spec data Draft { depth: Int, margin: Int, text: List<u8>, is_verbatim: Bool }
+pub spec data Draft { depth: Int, margin: Int, text: List<u8>, is_fenced: Bool, is_verbatim: Bool }
 
 pub spec fn draft_of(line: Line) -> Draft {
-  Draft { depth: line.depth, margin: line.margin, text: line.text, is_verbatim: line.is_verbatim }
+  Draft {
+    depth: line.depth,
+    margin: line.margin,
+    text: line.text,
+    is_fenced: line.is_fenced,
+    is_verbatim: line.is_verbatim,
+  }
 }
 
 // The draft with more words after a single space.

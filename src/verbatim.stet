@@ -24,7 +24,7 @@ pub type Finder { depth: Size, section: Section? }
 pub spec fn is_in_section(lines: [Line], at: Int) -> Bool {
   require 0 <= at < lines.size
 
-  (begins_section(lines[at].text) and not lines[at].is_verbatim)
+  (begins_section(lines[at].text) and not lines[at].is_fenced)
     or (at > 0 and lines[at - 1].depth == lines[at].depth and is_in_section(lines, at - 1))
 }
 
@@ -32,7 +32,7 @@ pub spec fn is_in_section(lines: [Line], at: Int) -> Bool {
 pub spec fn must_be_kept(lines: [Line], at: Int) -> Bool {
   require 0 <= at < lines.size
 
-  lines[at].is_verbatim or code.is_code_line(lines[at].text) or is_in_section(lines, at)
+  lines[at].is_fenced or code.is_code_line(lines[at].text) or is_in_section(lines, at)
 }
 
 // Whether the lines are the same, except that all those that have to be kept are marked.
@@ -68,11 +68,11 @@ pub fn Finder.find(edit self, paragraph: [Line]) -> List<Bool> {
 
     if line.depth != @depth { @section = none }
     @depth = line.depth
-    if @section is none | some(:block) and not line.is_verbatim {
+    if @section is none | some(:block) and not line.is_fenced {
       @section = section_begun_by(line.text) else @section
     }
 
-    is_kept.push(@section is not none or line.is_verbatim or is_kept_alone(line.text))
+    is_kept.push(@section is not none or line.is_fenced or is_kept_alone(line.text))
   }
 
   for (from, to) in unkept_runs(paragraph, is_kept) {
@@ -107,7 +107,7 @@ pub fn looks_kept(lines: [Line], at: Int) -> Bool {
 }
 
 pub fn is_code(line: Line) -> Bool {
-  line.is_verbatim or code.is_code_line(line.text) or code.is_code_run([line])
+  line.is_fenced or code.is_code_line(line.text) or code.is_code_run([line])
 }
 
 // Whether the first speaker has two lines or more, and the first two are kept.
