@@ -1,5 +1,6 @@
 // Follows fenced code while lines are parsed, since a `>` inside a fence isn't a quote mark.
 import ./quotes { Line }
+import ./rereading
 
 type Fence { depth: Size, marker: List<u8> }
 
@@ -10,6 +11,8 @@ pub fn Reader.new() -> Reader { Reader { open: none, follows_blank: false } }
 // Parses the next line, and marks it as fenced if it's a fence or is inside one.
 pub fn Reader.parse(edit self, raw: [u8]) -> Line {
   claim quotes.is_parse_of(result, raw)
+  claim rereading.reads_back(result)
+  claim if result.is_fenced { old @open is not none or @open is not none }
 
   var line = quotes.parse(raw, max_depth: @open?.depth else raw.size)
 

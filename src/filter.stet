@@ -3,6 +3,7 @@ import ./fences
 import ./mending
 import ./moves
 import ./quotes { Line, all_words, speech, verbatim_lines }
+import ./rereading
 import ./splitting
 import ./verbatim
 import ./wrapping
@@ -13,6 +14,7 @@ pub type Filter {
   finder: verbatim.Finder,
   paragraph: List<Line>,
 }
+  claim rereading.is_paragraph(@paragraph)
 
 // Whether every word has the speaker that a fair mending of the paragraph gives it, and the lists,
 // code and signatures have come through just as that mending left them.
@@ -45,13 +47,17 @@ pub fn Filter.add(edit self, raw: [u8]) -> List<Line> {
       and all_words(result) + all_words(@paragraph) == all_words(old @paragraph + [line])
   }
 
+  claim every line in result { rereading.reads_back(line) }
+
   line = @reader.parse(raw.strip_suffix("\r") else raw)
   @add_line(line)
 }
 
 fn Filter.add_line(edit self, take line: Line) -> List<Line> {
+  proved require rereading.reads_back(line)
   claim all_words(result) + all_words(@paragraph) == all_words(old @paragraph + [old line])
   claim is_step(old @paragraph, old line, @paragraph, result)
+  claim every ready in result { rereading.reads_back(ready) }
 
   // A blank line cuts the paragraph off from whatever comes next.
   claim if (old line).is_blank() { @paragraph.is_empty() }
@@ -65,6 +71,7 @@ fn Filter.add_line(edit self, take line: Line) -> List<Line> {
 pub fn Filter.finish_paragraph(edit self) -> List<Line> {
   claim all_words(result) == all_words(old @paragraph) and @paragraph.is_empty()
   claim is_repair_of(result, old @paragraph)
+  claim every line in result { rereading.reads_back(line) }
 
   // An answer that's set off by blank lines stays with its speaker.
   claim if mending.has_one_speaker(old @paragraph) { speech(result) == speech(old @paragraph) }

@@ -5,6 +5,7 @@ import cli
 import io
 import ./filter { Filter }
 import ./quotes { Line }
+import ./rereading
 
 type Width = Int where it >= 1, "has to be at least 1"
 
@@ -17,6 +18,8 @@ data Options {
 Options is cli.Cli { file as "FILE", width as "-w --width" }
 
 fn print_lines(lines: [Line], ending: Str, print: fn([u8]) fails io.Error) {
+  proved require every line in lines { rereading.reads_back(line) }
+
   for line in lines {
     print(line.render())
     print(ending)

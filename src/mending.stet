@@ -6,6 +6,7 @@
 import ./clues
 import ./moves
 import ./quotes { Line, all_words, joined_speech, speech }
+import ./rereading
 import ./verbatim
 import ./words
 
@@ -17,10 +18,12 @@ pub fn mend(take paragraph: List<Line>) -> List<Line> {
   claim all_words(result) == all_words(old paragraph)
   claim if has_one_speaker(old paragraph) { speech(result) == speech(old paragraph) }
   claim moves.is_mending_of(result, old paragraph)
+  claim if rereading.is_paragraph(old paragraph) { rereading.is_paragraph(result) }
 
   var lines = paragraph
   depths = fragment_depths(lines)
   for round, depth in depths {
+    invariant if rereading.is_paragraph(old paragraph) { rereading.is_paragraph(lines) }
     invariant moves.is_mended_below(
       old paragraph,
       if round == 0 { 0 } else { depths[round - 1] + 1 },
@@ -37,6 +40,7 @@ pub fn mend(take paragraph: List<Line>) -> List<Line> {
 fn undo_breaks(lines: [Line], depth: Size) -> List<Line> {
   claim all_words(result) == all_words(lines)
   claim moves.is_round(lines, depth, result)
+  claim if rereading.is_paragraph(lines) { rereading.is_paragraph(result) }
 
   // Only the strays change speaker.
   claim speech(result)

@@ -1,5 +1,6 @@
 // Splits a line of mail into its quote marks and its text, and writes it back with uniform marks.
 // Text stays as bytes, so that mail in any ASCII-based encoding comes through unharmed.
+import ./rereading
 import ./splitting
 import ./words
 
@@ -106,11 +107,28 @@ const marks_and_spaces = ascii_set(">|: ")
 pub fn parse(raw: [u8], max_depth: Int = Int.max_value()) -> Line {
   claim is_parse_of(result, raw)
 
-  allows_bars = not is_drawing(raw[raw.skip(0, marks_and_spaces)..])
+  // It takes all the marks that it may.
+  claim result.depth <= max(max_depth, 0) and not result.is_fenced
+  claim result.depth >= max_depth or not rereading.opens_with_mark(result)
+
+  // It undoes `render`.
+  claim every line: Line {
+    if rereading.is_read_as_printed(raw, line, max_depth) {
+      result.depth == line.depth and result.text == line.text
+    }
+  }
+
+  allows_bars = not is_drawing(raw)
   var depth: Size = 0, margin: Size = 0
   while depth < max_depth and find_mark(raw, margin, allows_bars) is some(at) {
     invariant every before in 0..margin { raw[before] is '>' | '|' | ':' | ' ' }
     invariant depth == raw[..margin].count(byte => byte != ' ')
+    invariant depth <= max(max_depth, 0)
+    invariant every line: Line {
+      if rereading.is_read_as_printed(raw, line, max_depth) {
+        margin == depth and depth <= line.depth
+      }
+    }
 
     depth += 1
     margin = at + 1
@@ -139,8 +157,11 @@ fn can_follow_bar(rest: [u8]) -> Bool {
   rest.first() is some(' ' | '>') or rest.trim_start().is_empty()
 }
 
-// Whether a bar in front of this text would be part of a table or a tree of files.
-fn is_drawing(text: [u8]) -> Bool {
+// Whether a bar at the start of this line would be part of a table or a tree of files.
+fn is_drawing(raw: [u8]) -> Bool {
+  claim result == rereading.is_drawn(raw)
+
+  text = raw[raw.skip(0, marks_and_spaces)..]
   text.has('|') or text.starts_with("`--") or text.starts_with("+--")
 }
 
@@ -164,11 +185,20 @@ pub fn rejoin(lines: [Line], joins_above: [Bool]) -> List<Line> {
   claim all_words(result) == all_words(lines)
   claim speech(result) == joined_speech(lines, joins_above, lines.size)
   claim if joins_only_prose(lines, joins_above) { verbatim_lines(result) == verbatim_lines(lines) }
+  claim if rereading.is_paragraph(lines) { rereading.is_paragraph(result) }
+  claim if rereading.is_prose_plain(lines) and joins_only_prose(lines, joins_above) {
+    rereading.is_prose_plain(result)
+  }
 
   var joined = List<Line>()
   for at, line in lines {
     invariant joined.map(each => draft_of(each)) == rejoined(lines, joins_above, at)
     invariant all_words(joined) == all_words(lines[..at])
+    invariant if rereading.is_paragraph(lines) { rereading.is_paragraph(joined) }
+    invariant if rereading.is_prose_plain(lines) and joins_only_prose(lines, joins_above) {
+      rereading.is_prose_plain(joined)
+    }
+
     invariant (at == 0) == joined.is_empty()
     invariant at == 0 or joined[joined.size - 1].depth == joined_depth(lines, joins_above, at - 1)
     invariant speech(joined) == joined_speech(lines, joins_above, at)
@@ -188,6 +218,7 @@ pub fn Line.append(edit self, more: [u8]) {
   claim draft_of(self) == appended(draft_of(old self), more)
   claim @text.word_list() == (old @text).word_list() + more.word_list()
   claim said_by(@depth, @text) == said_by(@depth, old @text) + said_by(@depth, more)
+  claim if rereading.is_paragraph([old self]) { rereading.is_paragraph([self]) }
   claim @depth == old @depth and @is_verbatim == old @is_verbatim
 
   // Trimming either side of the seam loses no word.
@@ -207,8 +238,16 @@ pub fn Line.uniform_margin(self) -> Int {
 
 // Returns the line with one `>` for each level of quoting, and no line ending.
 pub fn Line.render(self) -> List<u8> {
-  claim result.size >= @depth and every at in 0..@depth { result[at] == '>' }
-  claim result[@depth..] == if @depth == 0 or @text.is_empty() { @text } else { [' '] + @text }
+  proved require rereading.reads_back(self)
+  claim rereading.is_rendering_of(result, self)
+
+  // Read back as mail, it has the same speaker and text. In a fence, only the fence's marks are
+  // read.
+  claim if @is_fenced {
+    parse(result, @depth).depth == @depth and parse(result, @depth).text == @text
+  } else {
+    parse(result).depth == @depth and parse(result).text == @text
+  }
 
   var output = List.filled(@depth, u8('>'))
   if @depth > 0 and not @text.is_empty() { output.push(' ') }

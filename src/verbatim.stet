@@ -3,6 +3,7 @@
 // about the lines that it could take.
 import ./code
 import ./quotes { Line }
+import ./rereading
 import ./words
 
 const sign_offs: List<Text> = [
@@ -32,7 +33,10 @@ pub spec fn is_in_section(lines: [Line], at: Int) -> Bool {
 pub spec fn must_be_kept(lines: [Line], at: Int) -> Bool {
   require 0 <= at < lines.size
 
-  lines[at].is_fenced or code.is_code_line(lines[at].text) or is_in_section(lines, at)
+  lines[at].is_fenced
+    or not rereading.starts_plainly(lines[at].text)
+    or code.is_code_line(lines[at].text)
+    or is_in_section(lines, at)
 }
 
 // Whether the lines are the same, except that all those that have to be kept are marked.

@@ -1,5 +1,6 @@
 // Rewraps prose to a width, and keeps the line breaks that its author meant.
 import ./quotes { Line, all_words, said_by, speech, verbatim_lines }
+import ./rereading
 import ./splitting
 import ./words
 
@@ -16,6 +17,7 @@ pub fn rewrap(lines: [Line], width: Int) -> List<Line> {
   claim all_words(result) == all_words(lines)
   claim speech(result) == speech(lines)
   claim verbatim_lines(result) == verbatim_lines(lines)
+  claim if rereading.is_prose_plain(lines) { rereading.is_prose_plain(result) }
 
   continues = find_continuations(lines)
   joined = quotes.rejoin(lines, continues)
@@ -25,6 +27,7 @@ pub fn rewrap(lines: [Line], width: Int) -> List<Line> {
     invariant all_words(output) == all_words(joined[..at])
     invariant speech(output) == speech(joined[..at])
     invariant verbatim_lines(output) == verbatim_lines(joined[..at])
+    invariant if rereading.is_prose_plain(lines) { rereading.is_prose_plain(output) }
 
     // If the marks alone fill the width, then no wrapping could make the line fit.
     if line.is_verbatim or line.uniform_margin() >= width {
@@ -96,12 +99,15 @@ fn fill(line: Line, width: Int) -> List<Line> {
   claim all_words(result) == line.text.word_list()
   claim speech(result) == said_by(line.depth, line.text)
   claim every piece in result { piece.depth == line.depth and not piece.is_verbatim }
+  claim if rereading.starts_plainly(line.text) { rereading.is_prose_plain(result) }
 
   all = line.text.words().list()
   var output = List<Line>(), used = 0
   for at, word in all {
     invariant all_words(output) == all[..at]
     invariant every piece in output { piece.depth == line.depth and not piece.is_verbatim }
+    invariant every piece in output { piece.text.word_list().size > 0 }
+    invariant if rereading.starts_plainly(line.text) { rereading.is_prose_plain(output) }
 
     proof splitting.word_is_one_word(word)
     if at == 0 or (can_start_line(word) and used + 1 + unbreakable_columns(all[at..]) > width) {

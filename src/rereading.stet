@@ -1,0 +1,61 @@
+// Says when a printed line reads back as the line that it was printed for. Only claims use these
+// definitions.
+import ./quotes { Line }
+import ./splitting
+
+// Whether the start of the line's text would pass for one more quote mark, once it's printed.
+pub spec fn opens_with_mark(line: Line) -> Bool {
+  text = line.text
+  match text.get(0) {
+    some('>') => true
+    some(' ') =>
+      text.get(1) == '>' or (line.depth == 0 and text.get(1) == ' ' and text.get(2) == '>')
+    some('|' | ':') =>
+      not is_drawn(text) and (text.get(1) is some(' ' | '>') or splitting.is_blank(text[1..]))
+    else => false
+  }
+}
+
+// Whether a table or a tree of files comes after any marks and spaces that the text begins with.
+pub spec fn is_drawn(text: [u8]) -> Bool {
+  any start in 0..text.size {
+    (every at in 0..start { text[at] is '>' | '|' | ':' | ' ' })
+      and text[start] is not '>' | '|' | ':' | ' '
+      and ((any at in start..text.size { text[at] == '|' })
+        or (text[start] is '`' | '+' and text.get(start + 1) == '-' and text.get(start + 2) == '-'))
+  }
+}
+
+// Whether a reader will give the line to the right speaker. `Line.render` claims that it will.
+pub spec fn reads_back(line: Line) -> Bool { line.is_fenced or not opens_with_mark(line) }
+
+// Whether each line has a word, and reads back. More words at its end can't spoil such a line.
+pub spec fn is_paragraph(lines: [Line]) -> Bool {
+  every line in lines { reads_back(line) and not splitting.is_blank(line.text) }
+}
+
+// Whether the text's first word, if it has one, could never be taken for a quote mark.
+pub spec fn starts_plainly(text: [u8]) -> Bool {
+  word = text.word_list().first() else return true
+  word.first() is not some('>' | '|' | ':')
+}
+
+// Whether every line that may be rewrapped starts plainly.
+pub spec fn is_prose_plain(lines: [Line]) -> Bool {
+  every line in lines { line.is_verbatim or starts_plainly(line.text) }
+}
+
+// Whether the raw line is the given one, with one `>` for each level of quoting.
+pub spec fn is_rendering_of(raw: [u8], line: Line) -> Bool {
+  raw.size >= line.depth
+    and (every at in 0..line.depth { raw[at] == '>' })
+    and raw[line.depth..]
+      == if line.depth == 0 or line.text.is_empty() { line.text } else { [' '] + line.text }
+}
+
+// Whether the raw line was printed for the given one, and a reader has no cause to take more marks
+// from it. In a fence, it stops at the fence's depth.
+pub spec fn is_read_as_printed(raw: [u8], line: Line, max_depth: Int) -> Bool {
+  is_rendering_of(raw, line)
+    and (max_depth == line.depth or (max_depth > line.depth and not opens_with_mark(line)))
+}
