@@ -150,3 +150,11 @@ test "another name after a phrase returns only if others show the damage" {
   expect is_left_alone("{above}\nAcme.")
   expect mended("{cut_off}\npainted\n{above}\nAcme.") == "{cut_off} painted\n{above} Acme."
 }
+
+test "full lines of overflow aren't taken for a log when they begin alike" {
+  full = "painted green, although several members would have preferred it to be"
+  expect mended("{cut_off}\n{full}\npainted blue") == "{cut_off} {full} painted blue"
+
+  commands = "git clone https://example.com/committee/bridges/painting/schedule.git\ncd schedule"
+  expect is_left_alone("{cut_off}\n{commands}")
+}

@@ -107,7 +107,11 @@ pub fn looks_kept(lines: [Line], at: Int) -> Bool {
 
   // What overflows from a line of code looks like code too.
   if code.is_code_line(line.text) and not is_code(above) { return true }
-  above.depth != line.depth and begins_with_kept_lines(lines[at..])
+  if above.depth == line.depth { return false }
+
+  // A full line of prose was broken by a program, even if the lines below it begin as it does.
+  begins_with_kept_lines(lines[at..])
+    and (line.columns_with(lines[at + 1]) <= above.columns() or is_code(line))
 }
 
 pub fn is_code(line: Line) -> Bool {
