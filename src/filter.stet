@@ -49,6 +49,11 @@ pub fn Filter.add(edit self, raw: [u8]) -> List<Line> {
 
   claim every line in result { rereading.reads_back(line) }
 
+  // An answer that's set off by blank lines stays with its speaker.
+  claim if mending.has_one_speaker(old @paragraph) and not result.is_empty() {
+    speech(result[..result.size - 1]) == speech(old @paragraph)
+  }
+
   line = @reader.parse(raw.strip_suffix("\r") else raw)
   @add_line(line)
 }
@@ -58,6 +63,10 @@ fn Filter.add_line(edit self, take line: Line) -> List<Line> {
   claim all_words(result) + all_words(@paragraph) == all_words(old @paragraph + [old line])
   claim is_step(old @paragraph, old line, @paragraph, result)
   claim every ready in result { rereading.reads_back(ready) }
+
+  claim if mending.has_one_speaker(old @paragraph) and not result.is_empty() {
+    speech(result[..result.size - 1]) == speech(old @paragraph)
+  }
 
   // A blank line cuts the paragraph off from whatever comes next.
   claim if (old line).is_blank() { @paragraph.is_empty() }

@@ -98,6 +98,20 @@ test "every word survives in order, and none gets shallower" (
   for at, word in after { expect word.0 >= before[at].0 }
 }
 
+test "speakers who are set off by blank lines keep all their words" (
+  lines: List<(Depth, List<Piece>)>,
+  width: OutputWidth,
+) {
+  // A blank line comes between any two speakers.
+  var mail = ""
+  for at, line in lines {
+    if at > 0 and lines[at - 1].0 != line.0 { mail += "\n" }
+    mail += mail_of([line], "so")
+  }
+
+  expect spoken_words(filtered(mail, width)) == spoken_words(mail)
+}
+
 test "rewrapped lines never look like another speaker's" (pieces: List<Piece>, width: OutputWidth) {
   output = filtered(mail_of([(2, pieces)], "So."), width)
   expect output.lines().all(line => line == ">>" or line.starts_with(">> "))

@@ -1,5 +1,6 @@
 // These tests run the real main on a simulated machine.
 import server/scenarios { CommandResult, run_command, start_command }
+import ./helpers { filtered }
 
 fn with_tool(scene: fn()) {
   scenarios.run(main, autostart: false, files: [("mail", "> > a\n\nb\n")], scene)
@@ -40,5 +41,32 @@ test "a reader that goes away ends the tool with 141" with scenarios {
     process = start_command("mail")
     process.close_output()
     expect process.wait_for_exit(1m) == 141
+  })
+}
+
+// Between them, these make strays, answers, kept lines and every kind of paragraph's end.
+table Sample | text: Str {
+  cut_off    | "> > The committee met on Tuesday and agreed that the new bridge should be"
+  stray      | "> painted"
+  resumed    | ">> green, although several members would have preferred blue."
+  answer     | "Why not?"
+  item       | "a) the  kitchen"
+  fence      | "```"
+  blank      | ""
+  quoted     | "| "
+}
+
+test "the command prints just what the filter returns" (
+  first: Sample,
+  rest: List<Sample>,
+  width: u8,
+  is_crlf: Bool,
+) with scenarios {
+  mail = "{first.text}\n{rest.map(sample => "{sample.text}\n").join("")}"
+  expected = "{filtered(mail, Int(width) + 1)}\n"
+  ending = if is_crlf { "\r\n" } else { "\n" }
+  with_tool(() => {
+    expect run_command("-w {Int(width) + 1}", input: mail.replace("\n", ending))
+      == CommandResult { stdout: expected.replace("\n", ending) }
   })
 }

@@ -24,3 +24,8 @@ check one_line '>'
 
 fold -s -w 76 one_line > one_broken_line
 check one_broken_line '>'
+
+# Each reply is a list straight below a full line, so mending has to look at it and leave it alone.
+awk -v line="$line" 'BEGIN { while (n++ < 50000) print "> " line "\na) the kitchen\nb) the hall" }' > lists
+"$PROGRAM" lists > output
+cmp lists output
