@@ -23,7 +23,6 @@ pub fn mend(take paragraph: List<Line>) -> List<Line> {
   var lines = paragraph
   depths = fragment_depths(lines)
   for round, depth in depths {
-    invariant if rereading.is_paragraph(old paragraph) { rereading.is_paragraph(lines) }
     invariant moves.is_mended_below(
       old paragraph,
       if round == 0 { 0 } else { depths[round - 1] + 1 },

@@ -121,9 +121,7 @@ pub fn parse(raw: [u8], max_depth: Int = Int.max_value()) -> Line {
   allows_bars = not is_drawing(raw)
   var depth: Size = 0, margin: Size = 0
   while depth < max_depth and find_mark(raw, margin, allows_bars) is some(at) {
-    invariant every before in 0..margin { raw[before] is '>' | '|' | ':' | ' ' }
     invariant depth == raw[..margin].count(byte => byte != ' ')
-    invariant depth <= max(max_depth, 0)
     invariant every line: Line {
       if rereading.is_read_as_printed(raw, line, max_depth) {
         margin == depth and depth <= line.depth
@@ -221,8 +219,10 @@ pub fn Line.append(edit self, more: [u8]) {
   claim if rereading.is_paragraph([old self]) { rereading.is_paragraph([self]) }
   claim @depth == old @depth and @is_verbatim == old @is_verbatim
 
-  // Trimming either side of the seam loses no word.
+  // Trimming the end of the line loses no word.
   proof splitting.trimming_keeps_words(@text, 0, @text.trim_end().size)
+
+  // Nor does trimming the start of what's added.
   proof splitting.trimming_keeps_words(more, more.size - more.trim_start().size, more.size)
   proof splitting.end_is_trimmed(@text, @text.trim_end().size)
   proof splitting.start_is_trimmed(more, more.size - more.trim_start().size)

@@ -80,9 +80,6 @@ pub fn Finder.find(edit self, paragraph: [Line]) -> List<Bool> {
   }
 
   for (from, to) in unkept_runs(paragraph, is_kept) {
-    invariant is_kept.size == paragraph.size
-    invariant every at in 0..paragraph.size { is_kept[at] or not must_be_kept(paragraph, at) }
-
     run = paragraph[from..to]
     touches_code = [from - 1, to].any(at => {
       paragraph.get(at) is some(line)
