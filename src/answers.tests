@@ -50,6 +50,7 @@ table Kept     | text: Str {
   headers      | "To: ann\nSubject: the bridge"
   signature    | "-- \nann\nchair of the committee"
   sign_off     | "Best regards,\nann"
+  lower_case   | "regards,\nann"
   name_address | "Ann Lee\nAcme Inc."
 }
 

@@ -154,7 +154,8 @@ fn is_header(word: [u8]) -> Bool {
 
 fn is_sign_off(text: [u8]) -> Bool {
   bare = text.trim().trim_end_chars(",")
-  sign_offs.any(sign_off => bare.equals_no_case_ascii(sign_off)) and words.opening(bare) is :capital
+  sign_offs.any(sign_off => bare.equals_no_case_ascii(sign_off))
+    and (words.opening(bare) is :capital or text.trim_end().ends_with(","))
 }
 
 // Returns the start and end of each run of one speaker's lines that aren't kept yet.
