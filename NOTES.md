@@ -5,7 +5,9 @@
   undone first. An earlier break is then measured against the line as it stood before the later one,
   with a width of its own. So a paragraph can have one estimated width for each depth of fragment.
 - **Who gets a fragment that could just as well be an answer?** It stays where it is. A stray word
-  that's left behind is ugly, but an answer in the wrong mouth is a lie.
+  that's left behind is ugly, but an answer in the wrong mouth is a lie. But some answers look
+  exactly like the commonest strays, and leaving all of those would mend nothing. README.md lists
+  the ones that can still be taken.
 - **Are initials, as in `JD> text`, a quoting prefix?** Not here. Unifying them would lose who spoke,
   and they look just like a pasted prompt such as `SQL>`. They count as words.
 
@@ -28,18 +30,19 @@
   carries on below it, everything is in capitals, or it's a day or a month after a word like "on".
 - A line that looks like a list, code or a signature is no sign of damage. It's taken for a stray
   only if other lines show the damage, and the quote carries on in lower case straight below it.
-  Under quoted code, a lone line of code can be a stray like any other. A fence never is.
+  Under quoted code, a lone line of code can be a stray like any other. A fenced line never is.
 - Overflow that takes several lines is returned up to the first line that ends a sentence.
 - Rewrapping keeps a break that the author seems to have meant, such as after a greeting or a short
   sentence. It leaves one space between words, and never splits one.
 - A word that would read as a quote mark, a list marker or a fence stays on the line of the word
   before it, even past the width. A line whose quote marks alone fill the width isn't wrapped.
-- A list, or a sign-off such as "Regards,", keeps its breaks to the end of its paragraph. A `--`
-  signature keeps them until the speaker changes. Kept lines still get their strays back, and may
-  then be wider than the width.
+- A list, or a sign-off such as "Regards" or "cheers,", keeps its breaks to the end of its
+  paragraph. A `--` signature keeps them until the speaker changes. Kept lines still get their
+  strays back, and may then be wider than the width.
 - A line that begins with three backticks or tildes is never rewrapped, and gets no strays back.
 - Any line that's indented by two spaces or a tab counts as code. A fence that's never closed lasts
   until a shallower speaker takes over after a blank line.
-- `|` and `:` are quote marks only before a space, `>` or the end of the line, and not in a table row. Outside a fence, an
-  unindented `>>>` prompt is read as three quote marks, and a mailbox file's `>From` as one.
+- `|` and `:` are quote marks only before a space, `>` or the end of the line, and not in a table
+  row. Outside a fence, an unindented `>>>` prompt is read as three quote marks, and a mailbox
+  file's `>From` as one.
 - Every line ends as the input's first line does, with LF or CR LF. A byte-order mark is dropped.

@@ -36,20 +36,48 @@ Yes.
 ```
 
 A line that could just as well be an answer is left where it is, so a stray is sometimes missed. An
-answer in lower case, straight below a full line that stops in mid-sentence, can be taken for a
-stray. NOTES.md has the finer rules.
+answer that's straight below a full line, with no blank line between, can still be taken for a stray:
+- if that line stops in mid-sentence, and the answer is in lower case, is just a day or a month, or
+  is in capitals as the quote is;
+- if the answer has no full stop, and the quote carries on below it in lower case;
+- if it's a link, and that line ends with a colon;
+- if other lines of the same paragraph are damaged, and it isn't plainly a new sentence.
+
+NOTES.md has the finer rules.
 
 ## What's proved
-- Mending and rewrapping keep every word, whole and in order. Parsing a line removes only leading
-  quote marks and spaces, and writing it adds only those.
-- Each round of mending changes a line's speaker only if its first word wouldn't have fit on the
-  line above at the estimated width. That width is at least that of every deeper line of several
-  words.
-- In a paragraph with one speaker, such as an answer set off by blank lines, no word changes speaker.
-- Rewrapping changes no word's speaker, and leaves the lines that are marked as kept just as they are.
+The first four hold for whole paragraphs, from the input lines that the filter is given to the lines
+that it returns for printing.
+- **Every word survives, whole and in order.** Parsing a line removes only leading quote marks and
+  spaces, and writing it adds only those.
+- **Words change speaker only by joining the line above, and only if the first of them wouldn't have
+  fit on it** at the estimated width. That width is at least 30 columns, and at least that of every
+  deeper line of several words. Each depth is mended at most once, shallowest first, and is measured
+  on the lines as the shallower ones left them. Rewrapping changes no word's speaker.
+- **In a paragraph with one speaker,** such as an answer set off by blank lines, no word changes
+  speaker.
+- **Lists, code and signatures keep their breaks,** once they're recognized.
+  - Mending never takes a fenced or indented line. It takes a list item, a header, a sign-off or the
+    start of a signature or a patch only if a deeper line carries on below it in lower case. The
+    same goes for a line of code, unless the line above looks like code too.
+  - Such lines come out just as mending left them, with any strays that they got back. So do the
+    lines after an unfenced list item, header, sign-off or start of a signature or a patch, until
+    the speaker changes or the paragraph ends.
+- **Each line that's printed reads back with the same speaker and the same text,** by this program's
+  own parser. That's proved of one line at a time, without its line ending, and for a fenced line
+  only if the reader knows that it's in the fence.
+
+No proof says that any stray is returned: a filter that mended nothing would keep all of these rules.
 
 ## What's only tested
-- Which of the lines that wouldn't have fit are strays, and how columns are counted.
-- Which characters are quote marks, and recognizing lists, code, signatures and deliberate breaks.
-- That rewrapped lines fit the width, and that none begins with a word that looks like a quote mark.
-- Reading, printing and the code that connects them to the proved parts, and that nothing panics.
+- That strays are returned, and that answers which wouldn't have fit are left alone. Generated mail
+  tries both, with and without damage.
+- How columns are counted, which characters are quote marks, and what counts as a fence, a list item,
+  a header, a sign-off, a line of code or lower case. The proofs take the code's word for those.
+- Recognizing code or an address from several lines together, a signature or a patch that goes on
+  past a blank line, and deliberate breaks in prose.
+- That a reader of the output finds the same fences, and that a line's ending doesn't change how it's
+  read.
+- That rewrapped lines fit the width.
+- That the command passes every input line to the filter and prints all that it returns, and that
+  nothing panics.
