@@ -158,3 +158,9 @@ test "full lines of overflow aren't taken for a log when they begin alike" {
   commands = "git clone https://example.com/committee/bridges/painting/schedule.git\ncd schedule"
   expect is_left_alone("{cut_off}\n{commands}")
 }
+
+test "an answer isn't taken for more of a long fragment" {
+  full = "painted green, although several members would have preferred it to be"
+  answer = each("Why not?", "yes", "Nonsense.\n> left alone.")
+  expect mended("{cut_off}\n{full}\n{answer}") == "{cut_off} {full}\n{answer}"
+}
