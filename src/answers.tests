@@ -1,5 +1,5 @@
-// Generates mail that no program has damaged, with answers straight below full lines of a quote,
-// and checks that the filter leaves each answer with its speaker.
+// Generates mail with answers straight below full lines of a quote, and checks that the filter
+// leaves each answer with its speaker.
 import ./helpers { filtered }
 import ./mailers { fold, spoken_words }
 
@@ -24,9 +24,12 @@ fn Exchange.quoted(self, answer: Str) -> Text {
   answer.lines().map(line => "{marks(@depth)}{line}\n").join("")
 }
 
+fn Exchange.text(self) -> Text {
+  "Today {@choices.map(choice => vocabulary[Int(choice) % vocabulary.size]).join(" ")} met."
+}
+
 fn Exchange.mail(self, answer: Str) -> Text {
-  text = @choices.map(choice => vocabulary[Int(choice) % vocabulary.size]).join(" ")
-  quote = fold(marks(@depth + 1), "Today {text} met.", @width, true).map(line => "{line}\n")
+  quote = fold(marks(@depth + 1), @text(), @width, true).map(line => "{line}\n")
   cut = 1 + Int(@cut) % quote.size
   rest = if @is_trimmed { "" } else { quote[cut..].join("") }
   "{quote[..cut].join("")}{@quoted(answer)}{rest}"
@@ -126,4 +129,41 @@ test "a short answer isn't taken for the name that a phrase was waiting for" {
   quote = "> The committee met on Tuesday and agreed that we would not repaint the"
   answer = each("Why not?", "Which?", "Nonsense.", "Good idea.", "Hi Ann,", "May I?")
   expect filtered("{quote}\n{answer}") == "{quote}\n{answer}"
+}
+
+// A mail program breaks the quote, which its author may have sent as one line, and the answer goes
+// below any of the pieces. Whatever else is mended, the answer has to keep its speaker.
+fn Exchange.expect_answer_survives_damage(self, answer: Str) {
+  author_width = each(Int(@width) + 4, 999)
+  quote = fold("", @text(), author_width, false)
+    .flat_map(line => fold("> ", line, @width, false))
+    .map(line => @quoted(line))
+  above = quote[..1 + Int(@cut) % quote.size].join("")
+  below = if @is_trimmed { "" } else { @quoted("> and so on.") }
+
+  from = spoken_words(above).size
+  expected = spoken_words(@quoted(answer))
+  spoken = spoken_words(filtered("{above}{@quoted(answer)}{below}"))
+  expect spoken[from..from + expected.size] == expected
+}
+
+test "a question stays, wherever it cuts into a damaged quote" (
+  exchange: Exchange,
+  wording: Wording,
+) {
+  question = wording.text().words().list().first_items(3).join(" ")
+  exchange.expect_answer_survives_damage("{question}?")
+}
+
+test "an interruption stays, wherever it cuts into a damaged quote" (
+  exchange: Exchange,
+  wording: Wording,
+) {
+  sentence = wording.text().words().list().first_items(3).join(" ")
+  Exchange { ..exchange, is_trimmed: false }.expect_answer_survives_damage("{sentence}.")
+}
+
+test "a stock answer stays, wherever a damaged quote was trimmed" (exchange: Exchange) {
+  answer = each("Yes", "No.", "+1", "Will do")
+  Exchange { ..exchange, is_trimmed: true }.expect_answer_survives_damage(answer)
 }
