@@ -63,12 +63,15 @@ pub fn Damage.includes(self, lines: [Line], at: Int) -> Bool {
   }
 }
 
-// Whether a line carries on from a fragment that filled its own line, as happens when a whole
-// paragraph was sent as one line.
-pub fn continues_fragment(fragment: Line, line: Line) -> Bool {
+// Whether the line at this position carries on from a fragment that filled its own line, as happens
+// when a whole paragraph was sent as one line.
+pub fn continues_fragment(lines: [Line], at: Int) -> Bool {
+  fragment = lines[at - 1]
+  line = lines[at]
   words.is_unfinished(fragment.text)
     and could_be_overflow(fragment, line)
     and (words.has_several(fragment.text) or words.opening(line.text) is :lower_case)
+    and not (is_interruption(lines, at) or is_stock_answer(line.text) or is_question(line.text))
 }
 
 // Whether a deeper line takes up a sentence, in lower case, straight below this position.
@@ -81,23 +84,17 @@ pub fn is_inside_sentence(lines: [Line], at: Int) -> Bool {
 fn reading(lines: [Line], at: Int, width: Int) -> Reading {
   above = lines[at - 1]
   line = lines[at]
-  if not could_be_overflow(above, line) { return :answer }
+  if not could_be_overflow(above, line) or is_interruption(lines, at) { return :answer }
 
   opening = words.opening(line.text)
   is_cut_off = words.is_unfinished(above.text)
   is_unfinished = words.is_unfinished(line.text)
   resumes = lines.get(at + 1) is some(below) and below.depth > line.depth
-  resumes_mid_sentence = is_inside_sentence(lines, at)
 
   // These are the two signs: the quote's sentence runs into the line, and it runs out again.
   runs_in = (is_cut_off and completes_phrase(above, line)) or introduces_link(above, line)
-  runs_out = is_unfinished and resumes_mid_sentence and (is_cut_off or opening is :capital)
+  runs_out = is_unfinished and is_inside_sentence(lines, at) and (is_cut_off or opening is :capital)
   signs = Int(runs_in) + Int(runs_out)
-
-  // A whole sentence that interrupts the quote's sentence is somebody else's.
-  if opening is :capital and words.ends_sentence(line.text) and resumes_mid_sentence {
-    return :answer
-  }
 
   if is_stock_answer(line.text) or words.is_bullet(words.first(line.text)) {
     return if signs == 2 { :fragment(1) } else if signs == 1 { :doubtful } else { :answer }
@@ -106,10 +103,20 @@ fn reading(lines: [Line], at: Int, width: Int) -> Reading {
   // Lines that the author wrapped lose only a few words, and lose them all down the paragraph.
   if is_long(line, width) and follows_unbroken_line(lines, at - 1) { return :answer }
   if signs > 0 { return :fragment(signs) }
-
-  // A question is the likeliest thing to find below a sentence that has been cut short.
-  if opening is :capital and line.text.trim_end().ends_with("?") { return :answer }
+  if is_question(line.text) { return :answer }
   if is_cut_off or (is_unfinished and resumes) { :doubtful } else { :answer }
+}
+
+// A whole sentence that interrupts the quote's sentence is somebody else's.
+fn is_interruption(lines: [Line], at: Int) -> Bool {
+  words.opening(lines[at].text) is :capital
+    and words.ends_sentence(lines[at].text)
+    and is_inside_sentence(lines, at)
+}
+
+// A question is the likeliest thing to find below a sentence that has been cut short.
+fn is_question(text: [u8]) -> Bool {
+  words.opening(text) is :capital and text.trim_end().ends_with("?")
 }
 
 // Overflow isn't indented, and has itself been wrapped by the program that made it. A fence has

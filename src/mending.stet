@@ -129,7 +129,7 @@ fn find_strays(lines: [Line], depth: Size, width: Int) -> List<Bool> {
     is_fragment = if lines[at - 1].depth > depth {
       damage.includes(lines, at)
     } else {
-      is_stray[at - 1] and clues.continues_fragment(lines[at - 1], lines[at])
+      is_stray[at - 1] and clues.continues_fragment(lines, at)
     }
 
     is_stray[at] = is_fragment and not keeps_its_break(lines, at)
