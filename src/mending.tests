@@ -164,3 +164,7 @@ test "an answer isn't taken for more of a long fragment" {
   answer = each("Why not?", "yes", "Nonsense.\n> left alone.")
   expect mended("{cut_off}\n{full}\n{answer}") == "{cut_off} {full}\n{answer}"
 }
+
+test "a note that the quote was cut stays with whoever cut it" {
+  expect is_left_alone("{cut_off}\n{each("[snip]", "[...]")}\n> paid for by the council.")
+}
