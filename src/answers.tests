@@ -167,3 +167,28 @@ test "a stock answer stays, wherever a damaged quote was trimmed" (exchange: Exc
   answer = each("Yes", "No.", "+1", "Will do")
   Exchange { ..exchange, is_trimmed: true }.expect_answer_survives_damage(answer)
 }
+
+const cut_words: List<Text> = ["snip", "SNIP", "snipped", "...", "…", ". . ."]
+
+table Brackets | open: Str | close: Str {
+  bare         | ""        | ""
+  square       | "["       | "]"
+  spaced       | "[ "      | " ]"
+  round        | "("       | ")"
+  angle        | "<"       | ">"
+  stars        | "*"       | "*"
+  dashes       | "-- "     | " --"
+}
+
+test "a note that the quote was cut stays, wherever the cut is" (
+  exchange: Exchange,
+  brackets: Brackets,
+  word: u8,
+) {
+  note = each(
+    "{brackets.open}{cut_words[Int(word) % cut_words.size]}{brackets.close}",
+    "[{word} lines deleted]",
+  )
+  expect_same_speakers(exchange.mail(note))
+  exchange.expect_answer_survives_damage(note)
+}
