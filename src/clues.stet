@@ -15,6 +15,8 @@ const stock_answers: List<Text> = [
   "thank you", "will do", "me too", "ack", "nak", "lgtm", "+1", "-1",
 ]
 
+const cut_notes: List<Text> = ["snip", "snipped", "...", ". . .", "…"]
+
 // English sentences seldom end with these, so a date may follow one.
 const leading_words: List<Text> = [
   "a", "an", "the", "this", "my", "our", "your", "and", "or", "at", "by", "for", "from", "in", "of",
@@ -126,7 +128,17 @@ fn could_be_overflow(above: Line, line: Line) -> Bool {
     and not words.is_fence(words.first(above.text))
     and not words.is_fence(words.first(line.text))
     and line.text.trim() != "--".bytes
+    and not is_cut_note(line.text)
     and (line.columns() <= above.columns_with(line) or not words.has_several(line.text))
+}
+
+// Whether the line says that some of the quote was left out, as `[snip]` and `...` do.
+fn is_cut_note(text: [u8]) -> Bool {
+  note = text.trim()
+  if note.starts_with("[") and note.ends_with("]") and words.has_several(note) { return true }
+
+  bare = note.trim_chars(ascii_set("[]()<>*- "))
+  cut_notes.any(each => bare.equals_no_case_ascii(each))
 }
 
 // A capital usually begins a new sentence, but not in a date or when everything is in capitals.
