@@ -168,3 +168,10 @@ test "an answer isn't taken for more of a long fragment" {
 test "a note that the quote was cut stays with whoever cut it" {
   expect is_left_alone("{cut_off}\n{each("[snip]", "[...]")}\n> paid for by the council.")
 }
+
+test "an answer stays below a sentence that ends with a smiley or a link" {
+  ending = each(":)", "🙂", "https://example.com/minutes")
+  expect is_left_alone(
+    "> The committee met on Tuesday and agreed to paint the new bridge {ending}\nsounds good to me"
+  )
+}
