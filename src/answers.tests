@@ -111,11 +111,28 @@ test "an answer with a capital and no full stop stays below a trimmed quote" (
   expect_same_speakers(Exchange { ..exchange, is_trimmed: true }.mail(wording.text()))
 }
 
+// The ways that people end a sentence in mail.
+table Ending | text: Str {
+  full_stop  | "."
+  question   | "?"
+  exclaimed  | "!"
+  quotation  | ".\""
+  smile      | " :)"
+  wink       | " ;-)"
+  grin       | " :D"
+  frown      | " :-("
+  emoji      | " 🙂"
+  toned      | "👍🏽"
+  heart      | " ❤️"
+  link       | " https://example.com/minutes"
+  bracketed  | " <www.example.com>"
+}
+
 test "an answer in lower case stays below a finished sentence" (
   exchange: Exchange,
   wording: Wording,
 ) {
-  whole = exchange.mail("").trim_end_chars(ascii_set(",.\n")) + each(".", "?", "!", ".\"")
+  whole = exchange.mail("").trim_end_chars(ascii_set(",.\n")) + each(Ending.all).text
   answer = exchange.quoted(wording.text().lower_ascii())
   expect_same_speakers("{whole}\n{answer}{each("", exchange.mail(""))}")
 }
