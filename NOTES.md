@@ -26,6 +26,8 @@
 - A line that wouldn't have fit still stays if it reads as an answer: a new sentence after a finished
   one, an interruption, a question that begins with a capital, or an English stock reply such as
   "yes" or "thanks".
+- A smiley or an emoji ends a sentence, as a full stop does. A web link may, so a line below one moves
+  only if other lines show the damage, or the quote's sentence carries on below it.
 - A note that the quote was cut never moves. That's a line such as `[snip]` or `...`, or several
   words in square brackets.
 - A line that begins with a capital moves only if other lines show the damage, the quote's sentence

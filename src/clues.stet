@@ -142,14 +142,15 @@ fn is_cut_note(text: [u8]) -> Bool {
 }
 
 // A capital usually begins a new sentence, but not in a date or when everything is in capitals.
+// People leave out the full stop after a link, so there may be no phrase to complete.
 fn completes_phrase(above: Line, line: Line) -> Bool {
+  last = words.last(above.text)
+  if words.is_web_link(last) { return false }
   if words.opening(line.text) is :lower_case { return true }
   if is_in_capitals(above.text) and is_in_capitals(line.text) { return true }
 
   bare = line.text.trim().trim_end_chars(ascii_set(".,?!"))
-  days_and_months.any(name => bare == name.bytes)
-    and above.text.words().last() is some(last)
-    and leading_words.any(word => last == word.bytes)
+  days_and_months.any(name => bare == name.bytes) and leading_words.any(word => last == word.bytes)
 }
 
 fn is_in_capitals(text: [u8]) -> Bool {

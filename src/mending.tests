@@ -175,3 +175,11 @@ test "an answer stays below a sentence that ends with a smiley or a link" {
     "> The committee met on Tuesday and agreed to paint the new bridge {ending}\nsounds good to me"
   )
 }
+
+test "a stray below a link or an address returns if the sentence plainly carries on" {
+  link = "> The committee's minutes are at https://example.com/bridges/minutes"
+  expect mended("{link}\nfor\n> all to read.") == "{link} for\n> all to read."
+
+  address = "> On Tue, Jan 5, 2027 at 10:00 AM Ann Lee <ann.lee@bridges.example.com>"
+  expect mended("{address}\nwrote:") == "{address} wrote:"
+}

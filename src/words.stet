@@ -15,6 +15,9 @@ pub fn first(text: [u8]) -> [u8] {
   text.words().first() else text[..0]
 }
 
+// Returns the last word, which is empty if the text is blank.
+pub fn last(text: [u8]) -> [u8] { text.words().last() else text[..0] }
+
 pub fn has_several(text: [u8]) -> Bool {
   claim result == (text.word_list().size > 1)
 
@@ -42,7 +45,19 @@ pub fn ends_sentence(text: [u8]) -> Bool {
 
 // Whether the text stops in the middle of a sentence, or of a statement in code.
 pub fn is_unfinished(text: [u8]) -> Bool {
-  not ends_sentence(text) and not [":", ");", "\{", "}"].any(end => text.trim_end().ends_with(end))
+  not ends_sentence(text)
+    and not is_smiley(last(text))
+    and not [":", ");", "\{", "}"].any(end => text.trim_end().ends_with(end))
+}
+
+// A smiley or an emoji often stands in for a full stop.
+fn is_smiley(word: [u8]) -> Bool {
+  if word is [':' | ';', mouth] | [':' | ';', '-', mouth] { return "()DPp/".has(mouth) }
+  word.utf8() is some(text) and text.chars.any(character => is_emoji(character))
+}
+
+fn is_emoji(character: Char) -> Bool {
+  character is '\u{2600}'..='\u{27bf}' | '\u{1f300}'..='\u{1faff}'
 }
 
 // How a text begins. A script that has no capitals counts as lower case, and a link as `other`.
@@ -63,8 +78,10 @@ pub fn opening(text: [u8]) -> Opening {
   :other
 }
 
-pub fn is_link(word: [u8]) -> Bool {
-  word.contains("://") or word.starts_with("www.") or word.has('@')
+pub fn is_link(word: [u8]) -> Bool { is_web_link(word) or word.has('@') }
+
+pub fn is_web_link(word: [u8]) -> Bool {
+  word.contains("://") or word.trim_chars(ascii_set("<(")).starts_with("www.")
 }
 
 // Whether the text has no letter or digit. Anything outside ASCII counts as a letter.
