@@ -71,3 +71,17 @@ test "narrow prose is widened" {
   expect filtered("> The committee met and\n> agreed that the new\n> Oxford bridge is red.")
     == "> The committee met and agreed that the new Oxford bridge is red."
 }
+
+// Mail that began as HTML has no-break spaces wherever two spaces, or an empty line, were meant.
+test "a line of no-break spaces is blank" {
+  expect filtered("{unfinished}\n\u{a0}\n> painted") == "{unfinished}\n \n> painted"
+}
+
+test "a no-break space doesn't hide a quote mark" {
+  expect filtered(">\u{a0}>\u{a0}one two three", 12) == ">> one two\n>> three"
+}
+
+test "code that's indented with no-break spaces keeps its lines" {
+  code = "if the_bridge is not painted or the_committee has not met on Tuesday:"
+  expect filtered("{code}\n\u{a0} print(\"No.\")") == "{code}\n  print(\"No.\")"
+}
