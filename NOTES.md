@@ -38,8 +38,9 @@
 - Overflow that takes several lines is returned up to the first line that ends a sentence.
 - Rewrapping keeps a break that the author seems to have meant, such as after a greeting or a short
   sentence. It leaves one space between words, and never splits one.
-- A word that would read as a quote mark, a list marker or a fence stays on the line of the word
-  before it, even past the width. A line whose quote marks alone fill the width isn't wrapped.
+- A word that would read as a quote mark, a list marker or a fence, or that begins with a no-break
+  space, stays on the line of the word before it, even past the width. A line whose quote marks alone
+  fill the width isn't wrapped.
 - A list, or a sign-off such as "Regards" or "cheers,", keeps its breaks to the end of its
   paragraph. A `--` signature keeps them until the speaker changes. Kept lines still get their
   strays back, and may then be wider than the width.
@@ -49,4 +50,7 @@
 - `|` and `:` are quote marks only before a space, `>` or the end of the line, and not in a table
   row. Outside a fence, an unindented `>>>` prompt is read as three quote marks, and a mailbox
   file's `>From` as one.
-- Every line ends as the input's first line does, with LF or CR LF. A byte-order mark is dropped.
+- In UTF-8, no-break and other unusual spaces before a line's first word or after its last become
+  plain spaces of the same width, so a line of them is blank. Zero-width ones there are dropped, as
+  a byte-order mark is.
+- Every line ends as the input's first line does, with LF or CR LF.

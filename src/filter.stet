@@ -4,6 +4,7 @@ import ./mending
 import ./moves
 import ./quotes { Line, all_words, speech, verbatim_lines }
 import ./rereading
+import ./spacing
 import ./splitting
 import ./verbatim
 import ./wrapping
@@ -29,6 +30,13 @@ pub spec fn is_repair_of(repaired: [Line], paragraph: [Line]) -> Bool {
   }
 }
 
+// Whether the line is the raw one, apart from its quote marks and the kind of its spaces.
+pub spec fn is_read_from(line: Line, raw: [u8]) -> Bool {
+  any plain: List<u8> {
+    spacing.is_respacing_of(plain, raw, raw.size) and quotes.is_parse_of(line, plain)
+  }
+}
+
 // Whether the line has just joined the paragraph, or is blank and has come out after its repair.
 pub spec fn is_step(before: [Line], line: Line, after: [Line], output: [Line]) -> Bool {
   if not splitting.is_blank(line.text) { return after == before + [line] and output.is_empty() }
@@ -42,7 +50,7 @@ pub fn Filter.new(width: Int) -> Filter {
 // Takes the next line of input, without its LF, and returns the lines that are now ready to print.
 pub fn Filter.add(edit self, raw: [u8]) -> List<Line> {
   claim any line: Line {
-    quotes.is_parse_of(line, raw.strip_suffix("\r") else raw)
+    is_read_from(line, raw.strip_suffix("\r") else raw)
       and is_step(old @paragraph, line, @paragraph, result)
       and all_words(result) + all_words(@paragraph) == all_words(old @paragraph + [line])
   }
@@ -54,7 +62,7 @@ pub fn Filter.add(edit self, raw: [u8]) -> List<Line> {
     speech(result[..result.size - 1]) == speech(old @paragraph)
   }
 
-  line = @reader.parse(raw.strip_suffix("\r") else raw)
+  line = @reader.parse(spacing.with_plain_edges(raw.strip_suffix("\r") else raw))
   @add_line(line)
 }
 

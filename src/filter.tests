@@ -43,11 +43,21 @@ test "any bytes at all keep their letters, in order" (lines: List<List<u8>>, wid
   var filter = Filter.new(Int(width) + 1), output = List<Line>()
   for raw in lines { output.append(filter.add(raw)) }
   output.append(filter.finish_paragraph())
-  expect letters(output.flat_map(line => line.render())) == letters(lines.flatten())
+  expect output.flat_map(line => letters(line.render())) == lines.flat_map(raw => letters(raw))
 }
 
 fn letters(text: [u8]) -> List<u8> {
-  text.filter(byte => not byte.is_space() and not ">|:".has(byte))
+  var kept = List<u8>(), at = 0
+  while at < text.size {
+    (character, size) = text.decode_char(at) else ('?', 1)
+    if not character.is_space() and character is not '>' | '|' | ':' | '\u{200b}' | '\u{feff}' {
+      kept.extend(text[at..at + size])
+    }
+
+    at += size
+  }
+
+  kept
 }
 
 test "short commands, verse and the lines around code keep their breaks" {

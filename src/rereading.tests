@@ -3,9 +3,10 @@
 import ./fences
 import ./filter { Filter }
 import ./quotes { Line }
+import ./spacing
 
 fn spoken(line: Line) -> (Int, List<List<u8>>) {
-  (line.depth, line.text.words().map(word => copy word))
+  (line.depth, line.text.replace("\u{a0}", " ").words().map(word => copy word))
 }
 
 fn expect_read_back(mail: [Text], width: Int) {
@@ -15,7 +16,7 @@ fn expect_read_back(mail: [Text], width: Int) {
 
   var reader = fences.Reader.new()
   for line in output {
-    printed = line.render()
+    printed = spacing.with_plain_edges(line.render())
     expect spoken(reader.parse(printed.strip_suffix("\r") else printed)) == spoken(line)
   }
 }
@@ -35,6 +36,7 @@ table Piece | text: Str {
   short     | "so"
   sentence  | "Yes."
   space     | " "
+  no_break  | "\u{a0}"
   tab       | "\t"
   cr        | "\r"
   arrow     | ">"
@@ -70,4 +72,8 @@ test "mending neither spoils a fence nor leaves it open" {
   long_word = Piece.long_word.text
   expect_read_back(["> ```", cut_off, "> ```", long_word, "> so", ">> Why?"], 72)
   expect_read_back(["> ```{Piece.long.text}", "new `brush`", "> > a", "> ```"], 72)
+}
+
+test "rewrapping starts no line with a no-break space, which could hide a mark" {
+  expect_read_back(["one two \u{a0}> three"], 7)
 }

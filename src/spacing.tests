@@ -46,3 +46,8 @@ test "lines that look the same are read the same" (lines: List<(Margin, Body, Sp
   expect filtered(mail_of(lines, space => space.text))
     == filtered(mail_of(lines, space => space.plain))
 }
+
+test "spaces between words, and bytes that aren't UTF-8, are left as they are" {
+  line = each("> 10\u{a0}km \u{a0}long".bytes, concat(["\u{a0}", [u8(0xe9)]])[..])
+  expect with_plain_edges(line) == line
+}

@@ -1,6 +1,7 @@
 // Rewraps prose to a width, and keeps the line breaks that its author meant.
 import ./quotes { Line, all_words, said_by, speech, verbatim_lines }
 import ./rereading
+import ./spacing
 import ./splitting
 import ./words
 
@@ -126,10 +127,11 @@ fn fill(line: Line, width: Int) -> List<Line> {
   output
 }
 
-// At the start of a line, other words could pass for a quote mark, a list item, a fence or the
-// start of a signature.
+// At the start of a line, other words could pass for a quote mark, indentation, a list item, a
+// fence or the start of a signature.
 fn can_start_line(word: [u8]) -> Bool {
   not quotes.resembles_mark(word)
+    and not spacing.starts_with_unusual_space(word)
     and not words.is_list_marker(word)
     and not words.is_fence(word)
     and not words.is_only_symbols(word)

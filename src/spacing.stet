@@ -1,0 +1,72 @@
+// Mail that began as HTML has no-break spaces in its blank lines, its indentation and its quote
+// marks. They're made plain as each line is read, so that the other modules needn't know of them.
+import unicode
+
+// Whether the character is a space, or is invisible, but isn't ASCII.
+fn is_unusual_space(character: Char) -> Bool {
+  Int(character) >= 128 and (character.is_space() or character is '\u{200b}' | '\u{feff}')
+}
+
+pub fn starts_with_unusual_space(text: [u8]) -> Bool {
+  text.decode_char(0) is some((character, _)) and is_unusual_space(character)
+}
+
+// Whether the text is the first `count` bytes of the raw line, except that some unusual spaces have
+// become plain ones of the same width.
+pub spec fn is_respacing_of(text: [u8], raw: [u8], count: Int) -> Bool {
+  require 0 <= count <= raw.size
+  decreases count
+
+  text == raw[..count]
+    or (count > 0
+      and text.last() == raw[count - 1]
+      and is_respacing_of(text[..text.size - 1], raw, count - 1))
+    or any start in 0..count {
+      any kept in 0..=text.size {
+        is_plain_form(text[kept..], raw, start, count) and is_respacing_of(text[..kept], raw, start)
+      }
+    }
+}
+
+// Whether this part of the raw line is one unusual space, and the text is as many plain ones.
+spec fn is_plain_form(text: [u8], raw: [u8], from: Int, to: Int) -> Bool {
+  raw.decode_char(from) is some((character, size))
+    and from + size == to
+    and is_unusual_space(character)
+    and text.size == unicode.char_width(character)
+    and every byte in text { byte == ' ' }
+}
+
+// Returns the line with plain spaces before its first word and after its last. Those between its
+// words are left, since they may be there to hold two words together.
+pub fn with_plain_edges(raw: [u8]) -> List<u8> {
+  claim is_respacing_of(result, raw, raw.size)
+
+  // In another encoding, the same bytes could be letters.
+  text = raw.utf8() else return raw
+  (margin, rest) = unicode.split_prefix_where(text, each => is_gap(each) or each is '>' | '|' | ':')
+  (_, trailing) = unicode.split_suffix_where(rest, each => is_gap(each))
+  if margin.is_ascii() and trailing.is_ascii() { return raw }
+
+  var plain = List<u8>(), at = 0
+  while at < raw.size {
+    invariant 0 <= at <= raw.size and is_respacing_of(plain, raw, at)
+
+    spec before = plain
+    is_edge = at < margin.size or at >= raw.size - trailing.size
+    if is_edge and raw.decode_char(at) is some((character, size)) and is_unusual_space(character) {
+      plain.grow_by(unicode.char_width(character), ' ')
+      prove is_plain_form(plain[before.size..], raw, at, at + size)
+      prove is_respacing_of(plain[..before.size], raw, at)
+      at += size
+    } else {
+      plain.push(raw[at])
+      prove is_respacing_of(plain[..plain.size - 1], raw, at)
+      at += 1
+    }
+  }
+
+  plain
+}
+
+fn is_gap(character: Char) -> Bool { character.is_space() or is_unusual_space(character) }
