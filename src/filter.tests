@@ -95,3 +95,8 @@ test "code that's indented with no-break spaces keeps its lines" {
   code = "if the_bridge is not painted or the_committee has not met on Tuesday:"
   expect filtered("{code}\n\u{a0} print(\"No.\")") == "{code}\n  print(\"No.\")"
 }
+
+test "a bar in the text doesn't stop a bar from being its quote mark" {
+  expect filtered("| To see how many members came to the meeting on Tuesday, you can\n| run ls|wc.")
+    == "> To see how many members came to the meeting on Tuesday, you can run\n> ls|wc."
+}
