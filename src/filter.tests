@@ -100,3 +100,37 @@ test "a bar in the text doesn't stop a bar from being its quote mark" {
   expect filtered("| To see how many members came to the meeting on Tuesday, you can\n| run ls|wc.")
     == "> To see how many members came to the meeting on Tuesday, you can run\n> ls|wc."
 }
+
+table Style | marks: Str | uniform: Str {
+  bar       | "|"        | ">"
+  colon     | ":"        | ">"
+  outer_bar | "| >"      | "> >"
+  inner_bar | "> |"      | "> >"
+  two_bars  | "| |"      | "> >"
+}
+
+table Quoted | text: Str {
+  cut_off    | " The committee met on Tuesday and agreed that the new bridge should be"
+  pipeline   | " ls | wc -l"
+  either     | " painted red|green"
+  condition  | " if (red || green) \{"
+  border     | " +---+---+"
+  row        | " | red | green |"
+  fence      | " ```"
+  blank      | ""
+}
+
+// Some of the replier's own lines come between the quoted ones.
+fn quoted_with(marks: Str, lines: [Quoted?]) -> Text {
+  rest = lines.map(line => if line is some(quoted) { "{marks}{quoted.text}" } else { "painted" })
+  "{marks} Hello.\n{rest.join("\n")}"
+}
+
+test "the style of quoting makes no difference" (style: Style, lines: List<Quoted?>) {
+  expect filtered(quoted_with(style.marks, lines)) == filtered(quoted_with(style.uniform, lines))
+}
+
+test "the replier's own table stays below a quote in bars" {
+  row = "| red | green |"
+  expect filtered("| Which?\n\n{row}") == "> Which?\n\n{row}"
+}
