@@ -1,12 +1,17 @@
-// Follows fenced code while lines are parsed, since a `>` inside a fence isn't a quote mark.
+// Parses each line in the light of those before it. A `>` inside a fence isn't a quote mark, and a
+// `|` that could begin a table row is one if the mail has been quoting with it.
 import ./quotes { Line }
 import ./rereading
 
 type Fence { depth: Size, marker: List<u8> }
 
-pub type Reader { open: Fence?, follows_blank: Bool }
+pub type Reader {
+  open: Fence?,
+  follows_blank: Bool,
+  bar_marks: List<u8>,  // The marks of the latest line of words that had a `|` or a `:` among them.
+}
 
-pub fn Reader.new() -> Reader { Reader { open: none, follows_blank: false } }
+pub fn Reader.new() -> Reader { Reader { open: none, follows_blank: false, bar_marks: [] } }
 
 // Parses the next line, and marks it as fenced if it's a fence or is inside one.
 pub fn Reader.parse(edit self, raw: [u8]) -> Line {
@@ -14,7 +19,9 @@ pub fn Reader.parse(edit self, raw: [u8]) -> Line {
   claim rereading.reads_back(result)
   claim if result.is_fenced { old @open is not none or @open is not none }
 
-  var line = quotes.parse(raw, max_depth: @open?.depth else raw.size)
+  var line = quotes.parse(raw, @open?.depth else raw.size, known_margin(raw, @bar_marks))
+  marks = raw[..line.margin].trim_end()
+  if marks.any(byte => byte is '|' | ':') and not line.is_blank() { @bar_marks = marks }
 
   // A quote may be trimmed before its closing fence. A shallower line that touches the code isn't
   // enough to show that, since it could be a stray.
@@ -32,6 +39,18 @@ pub fn Reader.parse(edit self, raw: [u8]) -> Line {
   }
 
   line
+}
+
+// Returns how much of the line repeats the marks, unless they're the left side of a whole table
+// row.
+fn known_margin(raw: [u8], marks: [u8]) -> Size {
+  var size: Size = 0
+  while size < marks.size and raw.get(size) == marks[size] { size += 1 }
+
+  is_row = raw[..size].trim_end().ends_with("|")
+    and raw.trim_end().ends_with("|")
+    and not raw[size..].trim_start().starts_with("|")
+  if is_row { 0 } else { size }
 }
 
 fn opening_marker(text: [u8]) -> [u8]? {

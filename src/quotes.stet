@@ -103,8 +103,9 @@ const max_gap = 2
 const space = ascii_set(" ")
 const marks_and_spaces = ascii_set(">|: ")
 
-// Parses a line that has no line ending. Any marks past `max_depth` are left in its text.
-pub fn parse(raw: [u8], max_depth: Int = Int.max_value()) -> Line {
+// Parses a line that has no line ending. Any marks past `max_depth` are left in its text. Bars in
+// its first `known_margin` bytes are marks even if the line could be a drawing.
+pub fn parse(raw: [u8], max_depth: Int = Int.max_value(), known_margin: Size = 0) -> Line {
   claim is_parse_of(result, raw)
 
   // It takes all the marks that it may.
@@ -113,17 +114,17 @@ pub fn parse(raw: [u8], max_depth: Int = Int.max_value()) -> Line {
 
   // It undoes `render`.
   claim every line: Line {
-    if rereading.is_read_as_printed(raw, line, max_depth) {
+    if known_margin == 0 and rereading.is_read_as_printed(raw, line, max_depth) {
       result.depth == line.depth and result.text == line.text
     }
   }
 
-  allows_bars = not is_drawing(raw)
+  bars_end = if is_drawing(raw) { known_margin } else { raw.size }
   var depth: Size = 0, margin: Size = 0
-  while depth < max_depth and find_mark(raw, margin, allows_bars) is some(at) {
+  while depth < max_depth and find_mark(raw, margin, bars_end) is some(at) {
     invariant depth == raw[..margin].count(byte => byte != ' ')
     invariant every line: Line {
-      if rereading.is_read_as_printed(raw, line, max_depth) {
+      if known_margin == 0 and rereading.is_read_as_printed(raw, line, max_depth) {
         margin == depth and depth <= line.depth
       }
     }
@@ -137,13 +138,13 @@ pub fn parse(raw: [u8], max_depth: Int = Int.max_value()) -> Line {
 }
 
 // Returns the position of the quote mark that comes next after `from`, if one does.
-fn find_mark(raw: [u8], from: Size, allows_bars: Bool) -> Size? {
+fn find_mark(raw: [u8], from: Size, bars_end: Size) -> Size? {
   at = raw.skip(from, space)
   gap = at - from
   is_mark = match try raw.get(at) {
     '>' => gap <= max_gap
     // These have other uses, such as `:-)` and an indented `| guard`, so they get less leeway.
-    '|' | ':' => allows_bars and gap <= min(from, 1) and can_follow_bar(raw[at + 1..])
+    '|' | ':' => at < bars_end and gap <= min(from, 1) and can_follow_bar(raw[at + 1..])
     else => false
   }
 
