@@ -134,3 +134,8 @@ test "the replier's own table stays below a quote in bars" {
   row = "| red | green |"
   expect filtered("| Which?\n\n{row}") == "> Which?\n\n{row}"
 }
+
+test "a tree of files and a box keep their bars" {
+  mail = each("src\n|-- a\n|   |-- b\n|   `-- c", "+-----+\n| Ann |\n|     |\n+-----+")
+  expect filtered(mail) == mail
+}
