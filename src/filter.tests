@@ -130,8 +130,8 @@ test "the style of quoting makes no difference" (style: Style, lines: List<Quote
   expect filtered(quoted_with(style.marks, lines)) == filtered(quoted_with(style.uniform, lines))
 }
 
-test "the replier's own table stays below a quote in bars" {
-  row = "| red | green |"
+test "the replier's own table or tree stays below a quote in bars" {
+  row = each("| red | green |", "|     |", "|   |-- a", "|   `-- a", "|   |   +-- a")
   expect filtered("| Which?\n\n{row}") == "> Which?\n\n{row}"
 }
 

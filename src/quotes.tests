@@ -24,3 +24,26 @@ test "indentation and trailing spaces are kept" {
   expect unified("> >     return 0") == ">>     return 0"
   expect unified(">-- ") == "> -- "
 }
+
+table Cell | text: Str {
+  empty    | "     "
+  left     | " red "
+  right    | "  12 "
+  tight    | "green"
+}
+
+test "a table row is never a quote, whichever of its cells are empty" (
+  first: Cell,
+  rest: List<Cell>,
+) {
+  row = "|{first.text}|{rest.map(cell => "{cell.text}|").join("")}"
+  expect unified(row) == row
+  expect unified("> > {row}") == ">> {row}"
+}
+
+test "a branch of a tree is never a quote, however deep it is" (trunks: List<Bool>) {
+  indentation = trunks.map(goes_on => if goes_on { "|   " } else { "    " }).join("")
+  branch = "{indentation}{each("|--", "`--", "+--")} name"
+  expect unified(branch) == branch
+  expect unified("> > {branch}") == ">> {branch}"
+}
