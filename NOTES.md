@@ -48,8 +48,8 @@
 - Any line that's indented by two spaces or a tab counts as code. A fence that's never closed lasts
   until a shallower speaker takes over after a blank line.
 - `|` and `:` are quote marks only before a space, `>` or the end of the line, and not in a table
-  row. A line with another `|` in it counts as a row, unless an earlier line was quoted with the same
-  marks and this one doesn't begin and end with `|`.
+  row or a tree of files. Any line with another `|` in it counts as one of those, until the mail has
+  quoted a line with the same marks. After that, a row has to end with `|`.
 - Outside a fence, an unindented `>>>` prompt is read as three quote marks, and a mailbox
   file's `>From` as one.
 - In UTF-8, no-break and other unusual spaces before a line's first word or after its last become

@@ -41,16 +41,19 @@ pub fn Reader.parse(edit self, raw: [u8]) -> Line {
   line
 }
 
-// Returns how much of the line repeats the marks, unless they're the left side of a whole table
-// row.
+// Returns how much of the line repeats the marks, unless they're plainly the side of a drawing.
 fn known_margin(raw: [u8], marks: [u8]) -> Size {
   var size: Size = 0
   while size < marks.size and raw.get(size) == marks[size] { size += 1 }
 
-  is_row = raw[..size].trim_end().ends_with("|")
-    and raw.trim_end().ends_with("|")
-    and not raw[size..].trim_start().starts_with("|")
-  if is_row { 0 } else { size }
+  if raw[..size].trim_end().ends_with("|") and completes_drawing(raw[size..]) { 0 } else { size }
+}
+
+// Whether this is the rest of a table row or of a tree's branch, after its first bar.
+fn completes_drawing(rest: [u8]) -> Bool {
+  is_row =
+    rest.trim_end().ends_with("|") and not rest.starts_with("|") and not rest.starts_with(" |")
+  is_row or (rest.starts_with("  ") and ["|--", "`--", "+--"].any(branch => rest.contains(branch)))
 }
 
 fn opening_marker(text: [u8]) -> [u8]? {

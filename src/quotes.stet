@@ -161,7 +161,18 @@ fn is_drawing(raw: [u8]) -> Bool {
   claim result == rereading.is_drawn(raw)
 
   text = raw[raw.skip(0, marks_and_spaces)..]
-  text.has('|') or text.starts_with("`--") or text.starts_with("+--")
+  text.has('|') or text.starts_with("`--") or text.starts_with("+--") or has_distant_bar(raw)
+}
+
+// Whether a bar has two spaces in front of it, as it has after an empty cell but not in a quote.
+fn has_distant_bar(raw: [u8]) -> Bool {
+  claim result == rereading.has_distant_bar(raw)
+
+  for at in 2..raw.size {
+    if raw[at] == '|' and raw[at - 1] == ' ' and raw[at - 2] == ' ' { return true }
+  }
+
+  false
 }
 
 // Whether the word could be taken for a quote mark, if it came first on a line.

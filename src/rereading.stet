@@ -16,9 +16,16 @@ pub spec fn opens_with_mark(line: Line) -> Bool {
   }
 }
 
-// Whether a table or a tree of files comes after any marks and spaces that the text begins with.
+pub spec fn has_distant_bar(text: [u8]) -> Bool {
+  any at in 2..text.size {
+    text[at] == '|' and text[at - 1] == ' ' and text[at - 2] == ' '
+  }
+}
+
+// Whether the text has an empty cell, or a table or a tree of files comes after any marks and
+// spaces that it begins with.
 pub spec fn is_drawn(text: [u8]) -> Bool {
-  any start in 0..text.size {
+  has_distant_bar(text) or any start in 0..text.size {
     (every at in 0..start { text[at] is '>' | '|' | ':' | ' ' })
       and text[start] is not '>' | '|' | ':' | ' '
       and ((any at in start..text.size { text[at] == '|' })
