@@ -139,3 +139,9 @@ test "a tree of files and a box keep their bars" {
   mail = each("src\n|-- a\n|   |-- b\n|   `-- c", "+-----+\n| Ann |\n|     |\n+-----+")
   expect filtered(mail) == mail
 }
+
+test "a list keeps its breaks with a marker that isn't a common one" {
+  (first, second) = each(("-", "-"), ("◦ ", "◦ "), ("1.1 ", "1.2 "), ("II. ", "III. "))
+  mail = "{first}Paint for the railings and the deck, in green or blue.\n{second}Wide brushes."
+  expect filtered(mail) == mail
+}
