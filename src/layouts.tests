@@ -1,0 +1,78 @@
+// Generates text whose author chose its line breaks, in sentences that would pass for prose, and
+// checks that the filter keeps every break.
+import ./helpers { filtered }
+
+type Depth = Int where 0 <= it <= 2
+type OutputWidth = Int where 20 <= it <= 100
+
+const vocabulary: List<Text> = ["the", "a", "for", "committee", "repaint", "bridge", "members,"]
+
+// A line of about 50 to 80 columns, so that the next line's first word may not have fit on it.
+data Sentence { choices: [u8; 9], has_full_stop: Bool }
+
+fn Sentence.text(self) -> Text {
+  rest = @choices.map(choice => vocabulary[Int(choice) % vocabulary.size]).join(" ")
+  "Remember {rest} today{if @has_full_stop { "." } else { "" }}"
+}
+
+fn quoted(lines: [Text], depth: Int) -> Text {
+  marks = if depth == 0 { "" } else { "{">".repeat(depth)} " }
+  lines.map(line => "{marks}{line}").join("\n")
+}
+
+// In these, N stands for the item's number, and R for the same in Roman numerals.
+const markers: List<Text> = [
+  "-",
+  "+",
+  "*",
+  "•",
+  "—",
+  "— ",
+  "◦ ",
+  "▪ ",
+  "● ",
+  "→ ",
+  "✓ ",
+  "・",
+  "•\u{a0}",
+  "-> ",
+  "=> ",
+  "** ",
+  "[ ] ",
+  "N.",
+  "N)",
+  "(N)",
+  "N.\u{a0}",
+  "N: ",
+  "N/ ",
+  "N- ",
+  "N - ",
+  "#N ",
+  "2.N ",
+  "2.N. ",
+  "2.1.N ",
+  "Na) ",
+  "R. ",
+  "R) ",
+]
+
+const numerals: List<Text> = ["II", "III", "IV", "V", "VI"]
+
+// An item may go on for a second line, with no indentation.
+type Items = List<(Sentence, Bool)> where 2 <= it.size <= 5
+
+test "a list keeps its lines, whatever marks its items" (
+  marker: u8,
+  items: Items,
+  depth: Depth,
+  width: OutputWidth,
+) {
+  var lines = List<Text>()
+  for at, (sentence, goes_on) in items {
+    label = markers[Int(marker) % markers.size].replace("N", "{at + 9}").replace("R", numerals[at])
+    lines.push("{label}{sentence.text()}")
+    if goes_on { lines.push("and tomorrow.") }
+  }
+
+  expect filtered(quoted(lines, depth), width) == quoted(lines, depth)
+}
