@@ -41,6 +41,8 @@
 - A word that would read as a quote mark, a list marker or a fence, or that begins with a no-break
   space, stays on the line of the word before it, even past the width. A line whose quote marks alone
   fill the width isn't wrapped.
+- A common marker such as `-`, `1.` or `a)`, before a space, makes a list item. Any other symbol or
+  numbering does if two of a speaker's lines in the paragraph begin with it.
 - A list, or a sign-off such as "Regards" or "cheers,", keeps its breaks to the end of its
   paragraph. A `--` signature keeps them until the speaker changes. Kept lines still get their
   strays back, and may then be wider than the width.

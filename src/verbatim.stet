@@ -62,6 +62,7 @@ pub fn Finder.find(edit self, paragraph: [Line]) -> List<Bool> {
 
   if is_ended { @section = none }
 
+  is_item = paragraph.chunks_by(line => line.depth).flat_map(turn => find_items(turn))
   var is_kept = List<Bool>()
   for at, line in paragraph {
     invariant is_kept.size == at
@@ -73,6 +74,7 @@ pub fn Finder.find(edit self, paragraph: [Line]) -> List<Bool> {
     if line.depth != @depth { @section = none }
     @depth = line.depth
     if @section is none | some(:block) and not line.is_fenced {
+      if is_item[at] { @section = :block }
       @section = section_begun_by(line.text) else @section
     }
 
@@ -144,6 +146,38 @@ fn section_begun_by(text: [u8]) -> Section? {
 
 fn is_list_item(text: [u8]) -> Bool {
   words.is_list_marker(words.first(text)) and words.has_several(text)
+}
+
+// Says which of one speaker's lines are list items because another is marked in the same style. One
+// such line shows nothing, since a line of prose can begin with `—` or `1.5` too.
+fn find_items(lines: [Line]) -> List<Bool> {
+  styles = lines.map(line => if is_kept_alone(line.text) { none } else { marker_style(line.text) })
+  var counts = Map<Char, Int>()
+  for style in styles {
+    if style is some(character) { counts.increment(character) }
+  }
+
+  styles.map(style => style is some(character) and counts[character] > 1)
+}
+
+// Returns a character that stands for the way that the line is marked, if it could be a list item.
+fn marker_style(text: [u8]) -> Char? {
+  word = words.first(text)
+  label = word.trim_start_chars("(")
+  if label.first() is some('0'..='9') {
+    has_dash = text.words().get(1) is some(second) and words.is_bullet(second)
+    return if has_dash or label.any(byte => ".):/-".has(byte)) { '1' } else { none }
+  }
+
+  numeral = label.skip(0, ascii_set("IVX"))
+  if numeral > 0 and label[numeral..] is ['.' | ')'] { return 'I' }
+
+  (first, _) = try word.decode_char(0)
+  match first {
+    '+' | '-' => '-'  // The lines of a patch are one list.
+    '*' | '[' => first
+    else => if words.is_symbol(first) { first } else { none }
+  }
 }
 
 // This covers names with a hyphen too, such as `Content-Type:` and `Signed-off-by:`.

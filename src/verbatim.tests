@@ -46,3 +46,8 @@ test "a patch lasts until prose begins" {
   expect verdicts(["@@ -1 +1 @@\n It was.\n- red.", " It is.\n+Green.", "That's all."])
     == "KKK KK w"
 }
+
+test "a symbol or a number that prose happens to begin with makes no list" {
+  expect verdicts(["It is green\n— or so they say. It is\n1.5 miles long."]) == "www"
+  expect verdicts(["\"Paint it,\" said the\n20 members.\n\"Why?\" said the other\n30."]) == "wwww"
+}

@@ -84,6 +84,11 @@ pub fn is_web_link(word: [u8]) -> Bool {
   word.contains("://") or word.trim_chars(ascii_set("<(")).starts_with("www.")
 }
 
+// Whether the character is a symbol, or punctuation that doesn't open a quotation or a bracket.
+pub fn is_symbol(character: Char) -> Bool {
+  unicode.is_punctuation_or_symbol(character) and not openers.has(character)
+}
+
 // Whether the text has no letter or digit. Anything outside ASCII counts as a letter.
 pub fn is_only_symbols(text: [u8]) -> Bool {
   text.all(byte => byte < 128 and not byte.is_letter() and not byte.is_digit())
