@@ -145,3 +145,16 @@ test "a list keeps its breaks with a marker that isn't a common one" {
   mail = "{first}Paint for the railings and the deck, in green or blue.\n{second}Wide brushes."
   expect filtered(mail) == mail
 }
+
+test "a quoted patch carries on below a comment on it" {
+  mail = """
+    > @@ -1,2 +1,3 @@
+    >  The committee met on Tuesday.
+
+    Wednesday, I think.
+
+    > +It agreed that the new bridge should be painted green by the spring.
+    >  Nobody spoke against it.
+    """
+  expect filtered(mail) == mail
+}
