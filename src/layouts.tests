@@ -76,3 +76,28 @@ test "a list keeps its lines, whatever marks its items" (
 
   expect filtered(quoted(lines, depth), width) == quoted(lines, depth)
 }
+
+table Change | sign: Str {
+  context    | " "
+  added      | "+"
+  removed    | "-"
+}
+
+table Comment | text: Str {
+  nothing     | ""
+  tight       | "Why?\n"
+  set_off     | "\nWhy?\n\n"
+  answered    | ">\n> Why?\n\nIt was agreed.\n\n"
+}
+
+test "a quoted patch keeps its lines, wherever comments cut into it" (
+  changes: List<(Comment, Change, Sentence)>,
+  width: OutputWidth,
+) {
+  var mail = ">> @@ -1,9 +1,9 @@"
+  for (comment, change, sentence) in changes {
+    mail += "\n{comment.text}>> {change.sign}{sentence.text()}"
+  }
+
+  expect filtered(mail, width) == mail
+}
