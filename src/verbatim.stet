@@ -19,7 +19,11 @@ type Section =
   | signature  // It begins with `--`, and lasts through blank lines.
   | patch      // It lasts until a paragraph begins as no line of a patch could.
 
-pub type Finder { depth: Size, section: Section? }
+pub type Finder {
+  depth: Size,
+  section: Section?,
+  patch_depth: Size?,  // The speaker of a patch, which can carry on below others' comments on it.
+}
 
 // Whether one speaker's lines lead down to this position from one that begins a section.
 pub spec fn is_in_section(lines: [Line], at: Int) -> Bool {
@@ -47,7 +51,7 @@ pub spec fn is_marking_of(marked: [Line], lines: [Line]) -> Bool {
   }
 }
 
-pub fn Finder.new() -> Finder { Finder { depth: 0, section: none } }
+pub fn Finder.new() -> Finder { Finder { depth: 0, section: none, patch_depth: none } }
 
 // Says which lines of the next paragraph are kept.
 pub fn Finder.find(edit self, paragraph: [Line]) -> List<Bool> {
@@ -71,13 +75,19 @@ pub fn Finder.find(edit self, paragraph: [Line]) -> List<Bool> {
       @section is not none and @depth == paragraph[at - 1].depth
     }
 
-    if line.depth != @depth { @section = none }
+    if line.depth != @depth {
+      resumes_patch = line.depth == @patch_depth and code.could_be_in_patch(line.text)
+      @section = if resumes_patch { :patch } else { none }
+    }
+
     @depth = line.depth
     if @section is none | some(:block) and not line.is_fenced {
       if is_item[at] { @section = :block }
       @section = section_begun_by(line.text) else @section
     }
 
+    if line.depth == @patch_depth { @patch_depth = none }
+    if @section is some(:patch) { @patch_depth = line.depth }
     is_kept.push(@section is not none or line.is_fenced or is_kept_alone(line.text))
   }
 

@@ -51,3 +51,8 @@ test "a symbol or a number that prose happens to begin with makes no list" {
   expect verdicts(["It is green\n— or so they say. It is\n1.5 miles long."]) == "www"
   expect verdicts(["\"Paint it,\" said the\n20 members.\n\"Why?\" said the other\n30."]) == "wwww"
 }
+
+test "a patch carries on below a comment, but not once its speaker has gone back to prose" {
+  expect verdicts(["> @@ -1 +1 @@", "Why?", ">  It is.", "> That's all.", "Good.", ">  So it is."])
+    == "K w K w w w"
+}
