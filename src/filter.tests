@@ -158,3 +158,9 @@ test "a quoted patch carries on below a comment on it" {
     """
   expect filtered(mail) == mail
 }
+
+test "a name stays on its own line below a full one" {
+  signature = each("Ann", "-Ann", "Thanks again,\nAnn", "Sent from my phone")
+  mail = "I think we should go ahead with painting it next Tuesday.\n{signature}"
+  expect filtered(mail) == mail
+}
