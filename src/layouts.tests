@@ -101,3 +101,29 @@ test "a quoted patch keeps its lines, wherever comments cut into it" (
 
   expect filtered(mail, width) == mail
 }
+
+table Signature | text: Str {
+  name          | "Ann"
+  lower_case    | "ann"
+  dashed        | "-- Ann"
+  slashed       | "/Ann"
+  thanks        | "Thanks!\nAnn"
+  unlisted      | "Talk to you soon,\nAnn"
+  german        | "Viele Grüße\nAnn Lee"
+  phone         | "Sent from my phone"
+  address       | "Ann Lee\nHead of bridges and roads\nand of parks\n555 0100"
+  company       | "Ann Lee\nAcme Inc."
+}
+
+test "a signature keeps its lines, straight below the last sentence" (
+  last: Sentence,
+  earlier: List<Sentence>,
+  signature: Signature,
+  depth: Depth,
+  width: OutputWidth,
+) {
+  body =
+    earlier.map(sentence => sentence.text()) + [Sentence { ..last, has_full_stop: true }.text()]
+  signed = quoted(signature.text.lines().map(line => copy line), depth)
+  expect filtered("{quoted(body, depth)}\n{signed}", width).ends_with("\n{signed}")
+}
