@@ -46,6 +46,8 @@
 - A list, or a sign-off such as "Regards" or "cheers,", keeps its breaks to the end of its
   paragraph. A `--` signature keeps them until the speaker changes. Kept lines still get their
   strays back, and may then be wider than the width.
+- Lines of up to 50 columns that end a paragraph, below a finished sentence, count as a signature,
+  unless they read as one more sentence.
 - A patch keeps its breaks from its `diff` or `@@` line until its speaker goes back to prose, even if
   others' comments cut into it.
 - A line that begins with three backticks or tildes is never rewrapped, and gets no strays back.

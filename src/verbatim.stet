@@ -13,6 +13,9 @@ const sign_offs: List<Text> = [
 
 const header_names: List<Text> = ["From:", "To:", "Cc:", "Bcc:", "Subject:", "Date:", "Sent:"]
 
+// Wider lines than this are prose, unless something introduces them as a signature.
+const widest_signature = 50
+
 // A stretch of one speaker's lines that are all kept, once one line has begun it.
 type Section =
   | block      // A list, headers or a sign-off, which last until the paragraph ends.
@@ -101,6 +104,8 @@ pub fn Finder.find(edit self, paragraph: [Line]) -> List<Bool> {
 
     if code.is_code_run(run, touches_code) or is_name_and_address(run) {
       is_kept[from..to].fill(true)
+    } else if find_signature(run) is some(start) {
+      is_kept[from + start..to].fill(true)
     }
   }
 
@@ -215,6 +220,20 @@ fn unkept_runs(lines: [Line], is_kept: [Bool]) -> List<(Int, Int)> {
   }
 
   runs
+}
+
+// Returns where a signature begins at the end of a run of prose. It's the short lines that come
+// after a finished sentence.
+fn find_signature(run: [Line]) -> Int? {
+  from = run.find_last_where(line => words.columns(line.text) > widest_signature) else 0
+  last = run.size - 1
+  if not words.ends_sentence(run[last].text) {
+    return from + 1 + try run[from..last].find_where(line => not words.is_unfinished(line.text))
+  }
+
+  // It may be one more sentence, or end with something like `Acme Inc.`
+  start = from + 1 + try run[from..last].find_last_where(line => not words.is_unfinished(line.text))
+  if is_name_and_address(run[start..]) { start } else { none }
 }
 
 // A signature that nothing introduces has several lines, and most of its words are names.

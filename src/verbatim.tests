@@ -56,3 +56,8 @@ test "a patch carries on below a comment, but not once its speaker has gone back
   expect verdicts(["> @@ -1 +1 @@", "Why?", ">  It is.", "> That's all.", "Good.", ">  So it is."])
     == "K w K w w w"
 }
+
+test "short lines below a sentence are a signature, unless they're one more sentence" {
+  expect verdicts(["It is\ngreen.\nAnn", "It is green.\nSo is\nthe door."]) == "wwK www"
+  expect verdicts(["It is green.\nSo is the door.\nAnn Lee\nAcme Inc."]) == "wwKK"
+}
