@@ -164,3 +164,12 @@ test "a name stays on its own line below a full one" {
   mail = "I think we should go ahead with painting it next Tuesday.\n{signature}"
   expect filtered(mail) == mail
 }
+
+test "a block of imports keeps its lines" {
+  mail = """
+    import sys
+    from contextlib import contextmanager, nullcontext
+    from enum import IntEnum, auto
+    """
+  expect filtered(mail) == mail
+}
