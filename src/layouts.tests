@@ -127,3 +127,27 @@ test "a signature keeps its lines, straight below the last sentence" (
   signed = quoted(signature.text.lines().map(line => copy line), depth)
   expect filtered("{quoted(body, depth)}\n{signed}", width).ends_with("\n{signed}")
 }
+
+// Each statement begins with one of its language's few keywords, and has no punctuation.
+table Language | first: Str    | second: Str {
+  python       | "import"      | "from tools import"
+  shell        | "export"      | "echo"
+  sql          | "grant"       | "revoke"
+  docker       | "RUN install" | "COPY"
+}
+
+type Statements = List<(Bool, Sentence)> where it.size >= 3
+
+test "statements keep their lines, even if they're all plain words" (
+  language: Language,
+  statements: Statements,
+  depth: Depth,
+  width: OutputWidth,
+) {
+  lines = statements.map(((is_first, sentence)) => {
+    names = Sentence { ..sentence, has_full_stop: false }.text().lower_ascii()
+    "{if is_first { language.first } else { language.second }} {names}"
+  })
+
+  expect filtered(quoted(lines, depth), width) == quoted(lines, depth)
+}
