@@ -54,7 +54,15 @@ pub fn is_code_run(run: [Line], touches_code: Bool = false) -> Bool {
   }
 
   if touches_code and (technical > 0 or words.opening(first) is :lower_case) { return true }
-  starts_alike or 4 * technical >= total or run[run.size - 1].text.trim_end().ends_with(";")
+  repeats_keywords(run)
+    or 4 * technical >= total
+    or run[run.size - 1].text.trim_end().ends_with(";")
+}
+
+// Whether most of the lines begin with the same word as another, as statements do.
+fn repeats_keywords(run: [Line]) -> Bool {
+  keywords = run.map(line => copy words.first(line.text)).sorted()
+  2 * keywords.chunks_by(keyword => keyword).count(same => same.size == 1) < run.size
 }
 
 // Whether the word is an operator, an option, a path or the like, and not a word or a number.
