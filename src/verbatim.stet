@@ -166,7 +166,11 @@ fn is_list_item(text: [u8]) -> Bool {
 // Says which of one speaker's lines are list items because another is marked in the same style. One
 // such line shows nothing, since a line of prose can begin with `—` or `1.5` too.
 fn find_items(lines: [Line]) -> List<Bool> {
-  styles = lines.map(line => if is_kept_alone(line.text) { none } else { marker_style(line.text) })
+  styles = lines.map(line => {
+    style = try marker_style(line.text)
+    if is_kept_alone(line.text) { none } else { style }
+  })
+
   var counts = Map<Char, Int>()
   for style in styles {
     if style is some(character) { counts.increment(character) }
