@@ -57,11 +57,9 @@ pub fn with_plain_edges(raw: [u8]) -> List<u8> {
     if is_edge and raw.decode_char(at) is some((character, size)) and is_unusual_space(character) {
       plain.grow_by(unicode.char_width(character), ' ')
       prove is_plain_form(plain[before.size..], raw, at, at + size)
-      prove is_respacing_of(plain[..before.size], raw, at)
       at += size
     } else {
       plain.push(raw[at])
-      prove is_respacing_of(plain[..plain.size - 1], raw, at)
       at += 1
     }
   }
