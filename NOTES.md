@@ -10,6 +10,21 @@
   the ones that can still be taken.
 - **Are initials, as in `JD> text`, a quoting prefix?** Not here. Unifying them would lose who spoke,
   and they look just like a pasted prompt such as `SQL>`. They count as words.
+- **Should `|` and `:` be quote marks unless the user asks for them?** They are. So a line that only
+  happens to begin with one loses it to a `>`: OCaml's `| A -> 1`, a shell's `: "$x"`, a lone `|` in a
+  tree, a signature's `| Acme Inc.`, or a French colon that was wrapped onto a new line. An option
+  would save those, but such quotes would no longer be unified by default.
+- **Is `>>> x` a Python prompt or a quote?** Outside a fence it's a quote, so a pasted session can be
+  rewrapped and take the output below it. A mailbox file's `>From` and a patch's ` > x` are quotes
+  too. Leaving them would mean leaving real quotes that look the same.
+- **How much like prose can code be?** Unindented code or a log that has the end of a sentence in it,
+  as `echo "Done."` does, is rewrapped. So is a list with no markers, or with `o` or bare numbers,
+  unless its lines are short. Keeping those would leave more prose unwrapped.
+- **When does a fence that isn't closed end?** A quoted one ends when a shallower speaker takes over
+  after a blank line, so code that carries on below a comment is no longer protected. An unquoted
+  one, even a `~~~` under a heading, lasts to the end of the mail, and nothing below it is mended.
+- **Should lines that end in a lone CR, or UTF-16, be read or refused?** Neither is recognized. The
+  first is rewrapped as one line of its first speaker's, and the second comes out damaged.
 
 ## Rules that must always hold
 1. Every word of my mail survives, whole and in its original order.
@@ -51,13 +66,11 @@
 - A patch keeps its breaks from its `diff` or `@@` line until its speaker goes back to prose, even if
   others' comments cut into it.
 - A line that begins with three backticks or tildes is never rewrapped, and gets no strays back.
-- Any line that's indented by two spaces or a tab counts as code. A fence that's never closed lasts
-  until a shallower speaker takes over after a blank line.
+- Any line that's indented by two spaces or a tab counts as code. So do lines with no full stop, if
+  most of them begin with the same word as another.
 - `|` and `:` are quote marks only before a space, `>` or the end of the line, and not in a table
   row or a tree of files. Any line with another `|` in it counts as one of those, until the mail has
   quoted a line with the same marks. After that, a row has to end with `|`.
-- Outside a fence, an unindented `>>>` prompt is read as three quote marks, and a mailbox
-  file's `>From` as one.
 - In UTF-8, no-break and other unusual spaces before a line's first word or after its last become
   plain spaces of the same width, so a line of them is blank. Zero-width ones there are dropped, as
   a byte-order mark is.

@@ -38,10 +38,15 @@ Yes.
 A line that could just as well be an answer is left where it is, so a stray is sometimes missed. An
 answer that's straight below a full line, with no blank line between, can still be taken for a stray:
 - if that line stops in mid-sentence, and the answer is in lower case, is just a day or a month, or
-  is in capitals as the quote is;
+  is in capitals as the quote is. A line of a signature or of code can look unfinished too, and a
+  script that has no capitals counts as lower case;
 - if the answer has no full stop, and the quote carries on below it in lower case;
 - if it's a link, and that line ends with a colon;
+- if it's one line of code, below a line of code;
 - if other lines of the same paragraph are damaged, and it isn't plainly a new sentence.
+
+Unfenced text that begins with `| `, `: ` or `>`, such as a `>>>` prompt, is read as a quote. Pasted
+code or a log can be rewrapped if it's unindented and has a sentence in it. A fence protects both.
 
 NOTES.md has the finer rules.
 
@@ -49,7 +54,7 @@ NOTES.md has the finer rules.
 The first four hold for whole paragraphs, from the input lines that the filter is given to the lines
 that it returns for printing.
 - **Every word survives, whole and in order.** Parsing a line removes only leading quote marks and
-  spaces, and writing it adds only those.
+  spaces, and may make unusual spaces plain. Writing it adds only marks and a space.
 - **Words change speaker only by joining the line above, and only if the first of them wouldn't have
   fit on it** at the estimated width. That width is at least 30 columns, and at least that of every
   deeper line of several words. Each depth is mended at most once, shallowest first, and is measured
@@ -64,8 +69,8 @@ that it returns for printing.
     lines after an unfenced list item, header, sign-off or start of a signature or a patch, until
     the speaker changes or the paragraph ends.
 - **Each line that's printed reads back with the same speaker and the same text,** by this program's
-  own parser. That's proved of one line at a time, without its line ending, and for a fenced line
-  only if the reader knows that it's in the fence.
+  own parser. That's proved of one line at a time, without its line ending or the step that makes
+  its spaces plain, and for a fenced line only if the reader knows that it's in the fence.
 
 No proof says that any stray is returned: a filter that mended nothing would keep all of these rules.
 
@@ -74,10 +79,10 @@ No proof says that any stray is returned: a filter that mended nothing would kee
   tries both, with and without damage.
 - How columns are counted, which characters are quote marks, and what counts as a fence, a list item,
   a header, a sign-off, a line of code or lower case. The proofs take the code's word for those.
-- Recognizing code or an address from several lines together, a signature or a patch that goes on
-  past a blank line, and deliberate breaks in prose.
-- That a reader of the output finds the same fences, and that a line's ending doesn't change how it's
-  read.
+- That a line of no-break spaces is blank, and that such spaces hide no quote mark.
+- Recognizing a list, code or a signature from several lines together, a signature or a patch that
+  goes on past a blank line or a comment, and deliberate breaks in prose.
+- That a whole output reads back as it was meant, with its fences, spaces and line endings.
 - That rewrapped lines fit the width.
 - That the command passes every input line to the filter and prints all that it returns, and that
   nothing panics.
