@@ -61,7 +61,7 @@ that it returns for printing.
   on the lines as the shallower ones left them. Rewrapping changes no word's speaker.
 - **In a paragraph with one speaker,** such as an answer set off by blank lines, no word changes
   speaker.
-- **Lists, code and signatures keep their breaks,** once they're recognized.
+- **Lists, code and signatures keep their breaks,** if they're recognized from a single line.
   - Mending never takes a fenced or indented line. It takes a list item, a header, a sign-off or the
     start of a signature or a patch only if a deeper line carries on below it in lower case. The
     same goes for a line of code, unless the line above looks like code too.
