@@ -89,6 +89,8 @@ test "a line of no-break spaces is blank" {
 
 test "a no-break space doesn't hide a quote mark" {
   expect filtered(">\u{a0}>\u{a0}one two three", 12) == ">> one two\n>> three"
+  expect filtered(":\u{a0}Is it green?\n:\u{a0}\n:\u{a0}>\u{a0}It was blue.")
+    == "> Is it green?\n>\n>> It was blue."
 }
 
 test "code that's indented with no-break spaces keeps its lines" {

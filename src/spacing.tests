@@ -13,7 +13,7 @@ table Space   | text: Str  | plain: Str {
   order_mark  | "\u{feff}" | ""
 }
 
-type MarginPart = arrow | bar | space(Space)
+type MarginPart = arrow | bar | colon | space(Space)
 type Margin = List<MarginPart> where it.size <= 4
 
 table Body  | text: Str {
@@ -32,6 +32,7 @@ fn mail_of(lines: [(Margin, Body, Space?)], spell: fn(Space) -> Text) -> Text {
       mail += match part {
         :arrow => ">"
         :bar => "|"
+        :colon => ":"
         :space(space) => spell(space)
       }
     }
