@@ -132,6 +132,22 @@ test "the style of quoting makes no difference" (style: Style, lines: List<Quote
   expect filtered(quoted_with(style.marks, lines)) == filtered(quoted_with(style.uniform, lines))
 }
 
+test "a shallower blank line doesn't make the reader forget a quote's bars" {
+  expect filtered("| | Is it green?\n|\n| | Try ls | wc first.")
+    == ">> Is it green?\n>\n>> Try ls | wc first."
+}
+
+test "a quote's bars are remembered through blank lines of any depth" (
+  style: Style,
+  blanks: List<Style>,
+  quoted: Quoted,
+) {
+  gap = blanks.map(blank => "{blank.marks}\n").join("")
+  uniform_gap = blanks.map(blank => "{blank.uniform}\n").join("")
+  expect filtered("{style.marks} Hello.\n\n{gap}{style.marks}{quoted.text}")
+    == filtered("{style.uniform} Hello.\n\n{uniform_gap}{style.uniform}{quoted.text}")
+}
+
 test "the replier's own table or tree stays below a quote in bars" {
   row = each("| red | green |", "|     |", "|   |-- a", "|   `-- a", "|   |   +-- a")
   expect filtered("| Which?\n\n{row}") == "> Which?\n\n{row}"
