@@ -70,3 +70,17 @@ test "the command prints just what the filter returns" (
       == CommandResult { stdout: expected.replace("\n", ending) }
   })
 }
+
+fn expect_refusal(input: [u8], reason: Str) {
+  outcome = run_command("", input)
+  expect outcome.exit_code == 1 and outcome.stdout == ""
+  expect ["UTF-16", "line endings"].filter(each => outcome.stderr.contains(each)) == [reason]
+}
+
+test "refuses mail whose lines end in a lone CR" with scenarios {
+  with_tool(() => expect_refusal("> Is it green?\r\rNo.\r", "line endings"))
+}
+
+test "refuses mail in UTF-16" with scenarios {
+  with_tool(() => expect_refusal([0xff, 0xfe, '>', 0, 'a', 0, '\n', 0], "UTF-16"))
+}
