@@ -23,8 +23,6 @@
 - **When does a fence that isn't closed end?** A quoted one ends when a shallower speaker takes over
   after a blank line, so code that carries on below a comment is no longer protected. An unquoted
   one, even a `~~~` under a heading, lasts to the end of the mail, and nothing below it is mended.
-- **Should lines that end in a lone CR, or UTF-16, be read or refused?** Neither is recognized. The
-  first is rewrapped as one line of its first speaker's, and the second comes out damaged.
 
 ## Rules that must always hold
 1. Every word of my mail survives, whole and in its original order.

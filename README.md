@@ -48,6 +48,11 @@ answer that's straight below a full line, with no blank line between, can still 
 Unfenced text that begins with `| `, `: ` or `>`, such as a `>>>` prompt, is read as a quote. Pasted
 code or a log can be rewrapped if it's unindented and has a sentence in it. A fence protects both.
 
+Mail in UTF-16, or with lone CRs for line endings, is refused, and nothing is printed. Only what comes
+before the first LF is looked at: a UTF-16 byte-order mark or a NUL byte there means UTF-16, and a
+word after a CR means lone CRs. So UTF-16 with no mark gets through if its first line has no NUL, as
+an empty or a Chinese one may not. A CR further down counts as a space.
+
 NOTES.md has the finer rules.
 
 ## What's proved

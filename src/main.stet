@@ -3,6 +3,7 @@
 // Reads mail from the named file, or standard input if there's none, and prints it mended.
 import cli
 import io
+import ./encodings
 import ./filter { Filter }
 import ./quotes { Line }
 import ./rereading
@@ -29,6 +30,7 @@ fn print_lines(lines: [Line], ending: Str, print: fn([u8]) fails io.Error) {
 fn run(options: Options) {
   var input = io.reader_or_stdin(options.file?.path())
   first = input.read_until('\n') else return
+  encodings.check_first_line(first)
 
   // The output's lines all end as the input's first line does.
   ending = if first.ends_with("\r") { "\r\n" } else { "\n" }
