@@ -191,3 +191,15 @@ test "a block of imports keeps its lines" {
     """
   expect filtered(mail) == mail
 }
+
+const own_bars = "let f = function\n| A -> 1\n| B -> 2"
+
+test "the writer's own bar isn't a quote mark" {
+  mail = "{own_bars}\n\n-- \nAnn Lee\n| Acme Inc."
+  expect filtered(mail) == mail
+}
+
+test "a bar is a quote mark below a colon, and from then on" {
+  expect filtered("{own_bars}\n\nOn Monday, Bob wrote:\n| Is it green?\n\nYes.\n| And is it dry?")
+    == "{own_bars}\n\nOn Monday, Bob wrote:\n> Is it green?\n\nYes.\n> And is it dry?"
+}
