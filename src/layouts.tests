@@ -151,3 +151,21 @@ test "statements keep their lines, even if they're all plain words" (
 
   expect filtered(quoted(lines, depth), width) == quoted(lines, depth)
 }
+
+table Bar | text: Str | other: Str {
+  bar     | "|"       | ":"
+  colon   | ":"       | "|"
+}
+
+test "the writer's own bars keep their lines, even if the mail quotes with another character" (
+  bar: Bar,
+  first: Sentence,
+  rest: List<Sentence>,
+  depth: Depth,
+  width: OutputWidth,
+) {
+  lead = quoted([first.text()], depth)
+  own = quoted(["{bar.text} {first.text()}"] + rest.map(line => "{bar.text} {line.text()}"), depth)
+  expect filtered("{each(">", bar.other)} Which?\n\n{lead}\n{own}", width)
+    == "> Which?\n\n{filtered(lead, width)}\n{own}"
+}
