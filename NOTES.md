@@ -10,10 +10,8 @@
   the ones that can still be taken.
 - **Are initials, as in `JD> text`, a quoting prefix?** Not here. Unifying them would lose who spoke,
   and they look just like a pasted prompt such as `SQL>`. They count as words.
-- **Should `|` and `:` be quote marks unless the user asks for them?** They are. So a line that only
-  happens to begin with one loses it to a `>`: OCaml's `| A -> 1`, a shell's `: "$x"`, a lone `|` in a
-  tree, a signature's `| Acme Inc.`, or a French colon that was wrapped onto a new line. An option
-  would save those, but such quotes would no longer be unified by default.
+- **When has the mail "already quoted" with a `|` or a `:`?** Once an earlier line has had it as a
+  mark, even a blank line. A mark further left on the same line doesn't count.
 - **Is `>>> x` a Python prompt or a quote?** Outside a fence it's a quote, so a pasted session can be
   rewrapped and take the output below it. A mailbox file's `>From` and a patch's ` > x` are quotes
   too. Leaving them would mean leaving real quotes that look the same.

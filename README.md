@@ -45,8 +45,14 @@ answer that's straight below a full line, with no blank line between, can still 
 - if it's one line of code, below a line of code;
 - if other lines of the same paragraph are damaged, and it isn't plainly a new sentence.
 
-Unfenced text that begins with `| `, `: ` or `>`, such as a `>>>` prompt, is read as a quote. Pasted
-code or a log can be rewrapped if it's unindented and has a sentence in it. A fence protects both.
+Unfenced text that begins with `>`, such as a `>>>` prompt, is read as a quote. Pasted code or a log
+can be rewrapped if it's unindented and has a sentence in it. A fence protects both.
+
+A `|` or `:` that would open a deeper level than any line above it in its paragraph is text, and its
+line keeps its breaks. It's still a mark on a paragraph's first line, below a line that ends with a
+colon, or once the mail has quoted with that character. So your own `| A -> 1` becomes a quote in
+those places, and below a quote in the same paragraph. And if a mail's first quote in bars comes
+straight below an ordinary line, it's left as text.
 
 Mail in UTF-16, or with lone CRs for line endings, is refused, and nothing is printed. Only what comes
 before the first LF is looked at: a UTF-16 byte-order mark or a NUL byte there means UTF-16, and a

@@ -1,5 +1,6 @@
 // Parses each line in the light of those before it. A `>` inside a fence isn't a quote mark, and a
 // `|` that could begin a table row is one if the mail has been quoting with it.
+import ./bars
 import ./quotes { Line }
 import ./rereading
 
@@ -9,9 +10,12 @@ pub type Reader {
   open: Fence?,
   follows_blank: Bool,
   bar_marks: List<u8>,  // The marks of the latest line of words that had a `|` or a `:` among them.
+  bars: bars.Tracker,
 }
 
-pub fn Reader.new() -> Reader { Reader { open: none, follows_blank: false, bar_marks: [] } }
+pub fn Reader.new() -> Reader {
+  Reader { open: none, follows_blank: false, bar_marks: [], bars: bars.Tracker.new() }
+}
 
 // Parses the next line, and marks it as fenced if it's a fence or is inside one.
 pub fn Reader.parse(edit self, raw: [u8]) -> Line {
@@ -19,9 +23,10 @@ pub fn Reader.parse(edit self, raw: [u8]) -> Line {
   claim rereading.reads_back(result)
   claim if result.is_fenced { old @open is not none or @open is not none }
 
-  var line = quotes.parse(raw, @open?.depth else raw.size, known_margin(raw, @bar_marks))
+  var line = @split(raw)
   marks = raw[..line.margin].trim_end()
   if marks.any(byte => byte is '|' | ':') and not line.is_blank() { @bar_marks = marks }
+  @bars.record(line, marks)
 
   // A quote may be trimmed before its closing fence. A shallower line that touches the code isn't
   // enough to show that, since it could be a stray.
@@ -39,6 +44,26 @@ pub fn Reader.parse(edit self, raw: [u8]) -> Line {
   }
 
   line
+}
+
+// Splits the next line into its marks and its text.
+fn Reader.split(self, raw: [u8]) -> Line {
+  known = known_margin(raw, @bar_marks)
+  line = quotes.parse(raw, @open?.depth else raw.size, known)
+  depth = @find_own_mark(raw[..line.margin]) else return line
+  Line { ..quotes.parse(raw, depth, known), has_own_mark: true }
+}
+
+// Returns how many of these marks come before the first that's really part of the text, if one is.
+fn Reader.find_own_mark(self, marks: [u8]) -> Size? {
+  var depth: Size = 0
+  for mark in marks {
+    if mark == ' ' { continue }
+    if @bars.is_text(mark, depth) { return depth }
+    depth += 1
+  }
+
+  none
 }
 
 // Returns how much of the line repeats the marks, unless they're plainly the side of a drawing.

@@ -5,11 +5,12 @@ import ./splitting
 import ./words
 
 pub data Line {
-  depth: Size,                // The number of quote marks, which identifies the speaker.
-  margin: Size,               // The columns that the marks took up in the input.
-  text: List<u8>,             // What follows the marks, including its indentation.
-  is_fenced: Bool = false,    // Whether it's a fence or inside one, where no more marks are read.
-  is_verbatim: Bool = false,  // Whether it keeps its own line breaks and spacing.
+  depth: Size,                 // The number of quote marks, which identifies the speaker.
+  margin: Size,                // The columns that the marks took up in the input.
+  text: List<u8>,              // What follows the marks, including its indentation.
+  is_fenced: Bool = false,     // Whether it's a fence or inside one, where no more marks are read.
+  is_verbatim: Bool = false,   // Whether it keeps its own line breaks and spacing.
+  has_own_mark: Bool = false,  // Whether the text begins with what would be a mark elsewhere.
 }
 
 // The words of these lines, in order.
@@ -57,7 +58,14 @@ pub spec fn joined_speech(lines: [Line], joins_above: [Bool], count: Int) -> [(I
 }
 
 // A line as proofs build it, with no limit on its size.
-pub spec data Draft { depth: Int, margin: Int, text: List<u8>, is_fenced: Bool, is_verbatim: Bool }
+pub spec data Draft {
+  depth: Int,
+  margin: Int,
+  text: List<u8>,
+  is_fenced: Bool,
+  is_verbatim: Bool,
+  has_own_mark: Bool,
+}
 
 pub spec fn draft_of(line: Line) -> Draft {
   Draft {
@@ -66,6 +74,7 @@ pub spec fn draft_of(line: Line) -> Draft {
     text: line.text,
     is_fenced: line.is_fenced,
     is_verbatim: line.is_verbatim,
+    has_own_mark: line.has_own_mark,
   }
 }
 
@@ -253,9 +262,9 @@ pub fn Line.render(self) -> List<u8> {
   proved require rereading.reads_back(self)
   claim rereading.is_rendering_of(result, self)
 
-  // Read back as mail, it has the same speaker and text. In a fence, only the fence's marks are
-  // read.
-  claim if @is_fenced {
+  // Read back as mail, it has the same speaker and text. In a fence, or if its text begins with a
+  // mark, the reader has to know where to stop.
+  claim if @is_fenced or @has_own_mark {
     parse(result, @depth).depth == @depth and parse(result, @depth).text == @text
   } else {
     parse(result).depth == @depth and parse(result).text == @text

@@ -34,7 +34,9 @@ pub spec fn is_drawn(text: [u8]) -> Bool {
 }
 
 // Whether a reader will give the line to the right speaker. `Line.render` claims that it will.
-pub spec fn reads_back(line: Line) -> Bool { line.is_fenced or not opens_with_mark(line) }
+pub spec fn reads_back(line: Line) -> Bool {
+  line.is_fenced or line.has_own_mark or not opens_with_mark(line)
+}
 
 // Whether each line has a word, and reads back. More words at its end can't spoil such a line.
 pub spec fn is_paragraph(lines: [Line]) -> Bool {
