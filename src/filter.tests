@@ -203,3 +203,20 @@ test "a bar is a quote mark below a colon, and from then on" {
   expect filtered("{own_bars}\n\nOn Monday, Bob wrote:\n| Is it green?\n\nYes.\n| And is it dry?")
     == "{own_bars}\n\nOn Monday, Bob wrote:\n> Is it green?\n\nYes.\n> And is it dry?"
 }
+
+test "a patch's context line isn't a quote" {
+  mail = """
+    > @@ -1,2 +1,2 @@
+    >  > quoted in the file
+    > -old
+    > +new
+
+    I would rather have this:
+
+    @@ -1,2 +1,2 @@
+     > quoted in the file
+    -old
+    +newer
+    """
+  expect filtered(mail) == mail
+}
