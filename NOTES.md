@@ -60,7 +60,8 @@
 - Lines of up to 50 columns that end a paragraph, below a finished sentence, count as a signature,
   unless they read as one more sentence.
 - A patch keeps its breaks from its `diff` or `@@` line until its speaker goes back to prose, even if
-  others' comments cut into it.
+  others' comments or patches cut into it. Below that first line, none of its lines is ever a stray.
+  A fence ends it, and so does a deeper line straight below its first.
 - A line that begins with three backticks or tildes is never rewrapped, and gets no strays back.
 - Any line that's indented by two spaces or a tab counts as code. So do lines with no full stop, if
   most of them begin with the same word as another.

@@ -54,6 +54,15 @@ colon, or once the mail has quoted with that character. So your own `| A -> 1` b
 those places, and below a quote in the same paragraph. And if a mail's first quote in bars comes
 straight below an ordinary line, it's left as text.
 
+A patch runs from a `diff -` or `@@ -` line until its speaker begins a paragraph, or comes back after
+a comment, with a line that no patch could have. In it, a line that begins with a space is kept as it
+is. In a quoted patch, that's a space after the marks and the one space that follows them. So:
+- a patch that was quoted with a bare `>`, or without its `@@` line, isn't protected;
+- an indented quote such as ` > Why?` is left as text until the patch has ended;
+- three backticks or tildes in a patch's context still open a fence;
+- no-break spaces still become plain at the end of a `+` or `-` line, and at both ends of a line that
+  begins with one.
+
 Mail in UTF-16, or with lone CRs for line endings, is refused, and nothing is printed. Only what comes
 before the first LF is looked at: a UTF-16 byte-order mark or a NUL byte there means UTF-16, and a
 word after a CR means lone CRs. So UTF-16 with no mark gets through if its first line has no NUL, as

@@ -1,8 +1,10 @@
 // Parses each line in the light of those before it. A `>` inside a fence isn't a quote mark, and a
 // `|` that could begin a table row is one if the mail has been quoting with it.
 import ./bars
+import ./patches
 import ./quotes { Line }
 import ./rereading
+import ./spacing
 
 type Fence { depth: Size, marker: List<u8> }
 
@@ -11,14 +13,34 @@ pub type Reader {
   follows_blank: Bool,
   bar_marks: List<u8>,  // The marks of the latest line of words that had a `|` or a `:` among them.
   bars: bars.Tracker,
+  patches: patches.Tracker,
 }
 
 pub fn Reader.new() -> Reader {
-  Reader { open: none, follows_blank: false, bar_marks: [], bars: bars.Tracker.new() }
+  Reader {
+    open: none,
+    follows_blank: false,
+    bar_marks: [],
+    bars: bars.Tracker.new(),
+    patches: patches.Tracker.new(),
+  }
+}
+
+// Makes the next line's spaces plain, and parses it.
+pub fn Reader.read(edit self, raw: [u8]) -> Line {
+  plain = spacing.with_plain_edges(raw)
+  var line = @parse(plain)
+
+  // A context line has to match its file, down to the kind of its spaces.
+  if line.is_in_patch and line.text.starts_with(" ") and raw.starts_with(plain[..line.margin + 1]) {
+    line.text = raw[line.margin..]
+  }
+
+  line
 }
 
 // Parses the next line, and marks it as fenced if it's a fence or is inside one.
-pub fn Reader.parse(edit self, raw: [u8]) -> Line {
+fn Reader.parse(edit self, raw: [u8]) -> Line {
   claim quotes.is_parse_of(result, raw)
   claim rereading.reads_back(result)
   claim if result.is_fenced { old @open is not none or @open is not none }
@@ -27,6 +49,7 @@ pub fn Reader.parse(edit self, raw: [u8]) -> Line {
   marks = raw[..line.margin].trim_end()
   if marks.any(byte => byte is '|' | ':') and not line.is_blank() { @bar_marks = marks }
   @bars.record(line, marks)
+  line.is_in_patch = @patches.record(line)
 
   // A quote may be trimmed before its closing fence. A shallower line that touches the code isn't
   // enough to show that, since it could be a stray.
@@ -56,11 +79,12 @@ fn Reader.split(self, raw: [u8]) -> Line {
 
 // Returns how many of these marks come before the first that's really part of the text, if one is.
 fn Reader.find_own_mark(self, marks: [u8]) -> Size? {
-  var depth: Size = 0
-  for mark in marks {
+  var depth: Size = 0, from = 0
+  for at, mark in marks {
     if mark == ' ' { continue }
-    if @bars.is_text(mark, depth) { return depth }
+    if @bars.is_text(mark, depth) or @patches.is_context(depth, at - from) { return depth }
     depth += 1
+    from = at + 1
   }
 
   none

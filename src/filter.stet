@@ -62,7 +62,7 @@ pub fn Filter.add(edit self, raw: [u8]) -> List<Line> {
     speech(result[..result.size - 1]) == speech(old @paragraph)
   }
 
-  line = @reader.parse(spacing.with_plain_edges(raw.strip_suffix("\r") else raw))
+  line = @reader.read(raw.strip_suffix("\r") else raw)
   @add_line(line)
 }
 

@@ -87,6 +87,7 @@ fn overflows(lines: [Line], at: Int, depth: Size, width: Int) -> Bool {
 // `b) too short` only looks like one, and the quote's sentence carries on below it.
 fn keeps_its_break(lines: [Line], at: Int) -> Bool {
   lines[at].is_fenced
+    or lines[at].is_in_patch
     or (not clues.is_inside_sentence(lines, at) and verbatim.looks_kept(lines, at))
 }
 

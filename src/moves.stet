@@ -17,12 +17,13 @@ pub spec fn would_not_have_fit(lines: [Line], at: Int) -> Bool {
 }
 
 // Whether the line at this position is plainly its own speaker's list, code or signature. Unless
-// it's fenced or indented, it may be a stray if a deeper line carries on below it in lower case.
+// it's fenced, in a patch or indented, it may be a stray if a deeper line carries on below it in
+// lower case.
 pub spec fn is_plainly_own(lines: [Line], at: Int) -> Bool {
   require 0 < at < lines.size
 
   line = lines[at]
-  if line.is_fenced or words.is_indented(line.text) { return true }
+  if line.is_fenced or line.is_in_patch or words.is_indented(line.text) { return true }
   if lines.get(at + 1) is some(below)
       and below.depth > line.depth
       and words.opening(below.text) is :lower_case {

@@ -11,6 +11,7 @@ pub data Line {
   is_fenced: Bool = false,     // Whether it's a fence or inside one, where no more marks are read.
   is_verbatim: Bool = false,   // Whether it keeps its own line breaks and spacing.
   has_own_mark: Bool = false,  // Whether the text begins with what would be a mark elsewhere.
+  is_in_patch: Bool = false,   // Whether it carries on a patch that its speaker began above.
 }
 
 // The words of these lines, in order.
@@ -65,6 +66,7 @@ pub spec data Draft {
   is_fenced: Bool,
   is_verbatim: Bool,
   has_own_mark: Bool,
+  is_in_patch: Bool,
 }
 
 pub spec fn draft_of(line: Line) -> Draft {
@@ -75,6 +77,7 @@ pub spec fn draft_of(line: Line) -> Draft {
     is_fenced: line.is_fenced,
     is_verbatim: line.is_verbatim,
     has_own_mark: line.has_own_mark,
+    is_in_patch: line.is_in_patch,
   }
 }
 

@@ -3,7 +3,6 @@
 import ./fences
 import ./filter { Filter }
 import ./quotes { Line }
-import ./spacing
 
 fn spoken(line: Line) -> (Int, List<List<u8>>) {
   (line.depth, line.text.replace("\u{a0}", " ").words().map(word => copy word))
@@ -16,8 +15,8 @@ fn expect_read_back(mail: [Text], width: Int) {
 
   var reader = fences.Reader.new()
   for line in output {
-    printed = spacing.with_plain_edges(line.render())
-    expect spoken(reader.parse(printed.strip_suffix("\r") else printed)) == spoken(line)
+    printed = line.render()
+    expect spoken(reader.read(printed.strip_suffix("\r") else printed)) == spoken(line)
   }
 }
 
@@ -76,4 +75,8 @@ test "mending neither spoils a fence nor leaves it open" {
 
 test "rewrapping starts no line with a no-break space, which could hide a mark" {
   expect_read_back(["one two \u{a0}> three"], 7)
+}
+
+test "a stray that looks like the start of a patch protects no later line" {
+  expect_read_back([cut_off, "painted", cut_off, "diff -u", "> and so on.", " > Why?"], 72)
 }

@@ -41,6 +41,7 @@ pub spec fn must_be_kept(lines: [Line], at: Int) -> Bool {
   require 0 <= at < lines.size
 
   lines[at].is_fenced
+    or lines[at].is_in_patch
     or not rereading.starts_plainly(lines[at].text)
     or code.is_code_line(lines[at].text)
     or is_in_section(lines, at)
@@ -91,7 +92,9 @@ pub fn Finder.find(edit self, paragraph: [Line]) -> List<Bool> {
 
     if line.depth == @patch_depth { @patch_depth = none }
     if @section is some(:patch) { @patch_depth = line.depth }
-    is_kept.push(@section is not none or line.is_fenced or is_kept_alone(line.text))
+    is_kept.push(
+      @section is not none or line.is_fenced or line.is_in_patch or is_kept_alone(line.text)
+    )
   }
 
   for (from, to) in unkept_runs(paragraph, is_kept) {
@@ -117,7 +120,7 @@ pub fn Finder.find(edit self, paragraph: [Line]) -> List<Bool> {
 pub fn looks_kept(lines: [Line], at: Int) -> Bool {
   above = lines[at - 1]
   line = lines[at]
-  if begins_section(line.text) { return true }
+  if line.is_in_patch or begins_section(line.text) { return true }
 
   // What overflows from a line of code looks like code too.
   if code.is_code_line(line.text) and not is_code(above) { return true }
