@@ -220,3 +220,10 @@ test "a patch's context line isn't a quote" {
     """
   expect filtered(mail) == mail
 }
+
+test "a comment isn't joined to a quoted patch, but the end of a statement is" {
+  added = "> +    unsigned long remaining = compute_remaining(connection, limit, flags,"
+  commented = "> @@ -1,2 +1,4 @@\n{added}\nthis needs a lock\n> +        other);"
+  expect filtered("{commented}\n\n> @@ -9,2 +11,4 @@\n{added}\nother);\n> +    return remaining;")
+    == "{commented}\n\n> @@ -9,2 +11,4 @@\n{added} other);\n> +    return remaining;"
+}
