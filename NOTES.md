@@ -12,6 +12,9 @@
   and they look just like a pasted prompt such as `SQL>`. They count as words.
 - **When has the mail "already quoted" with a `|` or a `:`?** Once an earlier line has had it as a
   mark, even a blank line. A mark further left on the same line doesn't count.
+- **Do one or two plain words below a patch count as "a line whose first three words" are plain?**
+  No, it takes three. `other` or `unsigned long` is a common end for a line of code, so such a line
+  is judged as any stray is.
 - **Is `>>> x` a Python prompt or a quote?** Outside a fence it's a quote, so a pasted session can be
   rewrapped and take the output below it. A mailbox file's `>From` and a patch's ` > x` are quotes
   too. Leaving them would mean leaving real quotes that look the same.
@@ -62,6 +65,8 @@
 - A patch keeps its breaks from its `diff` or `@@` line until its speaker goes back to prose, even if
   others' comments or patches cut into it. Below that first line, none of its lines is ever a stray.
   A fence ends it, and so does a deeper line straight below its first.
+- A comment that may not join a patch is no sign of damage. If it has been taken by a stray of the
+  patch, that stray doesn't return. Letters of any script count, with their accents, as does `’`.
 - A line that begins with three backticks or tildes is never rewrapped, and gets no strays back.
 - Any line that's indented by two spaces or a tab counts as code. So do lines with no full stop, if
   most of them begin with the same word as another.

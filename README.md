@@ -63,6 +63,10 @@ is. In a quoted patch, that's a space after the marks and the one space that fol
 - no-break spaces still become plain at the end of a `+` or `-` line, and at both ends of a line that
   begins with one.
 
+A line whose first three words have only letters and apostrophes never joins a line of a patch. A
+shorter comment such as `needs locking`, or one such as `hmm, a lock`, can still be taken. And a real
+stray of three plain words, from a patch to prose, is left where it is.
+
 Mail in UTF-16, or with lone CRs for line endings, is refused, and nothing is printed. Only what comes
 before the first LF is looked at: a UTF-16 byte-order mark or a NUL byte there means UTF-16, and a
 word after a CR means lone CRs. So UTF-16 with no mark gets through if its first line has no NUL, as

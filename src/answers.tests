@@ -224,7 +224,8 @@ data Remark { choices: [u8; 3], has_no_break: Bool, goes_on: Bool }
 
 fn Remark.text(self) -> Text {
   start = @choices.map(choice => plain_words[Int(choice) % plain_words.size])
-  start.join(if @has_no_break { "\u{a0}" } else { " " }) + if @goes_on { " on f(x)" } else { "" }
+  start.join(if @has_no_break { "\u{a0}" } else { " " })
+    + if @goes_on { " on line 2, too" } else { "" }
 }
 
 test "a comment stays below any line of a patch, and the patch's own strays return" (
@@ -240,6 +241,11 @@ test "a comment stays below any line of a patch, and the patch's own strays retu
   }
 
   expect filtered(mail) == expected
+}
+
+test "a comment on a patch may go on to mention code" (line: PatchLine, remark: Remark) {
+  mail = "> @@ -1 +1 @@\n> {line.text}\n{remark.text()} on f(x)"
+  expect filtered(mail) == mail
 }
 
 test "a comment isn't taken for more of a patch's long fragment" (line: PatchLine, remark: Remark) {

@@ -5,6 +5,7 @@
 // shallowest are the most recent. Mending undoes the programs one at a time, latest first.
 import ./clues
 import ./moves
+import ./patches
 import ./quotes { Line, all_words, joined_speech, speech }
 import ./rereading
 import ./verbatim
@@ -115,18 +116,27 @@ fn find_strays(lines: [Line], depth: Size, width: Int) -> List<Bool> {
   // A list, code or a signature keeps its break.
   claim every at in 1..lines.size { not (result[at] and moves.is_plainly_own(lines, at)) }
 
+  // A comment never joins a line of a patch, even by way of other strays.
+  claim every at in 1..lines.size {
+    not (result[at] and lines[at].has_remark and moves.reaches_patch(lines, result, at))
+  }
+
   var suspects = List<Int>()
   for at in 1..lines.size {
     if lines[at - 1].depth <= depth or not overflows(lines, at, depth, width) { continue }
 
-    // A line that looks like a list, code or a signature is no evidence of damage.
+    // A comment on a patch is no evidence of damage, and nor is a list, code or a signature.
+    if lines[at].has_remark and patches.is_patch_line(lines[at - 1]) { continue }
     if not verbatim.looks_kept(lines, at) { suspects.push(at) }
   }
 
   var is_stray = List.filled(lines.size, false)
   damage = clues.find_damage(lines, suspects, width) else return is_stray
+  var is_below_patch = false
   for at in 1..lines.size {
+    is_below_patch = patches.is_patch_line(lines[at - 1]) or (is_below_patch and is_stray[at - 1])
     if not overflows(lines, at, depth, width) { continue }
+    if lines[at].has_remark and is_below_patch { continue }
     is_fragment = if lines[at - 1].depth > depth {
       damage.includes(lines, at)
     } else {

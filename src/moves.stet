@@ -1,5 +1,6 @@
 // Says when mending may move words to another speaker. Only claims use these definitions.
 import ./code
+import ./patches
 import ./quotes { Line, draft_of, joined_speech, rejoined, speech }
 import ./verbatim
 import ./words
@@ -34,8 +35,17 @@ pub spec fn is_plainly_own(lines: [Line], at: Int) -> Bool {
     or (code.is_code_line(line.text) and not verbatim.is_code(lines[at - 1]))
 }
 
+// Whether the line at this position would end up on a line of a patch, if it joined the one above.
+pub spec fn reaches_patch(lines: [Line], is_stray: [Bool], at: Int) -> Bool {
+  require 0 <= at < lines.size, is_stray.size == lines.size
+
+  any above in 0..at {
+    patches.is_patch_line(lines[above]) and every between in above + 1..at { is_stray[between] }
+  }
+}
+
 // Whether every flagged line has this depth, comes after a deeper line or another flagged one,
-// wouldn't have fit, and isn't plainly a list, code or a signature.
+// wouldn't have fit, and isn't plainly a list, code, a signature or a comment on a patch.
 pub spec fn may_move(lines: [Line], depth: Int, is_stray: [Bool]) -> Bool {
   is_stray.size == lines.size and every at in 0..lines.size {
     if is_stray[at] {
@@ -44,6 +54,7 @@ pub spec fn may_move(lines: [Line], depth: Int, is_stray: [Bool]) -> Bool {
         and (lines[at - 1].depth > depth or is_stray[at - 1])
         and would_not_have_fit(lines, at)
         and not is_plainly_own(lines, at)
+        and not (lines[at].has_remark and reaches_patch(lines, is_stray, at))
     }
   }
 }

@@ -49,4 +49,9 @@ pub fn Tracker.record(edit self, line: Line) -> Bool {
   carries_on
 }
 
+// Whether the line is one of a patch's own, and not prose that follows them with no blank line.
+pub fn is_patch_line(line: Line) -> Bool {
+  code.begins_patch(line.text) or (line.is_in_patch and code.could_be_in_patch(line.text))
+}
+
 fn is_patch_like(text: [u8]) -> Bool { code.begins_patch(text) or code.could_be_in_patch(text) }

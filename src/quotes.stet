@@ -12,6 +12,7 @@ pub data Line {
   is_verbatim: Bool = false,   // Whether it keeps its own line breaks and spacing.
   has_own_mark: Bool = false,  // Whether the text begins with what would be a mark elsewhere.
   is_in_patch: Bool = false,   // Whether it carries on a patch that its speaker began above.
+  has_remark: Bool = false,    // Whether it, or a line that has joined it, begins with plain words.
 }
 
 // The words of these lines, in order.
@@ -67,6 +68,7 @@ pub spec data Draft {
   is_verbatim: Bool,
   has_own_mark: Bool,
   is_in_patch: Bool,
+  has_remark: Bool,
 }
 
 pub spec fn draft_of(line: Line) -> Draft {
@@ -78,6 +80,7 @@ pub spec fn draft_of(line: Line) -> Draft {
     is_verbatim: line.is_verbatim,
     has_own_mark: line.has_own_mark,
     is_in_patch: line.is_in_patch,
+    has_remark: line.has_remark,
   }
 }
 
@@ -94,7 +97,8 @@ pub spec fn rejoined(lines: [Line], joins_above: [Bool], count: Int) -> [Draft] 
   line = lines[count - 1]
   before = rejoined(lines, joins_above, count - 1)
   if joins_above[count - 1] and before.last() is some(above) {
-    before[..before.size - 1] + [appended(above, line.text)]
+    has_remark = above.has_remark or line.has_remark
+    before[..before.size - 1] + [Draft { ..appended(above, line.text), has_remark }]
   } else {
     before + [draft_of(line)]
   }
@@ -229,7 +233,13 @@ pub fn rejoin(lines: [Line], joins_above: [Bool]) -> List<Line> {
         and (at == 0 or joined[joined.size - 1].is_verbatim == lines[at - 1].is_verbatim)
     }
 
-    if joins_above[at] { joined[joined.size - 1].append(line.text) } else { joined.push(line) }
+    if joins_above[at] {
+      edit above = joined[joined.size - 1]
+      above.append(line.text)
+      above.has_remark = above.has_remark or line.has_remark
+    } else {
+      joined.push(line)
+    }
   }
 
   joined

@@ -89,6 +89,34 @@ pub fn is_symbol(character: Char) -> Bool {
   unicode.is_punctuation_or_symbol(character) and not openers.has(character)
 }
 
+// Whether the text has three words or more, and the first three have only letters and apostrophes.
+pub fn begins_with_plain_words(text: [u8]) -> Bool {
+  var count = 0, is_in_word = false, at = 0
+  while at < text.size {
+    // A byte that isn't UTF-8 is most likely a letter in another encoding.
+    (character, size) = text.decode_char(at) else ('a', 1)
+    if character.is_space() {
+      if count == 3 { return true }
+    } else if not is_part_of_word(character) {
+      return false
+    } else if not is_in_word {
+      count += 1
+    }
+
+    is_in_word = not character.is_space()
+    at += size
+  }
+
+  count == 3
+}
+
+// Accents, and the vowels of some scripts, are marks that follow a letter.
+fn is_part_of_word(character: Char) -> Bool {
+  unicode.is_letter(character)
+    or character is '\'' | '’'
+    or unicode.category(character) is :nonspacing_mark | :spacing_mark
+}
+
 // Whether the text has no letter or digit. Anything outside ASCII counts as a letter.
 pub fn is_only_symbols(text: [u8]) -> Bool {
   text.all(byte => byte < 128 and not byte.is_letter() and not byte.is_digit())
