@@ -227,3 +227,12 @@ test "a comment isn't joined to a quoted patch, but the end of a statement is" {
   expect filtered("{commented}\n\n> @@ -9,2 +11,4 @@\n{added}\nother);\n> +    return remaining;")
     == "{commented}\n\n> @@ -9,2 +11,4 @@\n{added} other);\n> +    return remaining;"
 }
+
+test "a mailbox's >From is the writer's own word, unless its paragraph is a quote" {
+  answer = """
+    >From what I can tell, the bridge is still the same colour as before and
+    nobody has painted it since the committee met on Tuesday.
+    """
+  expect filtered(">From Monday on, the bridge is shut.\n>Is it green yet?\n\n{answer}")
+    == "> From Monday on, the bridge is shut.\n> Is it green yet?\n\n{answer}"
+}
