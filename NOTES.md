@@ -16,8 +16,7 @@
   No, it takes three. `other` or `unsigned long` is a common end for a line of code, so such a line
   is judged as any stray is.
 - **Is `>>> x` a Python prompt or a quote?** Outside a fence it's a quote, so a pasted session can be
-  rewrapped and take the output below it. A mailbox file's `>From` and a patch's ` > x` are quotes
-  too. Leaving them would mean leaving real quotes that look the same.
+  rewrapped and take the output below it. Leaving it would mean leaving real quotes that look the same.
 - **How much like prose can code be?** Unindented code or a log that has the end of a sentence in it,
   as `echo "Done."` does, is rewrapped. So is a list with no markers, or with `o` or bare numbers,
   unless its lines are short. Keeping those would leave more prose unwrapped.

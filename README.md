@@ -54,6 +54,12 @@ colon, or once the mail has quoted with that character. So your own `| A -> 1` b
 those places, and below a quote in the same paragraph. And if a mail's first quote in bars comes
 straight below an ordinary line, it's left as text.
 
+`>From` and a space, at the very start of a line, is the writer's own word, as a mailbox file escapes
+it. Its line is printed as it is. It's a quote only if another line of its paragraph is quoted in
+some other way, and a line of bare marks ends a paragraph as any blank line does. So a real quote
+that has only such lines is left as text, and an answer that begins `>From` goes to the speaker of a
+quote that it touches.
+
 A patch runs from a `diff -` or `@@ -` line until its speaker begins a paragraph, or comes back after
 a comment, with a line that no patch could have. In it, a line that begins with a space is kept as it
 is. In a quoted patch, that's a space after the marks and the one space that follows them. So:

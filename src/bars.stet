@@ -4,8 +4,8 @@ import ./quotes { Line }
 
 pub type Tracker {
   quoted_with: List<u8>,  // The bars that earlier lines of the mail have had among their marks.
-  deepest: Size,          // The depth of the paragraph's deepest line so far.
-  expects_quote: Bool,    // Whether the next line begins a paragraph, or follows a colon.
+  pub readonly deepest: Size,  // The depth of the paragraph's deepest line so far.
+  expects_quote: Bool,  // Whether the next line begins a paragraph, or follows a colon.
 }
 
 pub fn Tracker.new() -> Tracker { Tracker { quoted_with: [], deepest: 0, expects_quote: true } }

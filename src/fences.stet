@@ -17,6 +17,13 @@ pub type Reader {
   patches: patches.Tracker,
 }
 
+// Whether the line is the raw one, apart from its quote marks and the kind of its spaces.
+pub spec fn is_read_from(line: Line, raw: [u8]) -> Bool {
+  any plain: List<u8> {
+    spacing.is_respacing_of(plain, raw, raw.size) and quotes.is_parse_of(line, plain)
+  }
+}
+
 pub fn Reader.new() -> Reader {
   Reader {
     open: none,
@@ -27,10 +34,14 @@ pub fn Reader.new() -> Reader {
   }
 }
 
-// Makes the next line's spaces plain, and parses it.
-pub fn Reader.read(edit self, raw: [u8]) -> Line {
+// Makes the next line's spaces plain, and parses it. A `>From` is a quote if a line above it in its
+// paragraph was quoted, or if the caller knows that one below it is.
+pub fn Reader.read(edit self, raw: [u8], is_quoted_below: Bool = false) -> Line {
+  claim is_read_from(result, raw)
+  claim rereading.reads_back(result)
+
   plain = spacing.with_plain_edges(raw)
-  var line = @parse(plain)
+  var line = @parse(plain, is_quoted_below)
 
   // A context line has to match its file, down to the kind of its spaces.
   if line.is_in_patch and line.text.starts_with(" ") and raw.starts_with(plain[..line.margin + 1]) {
@@ -41,12 +52,12 @@ pub fn Reader.read(edit self, raw: [u8]) -> Line {
 }
 
 // Parses the next line, and marks it as fenced if it's a fence or is inside one.
-fn Reader.parse(edit self, raw: [u8]) -> Line {
+fn Reader.parse(edit self, raw: [u8], is_quoted_below: Bool = false) -> Line {
   claim quotes.is_parse_of(result, raw)
   claim rereading.reads_back(result)
   claim if result.is_fenced { old @open is not none or @open is not none }
 
-  var line = @split(raw)
+  var line = @split(raw, is_quoted_below)
   marks = raw[..line.margin].trim_end()
   if marks.any(byte => byte is '|' | ':') and not line.is_blank() { @bar_marks = marks }
   @bars.record(line, marks)
@@ -72,7 +83,11 @@ fn Reader.parse(edit self, raw: [u8]) -> Line {
 }
 
 // Splits the next line into its marks and its text.
-fn Reader.split(self, raw: [u8]) -> Line {
+fn Reader.split(self, raw: [u8], is_quoted_below: Bool) -> Line {
+  if is_escaped_from(raw) and @bars.deepest == 0 and not is_quoted_below {
+    return Line { depth: 0, margin: 0, text: raw, has_own_mark: true }
+  }
+
   known = known_margin(raw, @bar_marks)
   line = quotes.parse(raw, @open?.depth else raw.size, known)
   depth = @find_own_mark(raw[..line.margin]) else return line
@@ -90,6 +105,11 @@ fn Reader.find_own_mark(self, marks: [u8]) -> Size? {
   }
 
   none
+}
+
+fn is_escaped_from(raw: [u8]) -> Bool {
+  rest = raw.strip_prefix(">From") else return false
+  rest.starts_with(" ") or spacing.starts_with_unusual_space(rest)
 }
 
 // Returns how much of the line repeats the marks, unless they're plainly the side of a drawing.

@@ -1,17 +1,16 @@
 // Gathers lines into paragraphs, and repairs each one as soon as it's complete.
-import ./fences
+import ./mailbox
 import ./mending
 import ./moves
 import ./quotes { Line, all_words, speech, verbatim_lines }
 import ./rereading
-import ./spacing
 import ./splitting
 import ./verbatim
 import ./wrapping
 
 pub type Filter {
   width: Int,
-  reader: fences.Reader,
+  reader: mailbox.Reader,
   finder: verbatim.Finder,
   paragraph: List<Line>,
 }
@@ -30,40 +29,79 @@ pub spec fn is_repair_of(repaired: [Line], paragraph: [Line]) -> Bool {
   }
 }
 
-// Whether the line is the raw one, apart from its quote marks and the kind of its spaces.
-pub spec fn is_read_from(line: Line, raw: [u8]) -> Bool {
-  any plain: List<u8> {
-    spacing.is_respacing_of(plain, raw, raw.size) and quotes.is_parse_of(line, plain)
-  }
+// Whether the paragraph has come out repaired. An answer that's set off by blank lines stays with
+// its speaker.
+pub spec fn is_ending(paragraph: [Line], output: [Line]) -> Bool {
+  is_repair_of(output, paragraph)
+    and (not mending.has_one_speaker(paragraph) or speech(output) == speech(paragraph))
 }
 
 // Whether the line has just joined the paragraph, or is blank and has come out after its repair.
 pub spec fn is_step(before: [Line], line: Line, after: [Line], output: [Line]) -> Bool {
   if not splitting.is_blank(line.text) { return after == before + [line] and output.is_empty() }
-  after.is_empty() and output.last() == line and is_repair_of(output[..output.size - 1], before)
+  after.is_empty() and output.last() == line and is_ending(before, output[..output.size - 1])
+}
+
+// Whether the lines have taken their steps, one after another.
+pub spec fn are_steps(before: [Line], lines: [Line], after: [Line], output: [Line]) -> Bool {
+  decreases lines.size
+
+  last = lines.last() else return after == before and output.is_empty()
+  any between: List<Line> {
+    any ready in 0..=output.size {
+      are_steps(before, lines[..lines.size - 1], between, output[..ready])
+        and is_step(between, last, after, output[ready..])
+    }
+  }
 }
 
 pub fn Filter.new(width: Int) -> Filter {
-  Filter { width, reader: fences.Reader.new(), finder: verbatim.Finder.new(), paragraph: [] }
+  Filter { width, reader: mailbox.Reader.new(), finder: verbatim.Finder.new(), paragraph: [] }
 }
 
 // Takes the next line of input, without its LF, and returns the lines that are now ready to print.
 pub fn Filter.add(edit self, raw: [u8]) -> List<Line> {
-  claim any line: Line {
-    is_read_from(line, raw.strip_suffix("\r") else raw)
-      and is_step(old @paragraph, line, @paragraph, result)
-      and all_words(result) + all_words(@paragraph) == all_words(old @paragraph + [line])
+  claim any lines: List<Line> {
+    mailbox.are_read_from(lines, old @reader.held + [raw.strip_suffix("\r") else raw], @reader.held)
+      and are_steps(old @paragraph, lines, @paragraph, result)
+      and all_words(result) + all_words(@paragraph) == all_words(old @paragraph + lines)
   }
 
   claim every line in result { rereading.reads_back(line) }
 
-  // An answer that's set off by blank lines stays with its speaker.
-  claim if mending.has_one_speaker(old @paragraph) and not result.is_empty() {
-    speech(result[..result.size - 1]) == speech(old @paragraph)
+  lines = @reader.add(raw.strip_suffix("\r") else raw)
+  @add_lines(lines)
+}
+
+// Returns all the lines that are left. Call this at the end of the input.
+pub fn Filter.finish(edit self) -> List<Line> {
+  claim any lines: List<Line> {
+    mailbox.are_read_from(lines, old @reader.held, [])
+      and all_words(result) == all_words(old @paragraph + lines)
+      and any last: List<Line> {
+        any ready in 0..=result.size {
+          are_steps(old @paragraph, lines, last, result[..ready])
+            and is_ending(last, result[ready..])
+        }
+      }
   }
 
-  line = @reader.read(raw.strip_suffix("\r") else raw)
-  @add_line(line)
+  claim every line in result { rereading.reads_back(line) }
+
+  lines = @reader.release()
+  ready = @add_lines(lines)
+  ready + @finish_paragraph()
+}
+
+fn Filter.add_lines(edit self, take lines: List<Line>) -> List<Line> {
+  proved require every line in lines { rereading.reads_back(line) }
+  claim all_words(result) + all_words(@paragraph) == all_words(old @paragraph + old lines)
+  claim are_steps(old @paragraph, old lines, @paragraph, result)
+  claim every ready in result { rereading.reads_back(ready) }
+
+  var output = List<Line>()
+  for line in take lines { output.append(@add_line(line)) }
+  output
 }
 
 fn Filter.add_line(edit self, take line: Line) -> List<Line> {
@@ -71,10 +109,6 @@ fn Filter.add_line(edit self, take line: Line) -> List<Line> {
   claim all_words(result) + all_words(@paragraph) == all_words(old @paragraph + [old line])
   claim is_step(old @paragraph, old line, @paragraph, result)
   claim every ready in result { rereading.reads_back(ready) }
-
-  claim if mending.has_one_speaker(old @paragraph) and not result.is_empty() {
-    speech(result[..result.size - 1]) == speech(old @paragraph)
-  }
 
   // A blank line cuts the paragraph off from whatever comes next.
   claim if (old line).is_blank() { @paragraph.is_empty() }
@@ -84,8 +118,8 @@ fn Filter.add_line(edit self, take line: Line) -> List<Line> {
   []
 }
 
-// Returns the repaired lines of the paragraph so far. Call this at the end of the input.
-pub fn Filter.finish_paragraph(edit self) -> List<Line> {
+// Returns the repaired lines of the paragraph so far.
+fn Filter.finish_paragraph(edit self) -> List<Line> {
   claim all_words(result) == all_words(old @paragraph) and @paragraph.is_empty()
   claim is_repair_of(result, old @paragraph)
   claim every line in result { rereading.reads_back(line) }

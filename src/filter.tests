@@ -12,7 +12,7 @@ test "a paragraph is ready as soon as its blank line arrives" {
   var filter = Filter.new(72)
   expect filter.add("> a").is_empty()
   expect render_all(filter.add(">")) == "> a\n>"
-  expect filter.finish_paragraph().is_empty()
+  expect filter.finish().is_empty()
 }
 
 test "a list gets its strays back, and keeps its own line breaks" {
@@ -42,7 +42,7 @@ test "fenced code is not rewrapped" {
 test "any bytes at all keep their letters, in order" (lines: List<List<u8>>, width: u8) {
   var filter = Filter.new(Int(width) + 1), output = List<Line>()
   for raw in lines { output.append(filter.add(raw)) }
-  output.append(filter.finish_paragraph())
+  output.append(filter.finish())
   expect output.flat_map(line => letters(line.render())) == lines.flat_map(raw => letters(raw))
 }
 

@@ -10,5 +10,5 @@ pub fn render_all(lines: [Line]) -> Text {
 pub fn filtered(mail: Str, width: Int = 72) -> Text {
   var filter = Filter.new(width), output = List<Line>()
   for raw in mail.lines() { output.append(filter.add(raw)) }
-  render_all(output + filter.finish_paragraph())
+  render_all(output + filter.finish())
 }

@@ -38,7 +38,7 @@ fn run(options: Options) {
   io.with_stdout(print => {
     print_lines(filter.add(first.strip_prefix("\u{feff}") else first), ending, print)
     while input.read_until('\n') is some(raw) { print_lines(filter.add(raw), ending, print) }
-    print_lines(filter.finish_paragraph(), ending, print)
+    print_lines(filter.finish(), ending, print)
   })
 }
 

@@ -1,7 +1,7 @@
 // Reads what the filter prints as the next reader would, with its fences, and checks that each line
 // has the speaker and the words that it was printed for.
-import ./fences
 import ./filter { Filter }
+import ./mailbox
 import ./quotes { Line }
 
 fn spoken(line: Line) -> (Int, List<List<u8>>) {
@@ -11,13 +11,15 @@ fn spoken(line: Line) -> (Int, List<List<u8>>) {
 fn expect_read_back(mail: [Text], width: Int) {
   var filter = Filter.new(width), output = List<Line>()
   for raw in mail { output.append(filter.add(raw)) }
-  output.append(filter.finish_paragraph())
+  output.append(filter.finish())
 
-  var reader = fences.Reader.new()
+  var reader = mailbox.Reader.new(), read = List<Line>()
   for line in output {
     printed = line.render()
-    expect spoken(reader.read(printed.strip_suffix("\r") else printed)) == spoken(line)
+    read.append(reader.add(printed.strip_suffix("\r") else printed))
   }
+
+  expect (read + reader.release()).map(line => spoken(line)) == output.map(line => spoken(line))
 }
 
 table Marks | text: Str {

@@ -1,0 +1,46 @@
+// A mailbox file writes `>From` for a line's first word `From`. That looks like a quote, and it is
+// one if its paragraph has other quoted lines. So such a line is held back until that's known.
+import ./fences
+import ./quotes { Line }
+import ./rereading
+
+pub type Reader {
+  settled: fences.Reader,  // It has read the lines that have been returned.
+  scout: fences.Reader?,   // It has read the held ones too, as their writer's own.
+  pub readonly held: List<List<u8>>,
+}
+
+// Whether the lines have been read from the first of the raw ones, in order, and the rest are held.
+pub spec fn are_read_from(lines: [Line], raws: [List<u8>], held: [List<u8>]) -> Bool {
+  lines.size <= raws.size
+    and held == raws[lines.size..]
+    and every at in 0..lines.size { fences.is_read_from(lines[at], raws[at]) }
+}
+
+pub fn Reader.new() -> Reader {
+  Reader { settled: fences.Reader.new(), scout: none, held: [] }
+}
+
+// Takes the next line, without its ending, and returns the lines whose speakers are now known.
+pub fn Reader.add(edit self, raw: [u8]) -> List<Line> {
+  claim are_read_from(result, old @held + [raw], @held)
+  claim every line in result { rereading.reads_back(line) }
+
+  if @scout is none and raw.contains(">From") { @scout = @settled }
+  @held.push(raw)
+  edit scout = @scout else return @release()
+  line = scout.read(raw)
+  if line.is_blank() { @release() } else if line.depth > 0 { @release(is_quote: true) } else { [] }
+}
+
+// Returns the lines that are held. Call this at the end of the input.
+pub fn Reader.release(edit self, is_quote: Bool = false) -> List<Line> {
+  claim are_read_from(result, old @held, @held) and @held.is_empty()
+  claim every line in result { rereading.reads_back(line) }
+
+  var lines = List<Line>()
+  for raw in @held { lines.push(@settled.read(raw, is_quote)) }
+  @held.clear()
+  @scout = none
+  lines
+}
