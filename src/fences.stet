@@ -5,7 +5,6 @@ import ./patches
 import ./quotes { Line }
 import ./rereading
 import ./spacing
-import ./words
 
 type Fence { depth: Size, marker: List<u8> }
 
@@ -62,7 +61,7 @@ fn Reader.parse(edit self, raw: [u8], is_quoted_below: Bool = false) -> Line {
   if marks.any(byte => byte is '|' | ':') and not line.is_blank() { @bar_marks = marks }
   @bars.record(line, marks)
   line.is_in_patch = @patches.record(line)
-  line.has_remark = words.begins_with_plain_words(line.text)
+  line.has_remark = @patches.could_be_remark(line)
 
   // A quote may be trimmed before its closing fence. A shallower line that touches the code isn't
   // enough to show that, since it could be a stray.

@@ -3,12 +3,14 @@
 import ./fences
 import ./quotes { Line }
 import ./rereading
+import ./spacing
 
 pub type Reader {
   settled: fences.Reader,  // It has read the lines that have been returned.
   scout: fences.Reader?,   // It has read the held ones too, as their writer's own.
   pub readonly held: List<List<u8>>,
 }
+  claim @scout is not none or @held.is_empty()
 
 // Whether the lines have been read from the first of the raw ones, in order, and the rest are held.
 pub spec fn are_read_from(lines: [Line], raws: [List<u8>], held: [List<u8>]) -> Bool {
@@ -26,11 +28,16 @@ pub fn Reader.add(edit self, raw: [u8]) -> List<Line> {
   claim are_read_from(result, old @held + [raw], @held)
   claim every line in result { rereading.reads_back(line) }
 
-  if @scout is none and raw.contains(">From") { @scout = @settled }
-  @held.push(raw)
-  edit scout = @scout else return @release()
+  if @scout is none and could_be_escaped(raw) { @scout = @settled }
+  edit scout = @scout else return [@settled.read(raw)]
   line = scout.read(raw)
+  @held.push(raw)
   if line.is_blank() { @release() } else if line.depth > 0 { @release(is_quote: true) } else { [] }
+}
+
+// A zero-width space in front of the `>` is dropped before the line is parsed.
+fn could_be_escaped(raw: [u8]) -> Bool {
+  raw.starts_with(">From") or (spacing.starts_with_unusual_space(raw) and raw.contains(">From"))
 }
 
 // Returns the lines that are held. Call this at the end of the input.

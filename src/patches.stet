@@ -10,7 +10,7 @@ type Stage =
   | inside
 
 pub type Tracker {
-  stages: List<Stage>,  // By depth. Any deeper speaker is outside a patch.
+  stages: List<Stage>,  // By depth. No deeper speaker has had a patch.
   speaker: Size?,       // The depth of the line above, unless that was blank.
 }
 
@@ -19,6 +19,11 @@ pub fn Tracker.new() -> Tracker { Tracker { stages: [], speaker: none } }
 // Whether the next line belongs to a patch, if these many marks and then spaces begin it.
 pub fn Tracker.is_context(self, depth: Int, spaces: Int) -> Bool {
   spaces > min(depth, 1) and @stages.get(depth) is some(:begun | :inside)
+}
+
+// Whether the line reads as a comment, and a deeper speaker has had a patch for it to be about.
+pub fn Tracker.could_be_remark(self, line: Line) -> Bool {
+  line.depth + 1 < @stages.size and words.begins_with_plain_words(line.text)
 }
 
 // Takes note of the line that has just been read, and returns whether it carries on a patch.

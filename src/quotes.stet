@@ -12,7 +12,8 @@ pub data Line {
   is_verbatim: Bool = false,   // Whether it keeps its own line breaks and spacing.
   has_own_mark: Bool = false,  // Whether the text begins with what would be a mark elsewhere.
   is_in_patch: Bool = false,   // Whether it carries on a patch that its speaker began above.
-  has_remark: Bool = false,    // Whether it, or a line that has joined it, begins with plain words.
+  // Whether it, or a line that has joined it, may be a comment on a patch.
+  has_remark: Bool = false,
 }
 
 // The words of these lines, in order.

@@ -29,3 +29,15 @@ check one_broken_line '>'
 awk -v line="$line" 'BEGIN { while (n++ < 50000) print "> " line "\na) the kitchen\nb) the hall" }' > lists
 "$PROGRAM" lists > output
 cmp lists output
+
+# Each `>From` is held back until the last line shows that the paragraph is a quote.
+awk -v line="$line" 'BEGIN { while (n++ < 50000) print ">From " line; print "> be" }' > mailbox
+check mailbox '>'
+
+# Each of a patch's long lines has a comment below it, and then a quote in its context.
+awk -v line="$line" 'BEGIN {
+  print "> @@ -1 +1 @@"
+  while (n++ < 50000) print "> +" line "\nthis needs a lock\n>  > so it was"
+}' > patch
+"$PROGRAM" patch > output
+cmp patch output
