@@ -56,6 +56,31 @@ test "printed lines read back as they were meant" (lines: List<(Marks, Pieces)>,
   expect_read_back(mail, width)
 }
 
+// How each of these is read depends on the lines around it, which mending and rewrapping change.
+table Phrase | text: Str {
+  blank      | ""
+  cut_off    | "The committee met on Tuesday and agreed that the new bridge should be"
+  stray      | "painted"
+  lead_in    | "as Bob wrote:"
+  bar        | "| A -> 1"
+  colon      | ": so"
+  lone_bar   | "|"
+  pipeline   | "| ls | wc"
+  escaped    | ">From what I can tell"
+  command    | "diff -u"
+  mention    | "so then run diff -u"
+  hunk       | "@@ -1 +1 @@"
+  added      | "+green"
+  context    | " > so it was"
+  padded     | " \u{a0}> so it was:\u{a0}"
+  fence      | "```"
+}
+
+test "the writer's own marks read back as text" (lines: List<(Marks, Phrase)>, width: Width) {
+  start = each("", "@@ -1 +1 @@", "> @@ -1 +1 @@", "| So.")
+  expect_read_back([start] + lines.map(((marks, phrase)) => marks.text + phrase.text), width)
+}
+
 const cut_off = "> The committee met on Tuesday and agreed that the new bridge should be"
 
 test "a bar doesn't become a quote mark when the white space after it goes" {
