@@ -8,9 +8,10 @@ fn spoken(line: Line) -> (Int, List<List<u8>>) {
   (line.depth, line.text.replace("\u{a0}", " ").words().map(word => copy word))
 }
 
+// In this mail, `é` stands for its one byte in Latin-1, which isn't UTF-8.
 fn expect_read_back(mail: [Text], width: Int) {
   var filter = Filter.new(width), output = List<Line>()
-  for raw in mail { output.append(filter.add(raw)) }
+  for raw in mail { output.append(filter.add(raw.bytes.replace("é", [0xe9]))) }
   output.append(filter.finish())
 
   var reader = mailbox.Reader.new(), read = List<Line>()
@@ -106,4 +107,9 @@ test "rewrapping starts no line with a no-break space, which could hide a mark" 
 
 test "a stray that looks like the start of a patch protects no later line" {
   expect_read_back([cut_off, "painted", cut_off, "diff -u", "> and so on.", " > Why?"], 72)
+}
+
+test "rewrapping doesn't turn the ends of a line in another encoding into spaces" {
+  expect_read_back(["\u{a0}>so it is a café."], 12)
+  expect_read_back(["Yes. The café is as Bob wrote:\u{a0}", "| A -> 1"], 12)
 }
