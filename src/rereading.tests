@@ -39,6 +39,7 @@ table Piece | text: Str {
   sentence  | "Yes."
   space     | " "
   no_break  | "\u{a0}"
+  latin     | " café. "
   tab       | "\t"
   cr        | "\r"
   arrow     | ">"
@@ -74,6 +75,7 @@ table Phrase | text: Str {
   added      | "+green"
   context    | " > so it was"
   padded     | " \u{a0}> so it was:\u{a0}"
+  latin      | "\u{a0}>so is the café. As Bob wrote:\u{a0}"
   fence      | "```"
 }
 
