@@ -74,5 +74,5 @@
   quoted a line with the same marks. After that, a row has to end with `|`.
 - In UTF-8, no-break and other unusual spaces before a line's first word or after its last become
   plain spaces of the same width, so a line of them is blank. Zero-width ones there are dropped, as
-  a byte-order mark is.
+  a byte-order mark is. A line that isn't UTF-8 keeps such bytes, and is then never rewrapped.
 - Every line ends as the input's first line does, with LF or CR LF.

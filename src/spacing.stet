@@ -11,6 +11,15 @@ pub fn starts_with_unusual_space(text: [u8]) -> Bool {
   text.decode_char(0) is some((character, _)) and is_unusual_space(character)
 }
 
+pub fn ends_with_unusual_space(text: [u8]) -> Bool {
+  // Each of them takes two bytes or three.
+  [2, 3].any(size => {
+    text.decode_char(text.size - size) is some((character, taken))
+      and taken == size
+      and is_unusual_space(character)
+  })
+}
+
 // Whether the text is the first `count` bytes of the raw line, except that some unusual spaces have
 // become plain ones of the same width.
 pub spec fn is_respacing_of(text: [u8], raw: [u8], count: Int) -> Bool {

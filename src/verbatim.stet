@@ -4,6 +4,7 @@
 import ./code
 import ./quotes { Line }
 import ./rereading
+import ./spacing
 import ./words
 
 const sign_offs: List<Text> = [
@@ -146,10 +147,15 @@ fn begins_with_kept_lines(lines: [Line]) -> Bool {
 }
 
 // Losing the space in front of a word such as `|` would turn it into a quote mark, and a line
-// such as `~~~ Ann ~~~` would open a fence if it lost its end.
+// such as `~~~ Ann ~~~` would open a fence if it lost its end. A line that isn't UTF-8 can still
+// have unusual spaces at its ends, which a reader would make plain in a part of it that is.
 fn is_kept_alone(text: [u8]) -> Bool {
   first = words.first(text)
-  code.is_code_line(text) or quotes.resembles_mark(first) or words.is_fence(first)
+  code.is_code_line(text)
+    or quotes.resembles_mark(first)
+    or words.is_fence(first)
+    or spacing.starts_with_unusual_space(first)
+    or spacing.ends_with_unusual_space(text.trim_end())
 }
 
 // Whether the line is a list item, a header or a sign-off, or begins a signature or a patch.
