@@ -55,6 +55,15 @@ pub spec fn are_steps(before: [Line], lines: [Line], after: [Line], output: [Lin
   }
 }
 
+// Whether the lines have taken their steps, and the paragraph that they left has ended.
+pub spec fn are_last_steps(before: [Line], lines: [Line], output: [Line]) -> Bool {
+  any last: List<Line> {
+    any ready in 0..=output.size {
+      are_steps(before, lines, last, output[..ready]) and is_ending(last, output[ready..])
+    }
+  }
+}
+
 pub fn Filter.new(width: Int) -> Filter {
   Filter { width, reader: mailbox.Reader.new(), finder: verbatim.Finder.new(), paragraph: [] }
 }
@@ -78,19 +87,21 @@ pub fn Filter.finish(edit self) -> List<Line> {
   claim any lines: List<Line> {
     mailbox.are_read_from(lines, old @reader.held, [])
       and all_words(result) == all_words(old @paragraph + lines)
-      and any last: List<Line> {
-        any ready in 0..=result.size {
-          are_steps(old @paragraph, lines, last, result[..ready])
-            and is_ending(last, result[ready..])
-        }
-      }
+      and are_last_steps(old @paragraph, lines, result)
   }
 
   claim every line in result { rereading.reads_back(line) }
 
   lines = @reader.release()
+  spec released = lines
   ready = @add_lines(lines)
-  ready + @finish_paragraph()
+  spec last = @paragraph
+  spec count = ready.size
+  output = ready + @finish_paragraph()
+  prove are_steps(old @paragraph, released, last, output[..count])
+  prove is_ending(last, output[count..])
+  prove are_last_steps(old @paragraph, released, output)
+  output
 }
 
 fn Filter.add_lines(edit self, take lines: List<Line>) -> List<Line> {
@@ -100,7 +111,23 @@ fn Filter.add_lines(edit self, take lines: List<Line>) -> List<Line> {
   claim every ready in result { rereading.reads_back(ready) }
 
   var output = List<Line>()
-  for line in take lines { output.append(@add_line(line)) }
+  for at, line in take lines {
+    invariant are_steps(old @paragraph, (old lines)[..at], @paragraph, output)
+
+    spec before = @paragraph
+    spec printed = output
+    ready = @add_line(line)
+    output.append(ready)
+    proof one_more_step(
+      old @paragraph,
+      (old lines)[..at + 1],
+      before,
+      @paragraph,
+      output,
+      printed.size,
+    )
+  }
+
   output
 }
 
@@ -131,4 +158,18 @@ fn Filter.finish_paragraph(edit self) -> List<Line> {
   for at, is_kept in @finder.find(lines) { lines[at].is_verbatim = is_kept }
 
   wrapping.rewrap(lines, @width)
+}
+
+proof fn one_more_step(
+  before: [Line],
+  lines: [Line],
+  between: List<Line>,
+  after: [Line],
+  output: [Line],
+  ready: Int,
+) {
+  require lines.size > 0, 0 <= ready <= output.size
+  require are_steps(before, lines[..lines.size - 1], between, output[..ready])
+  require is_step(between, lines[lines.size - 1], after, output[ready..])
+  claim are_steps(before, lines, after, output)
 }

@@ -87,6 +87,9 @@ fn overflows(lines: [Line], at: Int, depth: Size, width: Int) -> Bool {
 // Whether the line at this position is its own speaker's list, code or signature. A stray such as
 // `b) too short` only looks like one, and the quote's sentence carries on below it.
 fn keeps_its_break(lines: [Line], at: Int) -> Bool {
+  require 0 < at < lines.size
+  claim result or words.is_indented(lines[at].text) or not moves.is_plainly_own(lines, at)
+
   lines[at].is_fenced
     or lines[at].is_in_patch
     or (not clues.is_inside_sentence(lines, at) and verbatim.looks_kept(lines, at))
@@ -117,9 +120,7 @@ fn find_strays(lines: [Line], depth: Size, width: Int) -> List<Bool> {
   claim every at in 1..lines.size { not (result[at] and moves.is_plainly_own(lines, at)) }
 
   // A comment never joins a line of a patch, even by way of other strays.
-  claim every at in 1..lines.size {
-    not (result[at] and lines[at].has_remark and moves.reaches_patch(lines, result, at))
-  }
+  claim moves.spares_remarks(lines, result)
 
   var suspects = List<Int>()
   for at in 1..lines.size {
@@ -134,7 +135,20 @@ fn find_strays(lines: [Line], depth: Size, width: Int) -> List<Bool> {
   damage = clues.find_damage(lines, suspects, width) else return is_stray
   var is_below_patch = false
   for at in 1..lines.size {
+    invariant not is_stray[0] and every later in at..lines.size { not is_stray[later] }
+    invariant every done in 1..at {
+      if is_stray[done] {
+        overflows(lines, done, depth, width)
+          and (lines[done - 1].depth > depth or is_stray[done - 1])
+          and not moves.is_plainly_own(lines, done)
+      }
+    }
+
+    invariant is_below_patch == moves.reaches_patch(lines, is_stray, at - 1)
+    invariant moves.spares_remarks(lines, is_stray)
+
     is_below_patch = patches.is_patch_line(lines[at - 1]) or (is_below_patch and is_stray[at - 1])
+    prove is_below_patch == moves.reaches_patch(lines, is_stray, at)
     if not overflows(lines, at, depth, width) { continue }
     if lines[at].has_remark and is_below_patch { continue }
     is_fragment = if lines[at - 1].depth > depth {
@@ -143,7 +157,10 @@ fn find_strays(lines: [Line], depth: Size, width: Int) -> List<Bool> {
       is_stray[at - 1] and clues.continues_fragment(lines, at)
     }
 
+    prove not (is_fragment and words.is_indented(lines[at].text))
+    spec before = is_stray
     is_stray[at] = is_fragment and not keeps_its_break(lines, at)
+    proof moves.flagging_spares_remarks(lines, before, is_stray, at)
   }
 
   is_stray

@@ -44,17 +44,25 @@ pub spec fn reaches_patch(lines: [Line], is_stray: [Bool], at: Int) -> Bool {
   }
 }
 
+// Whether no flagged line takes a comment into a patch.
+pub spec fn spares_remarks(lines: [Line], is_stray: [Bool]) -> Bool {
+  require is_stray.size == lines.size
+
+  every at in 0..lines.size {
+    not (is_stray[at] and lines[at].has_remark and reaches_patch(lines, is_stray, at))
+  }
+}
+
 // Whether every flagged line has this depth, comes after a deeper line or another flagged one,
 // wouldn't have fit, and isn't plainly a list, code, a signature or a comment on a patch.
 pub spec fn may_move(lines: [Line], depth: Int, is_stray: [Bool]) -> Bool {
-  is_stray.size == lines.size and every at in 0..lines.size {
+  is_stray.size == lines.size and spares_remarks(lines, is_stray) and every at in 0..lines.size {
     if is_stray[at] {
       at > 0
         and lines[at].depth == depth
         and (lines[at - 1].depth > depth or is_stray[at - 1])
         and would_not_have_fit(lines, at)
         and not is_plainly_own(lines, at)
-        and not (lines[at].has_remark and reaches_patch(lines, is_stray, at))
     }
   }
 }
@@ -82,4 +90,15 @@ pub spec fn is_mended_below(paragraph: [Line], limit: Int, mended: [Line]) -> Bo
 
 pub spec fn is_mending_of(mended: [Line], paragraph: [Line]) -> Bool {
   any limit: Int { is_mended_below(paragraph, limit, mended) }
+}
+
+// Flagging a line changes nothing for those above it.
+pub proof fn flagging_spares_remarks(lines: [Line], before: [Bool], after: [Bool], at: Int) {
+  require 0 <= at < lines.size, before.size == lines.size, after.size == lines.size
+  require every other in 0..lines.size { other == at or after[other] == before[other] }
+  require every later in at..lines.size { not before[later] }
+  require spares_remarks(lines, before)
+  require not (lines[at].has_remark and reaches_patch(lines, before, at))
+  claim spares_remarks(lines, after)
+  claim reaches_patch(lines, after, at) == reaches_patch(lines, before, at)
 }

@@ -46,10 +46,25 @@ spec fn is_plain_form(text: [u8], raw: [u8], from: Int, to: Int) -> Bool {
     and every byte in text { byte == ' ' }
 }
 
+pub spec fn has_unusual_space_at(text: [u8], at: Int) -> Bool {
+  text.decode_char(at) is some((character, _)) and is_unusual_space(character)
+}
+
+// Whether the text is the raw line as far as the unusual space at this position, and has a bar
+// after that if the raw line has.
+pub spec fn is_respaced_from(text: [u8], raw: [u8], from: Int) -> Bool {
+  0 <= from <= min(text.size, raw.size)
+    and has_unusual_space_at(raw, from)
+    and (every at in 0..from { text[at] == raw[at] })
+    and ((every at in from..raw.size { raw[at] != '|' })
+      or any at in from..text.size { text[at] == '|' })
+}
+
 // Returns the line with plain spaces before its first word and after its last. Those between its
 // words are left, since they may be there to hold two words together.
 pub fn with_plain_edges(raw: [u8]) -> List<u8> {
   claim is_respacing_of(result, raw, raw.size)
+  claim result == raw or any from in 0..raw.size { is_respaced_from(result, raw, from) }
 
   // In another encoding, the same bytes could be letters.
   text = raw.utf8() else return raw
@@ -58,12 +73,24 @@ pub fn with_plain_edges(raw: [u8]) -> List<u8> {
   if margin.is_ascii() and trailing.is_ascii() { return raw }
 
   var plain = List<u8>(), at = 0
+  spec var first = -1  // Where the first space was made plain.
   while at < raw.size {
     invariant 0 <= at <= raw.size and is_respacing_of(plain, raw, at)
+    invariant if first < 0 {
+      plain == raw[..at]
+    } else {
+      first < at
+        and first <= plain.size
+        and has_unusual_space_at(raw, first)
+        and (every done in 0..first { plain[done] == raw[done] })
+        and ((every done in first..at { raw[done] != '|' })
+          or any done in first..plain.size { plain[done] == '|' })
+    }
 
     spec before = plain
     is_edge = at < margin.size or at >= raw.size - trailing.size
     if is_edge and raw.decode_char(at) is some((character, size)) and is_unusual_space(character) {
+      spec first = if first < 0 { at } else { first }
       plain.grow_by(unicode.char_width(character), ' ')
       prove is_plain_form(plain[before.size..], raw, at, at + size)
       at += size
@@ -73,6 +100,7 @@ pub fn with_plain_edges(raw: [u8]) -> List<u8> {
     }
   }
 
+  prove first < 0 or is_respaced_from(plain, raw, first)
   plain
 }
 
