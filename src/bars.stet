@@ -3,9 +3,10 @@
 import ./quotes { Line }
 
 pub type Tracker {
-  quoted_with: List<u8>,  // The bars that earlier lines of the mail have had among their marks.
+  // The bars that earlier lines of the mail have had among their marks.
+  pub readonly quoted_with: List<u8>,
   pub readonly deepest: Size,  // The depth of the paragraph's deepest line so far.
-  expects_quote: Bool,  // Whether the next line begins a paragraph, or follows a colon.
+  expects_quote: Bool,         // Whether the next line begins a paragraph, or follows a colon.
 }
 
 pub fn Tracker.new() -> Tracker { Tracker { quoted_with: [], deepest: 0, expects_quote: true } }
@@ -17,6 +18,8 @@ pub fn Tracker.is_text(self, mark: u8, depth: Int) -> Bool {
 
 // Takes note of the line that has just been read, and of the marks that it had.
 pub fn Tracker.record(edit self, line: Line, marks: [u8]) {
+  claim if not marks.has('|') and not marks.has(':') { @quoted_with == old @quoted_with }
+
   for mark in marks {
     if mark is '|' | ':' { @quoted_with.push_unique(mark) }
   }

@@ -23,7 +23,33 @@ pub spec fn is_read_from(line: Line, raw: [u8]) -> Bool {
   }
 }
 
+// Whether none of the lines that it has read was quoted with a `|` or a `:`.
+pub spec fn Reader.has_seen_no_bars(self) -> Bool {
+  @bar_marks.is_empty() and @bars.quoted_with.is_empty()
+}
+
+// Whether the lines that it has read put this one in the setting that it was printed for. It can't
+// be inside a shallower speaker's fence. If its text begins with a mark, it has to be in its own
+// fence, in a patch, or where the rules make that mark the writer's own.
+pub spec fn Reader.is_ready_for(self, line: Line, is_quoted_below: Bool) -> Bool {
+  if @open is some(fence) and fence.depth <= line.depth { return fence.depth == line.depth }
+
+  not rereading.opens_with_mark(line)
+    or @is_context(line)
+    or @bars.is_text(line.text[0], line.depth)
+    or (line.depth == 0
+      and line.text.starts_with(">From ")
+      and @bars.deepest == 0
+      and not is_quoted_below)
+}
+
+spec fn Reader.is_context(self, line: Line) -> Bool {
+  line.text.first() == ' ' and @patches.is_context(line.depth, 2)
+}
+
 pub fn Reader.new() -> Reader {
+  claim result.has_seen_no_bars()
+
   Reader {
     open: none,
     follows_blank: false,
@@ -39,7 +65,38 @@ pub fn Reader.read(edit self, raw: [u8], is_quoted_below: Bool = false) -> Line 
   claim is_read_from(result, raw)
   claim rereading.reads_back(result)
 
+  // It undoes `render`, taking just the marks that were printed. As none of those is a bar, it's
+  // left fit to read the next printed line.
+  claim every printed: Line {
+    if rereading.is_rendering_of(raw, printed)
+        and (old self).has_seen_no_bars()
+        and (old self).is_ready_for(printed, is_quoted_below)
+        and ((old self).is_context(printed) or not spacing.could_hide_mark(printed.text)) {
+      result.depth == printed.depth
+        and result.margin == raw.size - printed.text.size
+        and @has_seen_no_bars()
+    }
+  }
+
   plain = spacing.with_plain_edges(raw)
+  prove every printed: Line {
+    if rereading.is_rendering_of(raw, printed)
+        and @is_ready_for(printed, is_quoted_below)
+        and (@is_context(printed) or not spacing.could_hide_mark(printed.text)) {
+      raw.size - printed.text.size <= plain.size
+        and rereading.is_rendering_of(plain, Line {
+          ..printed,
+          text: plain[raw.size - printed.text.size..],
+        })
+        and @is_ready_for(
+          Line { ..printed, text: plain[raw.size - printed.text.size..] },
+          is_quoted_below,
+        )
+    }
+  } by {
+    respacing_keeps_setting(self, printed, raw, plain, is_quoted_below)
+  }
+
   var line = @parse(plain, is_quoted_below)
 
   // A context line has to match its file, down to the kind of its spaces.
@@ -55,6 +112,13 @@ fn Reader.parse(edit self, raw: [u8], is_quoted_below: Bool = false) -> Line {
   claim quotes.is_parse_of(result, raw)
   claim rereading.reads_back(result)
   claim if result.is_fenced { old @open is not none or @open is not none }
+  claim every printed: Line {
+    if rereading.is_rendering_of(raw, printed)
+        and (old self).has_seen_no_bars()
+        and (old self).is_ready_for(printed, is_quoted_below) {
+      result.depth == printed.depth and result.text == printed.text and @has_seen_no_bars()
+    }
+  }
 
   var line = @split(raw, is_quoted_below)
   marks = raw[..line.margin].trim_end()
@@ -83,6 +147,14 @@ fn Reader.parse(edit self, raw: [u8], is_quoted_below: Bool = false) -> Line {
 
 // Splits the next line into its marks and its text.
 fn Reader.split(self, raw: [u8], is_quoted_below: Bool) -> Line {
+  claim every printed: Line {
+    if rereading.is_rendering_of(raw, printed)
+        and @has_seen_no_bars()
+        and @is_ready_for(printed, is_quoted_below) {
+      result.depth == printed.depth and result.text == printed.text
+    }
+  }
+
   if is_escaped_from(raw) and @bars.deepest == 0 and not is_quoted_below {
     return Line { depth: 0, margin: 0, text: raw, has_own_mark: true }
   }
@@ -95,15 +167,54 @@ fn Reader.split(self, raw: [u8], is_quoted_below: Bool) -> Line {
 
 // Returns how many of these marks come before the first that's really part of the text, if one is.
 fn Reader.find_own_mark(self, marks: [u8]) -> Size? {
+  claim if result is some(depth) { depth < marks.count(mark => mark != ' ') }
+
+  // It passes over printed marks, and finds the writer's own straight after them.
+  claim every printed in 0..=marks.size {
+    if every at in 0..printed { marks[at] == '>' } {
+      (result is none or (result is some(depth) and depth >= printed))
+        and every at in printed..marks.size {
+          if marks[at] != ' '
+              and (every gap in printed..at { marks[gap] == ' ' })
+              and @is_own_mark(marks[at], printed, at - printed) {
+            result == printed
+          }
+        }
+    }
+  }
+
   var depth: Size = 0, from = 0
   for at, mark in marks {
+    invariant depth == marks[..at].count(each => each != ' ')
+    invariant 0 <= depth <= from <= at and every gap in from..at { marks[gap] == ' ' }
+    invariant every printed in 0..=marks.size {
+      if every each in 0..printed { marks[each] == '>' } {
+        if at <= printed {
+          depth == at and from == at
+        } else {
+          depth >= printed
+            and ((every gap in printed..at { marks[gap] == ' ' }) == (depth == printed))
+            and (depth > printed or from == printed)
+            and every next in printed..at {
+              not (marks[next] != ' '
+                and (every gap in printed..next { marks[gap] == ' ' })
+                and @is_own_mark(marks[next], printed, next - printed))
+            }
+        }
+      }
+    }
+
     if mark == ' ' { continue }
-    if @bars.is_text(mark, depth) or @patches.is_context(depth, at - from) { return depth }
+    if @is_own_mark(mark, depth, at - from) { return depth }
     depth += 1
     from = at + 1
   }
 
   none
+}
+
+fn Reader.is_own_mark(self, mark: u8, depth: Int, spaces: Int) -> Bool {
+  @bars.is_text(mark, depth) or @patches.is_context(depth, spaces)
 }
 
 fn is_escaped_from(raw: [u8]) -> Bool {
@@ -113,6 +224,8 @@ fn is_escaped_from(raw: [u8]) -> Bool {
 
 // Returns how much of the line repeats the marks, unless they're plainly the side of a drawing.
 fn known_margin(raw: [u8], marks: [u8]) -> Size {
+  claim result <= marks.size
+
   var size: Size = 0
   while size < marks.size and raw.get(size) == marks[size] { size += 1 }
 
@@ -136,4 +249,49 @@ fn opening_marker(text: [u8]) -> [u8]? {
 
 fn closes(text: [u8], marker: [u8]) -> Bool {
   text.starts_with(marker) and text.all(byte => byte == marker[0])
+}
+
+proof fn respacing_keeps_setting(
+  reader: Reader,
+  printed: Line,
+  raw: [u8],
+  plain: [u8],
+  is_quoted_below: Bool,
+) {
+  require rereading.is_rendering_of(raw, printed), reader.is_ready_for(printed, is_quoted_below)
+  require reader.is_context(printed) or not spacing.could_hide_mark(printed.text)
+  require plain == raw or raw.utf8() is not none
+  require plain == raw or any from in 0..raw.size { spacing.is_respaced_from(plain, raw, from) }
+  require plain.size <= 1 << 48
+  claim raw.size - printed.text.size <= plain.size
+  claim rereading.is_rendering_of(plain, Line {
+    ..printed,
+    text: plain[raw.size - printed.text.size..],
+  })
+
+  claim reader.is_ready_for(
+    Line { ..printed, text: plain[raw.size - printed.text.size..] },
+    is_quoted_below,
+  )
+
+  if plain != raw {
+    margin = raw.size - printed.text.size
+    respaced = Line { ..printed, text: plain[margin..] }
+    prove every from in 0..raw.size {
+      if spacing.is_respaced_from(plain, raw, from) {
+        from >= margin and spacing.is_respaced_from(respaced.text, printed.text, from - margin)
+      }
+    }
+
+    prove printed.text.utf8() is not none by { utf8_part(raw, margin, raw.size) }
+    if not spacing.could_hide_mark(printed.text) and not rereading.opens_with_mark(printed) {
+      prove every from in 0..printed.text.size {
+        if spacing.is_respaced_from(respaced.text, printed.text, from) {
+          not rereading.opens_with_mark(respaced)
+        }
+      } by {
+        rereading.respacing_opens_no_mark(printed, respaced, from)
+      }
+    }
+  }
 }

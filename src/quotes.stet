@@ -136,6 +136,13 @@ pub fn parse(raw: [u8], max_depth: Int = Int.max_value(), known_margin: Size = 0
     }
   }
 
+  // Whatever the text begins with, it takes at least the marks that were printed.
+  claim every line: Line {
+    if rereading.is_rendering_of(raw, line) and max_depth >= line.depth {
+      result.depth > line.depth or (result.depth == line.depth and result.text == line.text)
+    }
+  }
+
   bars_end = if is_drawing(raw) { known_margin } else { raw.size }
   var depth: Size = 0, margin: Size = 0
   while depth < max_depth and find_mark(raw, margin, bars_end) is some(at) {
@@ -144,6 +151,10 @@ pub fn parse(raw: [u8], max_depth: Int = Int.max_value(), known_margin: Size = 0
       if known_margin == 0 and rereading.is_read_as_printed(raw, line, max_depth) {
         margin == depth and depth <= line.depth
       }
+    }
+
+    invariant every line: Line {
+      if rereading.is_rendering_of(raw, line) and depth <= line.depth { margin == depth }
     }
 
     depth += 1

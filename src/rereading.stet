@@ -1,6 +1,7 @@
 // Says when a printed line reads back as the line that it was printed for. Only claims use these
 // definitions.
 import ./quotes { Line }
+import ./spacing
 import ./splitting
 
 // Whether the start of the line's text would pass for one more quote mark, once it's printed.
@@ -67,4 +68,19 @@ pub spec fn is_rendering_of(raw: [u8], line: Line) -> Bool {
 pub spec fn is_read_as_printed(raw: [u8], line: Line, max_depth: Int) -> Bool {
   is_rendering_of(raw, line)
     and (max_depth == line.depth or (max_depth > line.depth and not opens_with_mark(line)))
+}
+
+// Unusual spaces that come after the start of the first word have no bearing on a line's marks.
+pub proof fn respacing_opens_no_mark(line: Line, respaced: Line, from: Int) {
+  require respaced.depth == line.depth, spacing.is_respaced_from(respaced.text, line.text, from)
+  require line.text.utf8() is not none, not spacing.could_hide_mark(line.text)
+  require not opens_with_mark(line)
+  claim not opens_with_mark(respaced)
+
+  prove line.text[from] >= 128
+  prove any at in 0..from {
+    not (line.text[at].is_space() or line.text[at] is '>' | '|' | ':')
+  }
+
+  prove if is_drawn(line.text) { is_drawn(respaced.text) }
 }

@@ -60,10 +60,20 @@ pub spec fn is_respaced_from(text: [u8], raw: [u8], from: Int) -> Bool {
       or any at in from..text.size { text[at] == '|' })
 }
 
+// Whether the text is UTF-8, and has an unusual space among the marks and spaces that it begins
+// with.
+pub spec fn could_hide_mark(text: [u8]) -> Bool {
+  text.utf8() is not none and any at in 0..text.size {
+    has_unusual_space_at(text, at)
+      and every before in 0..at { text[before].is_space() or text[before] is '>' | '|' | ':' }
+  }
+}
+
 // Returns the line with plain spaces before its first word and after its last. Those between its
 // words are left, since they may be there to hold two words together.
 pub fn with_plain_edges(raw: [u8]) -> List<u8> {
   claim is_respacing_of(result, raw, raw.size)
+  claim result == raw or raw.utf8() is not none
   claim result == raw or any from in 0..raw.size { is_respaced_from(result, raw, from) }
 
   // In another encoding, the same bytes could be letters.
