@@ -98,6 +98,7 @@ pub fn Reader.read(edit self, raw: [u8], is_quoted_below: Bool = false) -> Line 
   }
 
   var line = @parse(plain, is_quoted_below)
+  proof spacing.dropping_marks_hides_none(plain, line.margin)
 
   // A context line has to match its file, down to the kind of its spaces.
   if line.is_in_patch and line.text.starts_with(" ") and raw.starts_with(plain[..line.margin + 1]) {
@@ -110,7 +111,7 @@ pub fn Reader.read(edit self, raw: [u8], is_quoted_below: Bool = false) -> Line 
 // Parses the next line, and marks it as fenced if it's a fence or is inside one.
 fn Reader.parse(edit self, raw: [u8], is_quoted_below: Bool = false) -> Line {
   claim quotes.is_parse_of(result, raw)
-  claim rereading.reads_back(result)
+  claim rereading.has_no_loose_mark(result)
   claim if result.is_fenced { old @open is not none or @open is not none }
   claim every printed: Line {
     if rereading.is_rendering_of(raw, printed)

@@ -157,7 +157,14 @@ fn Filter.finish_paragraph(edit self) -> List<Line> {
   var lines = mending.mend(replace(edit @paragraph, []))
   for at, is_kept in @finder.find(lines) { lines[at].is_verbatim = is_kept }
 
-  wrapping.rewrap(lines, @width)
+  output = wrapping.rewrap(lines, @width)
+  prove every line in output {
+    if rereading.starts_plainly(line.text) { rereading.reads_back(line) }
+  } by {
+    rereading.plain_start_reads_back(line)
+  }
+
+  output
 }
 
 proof fn one_more_step(

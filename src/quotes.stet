@@ -1,6 +1,7 @@
 // Splits a line of mail into its quote marks and its text, and writes it back with uniform marks.
 // Text stays as bytes, so that mail in any ASCII-based encoding comes through unharmed.
 import ./rereading
+import ./spacing
 import ./splitting
 import ./words
 
@@ -27,6 +28,12 @@ pub spec fn joins_only_prose(lines: [Line], joins_above: [Bool]) -> Bool {
   every at in 1..lines.size {
     if joins_above[at] { not lines[at - 1].is_verbatim and not lines[at].is_verbatim }
   }
+}
+
+pub spec fn joins_no_patch(lines: [Line], joins_above: [Bool]) -> Bool {
+  require joins_above.size == lines.size
+
+  every at in 0..lines.size { not (joins_above[at] and lines[at].is_in_patch) }
 }
 
 // The words of a text, each with the depth of its speaker.
@@ -223,7 +230,10 @@ pub fn rejoin(lines: [Line], joins_above: [Bool]) -> List<Line> {
   claim all_words(result) == all_words(lines)
   claim speech(result) == joined_speech(lines, joins_above, lines.size)
   claim if joins_only_prose(lines, joins_above) { verbatim_lines(result) == verbatim_lines(lines) }
-  claim if rereading.is_paragraph(lines) { rereading.is_paragraph(result) }
+  claim if rereading.is_paragraph(lines) and joins_no_patch(lines, joins_above) {
+    rereading.is_paragraph(result)
+  }
+
   claim if rereading.is_prose_plain(lines) and joins_only_prose(lines, joins_above) {
     rereading.is_prose_plain(result)
   }
@@ -232,7 +242,10 @@ pub fn rejoin(lines: [Line], joins_above: [Bool]) -> List<Line> {
   for at, line in lines {
     invariant joined.map(each => draft_of(each)) == rejoined(lines, joins_above, at)
     invariant all_words(joined) == all_words(lines[..at])
-    invariant if rereading.is_paragraph(lines) { rereading.is_paragraph(joined) }
+    invariant if rereading.is_paragraph(lines) and joins_no_patch(lines, joins_above) {
+      rereading.is_paragraph(joined)
+    }
+
     invariant if rereading.is_prose_plain(lines) and joins_only_prose(lines, joins_above) {
       rereading.is_prose_plain(joined)
     }
@@ -262,7 +275,10 @@ pub fn Line.append(edit self, more: [u8]) {
   claim draft_of(self) == appended(draft_of(old self), more)
   claim @text.word_list() == (old @text).word_list() + more.word_list()
   claim said_by(@depth, @text) == said_by(@depth, old @text) + said_by(@depth, more)
-  claim if rereading.is_paragraph([old self]) { rereading.is_paragraph([self]) }
+  claim if rereading.is_paragraph([old self]) and not spacing.could_hide_mark(more) {
+    rereading.is_paragraph([self])
+  }
+
   claim @depth == old @depth and @is_verbatim == old @is_verbatim
 
   // Trimming the end of the line loses no word.
@@ -275,6 +291,13 @@ pub fn Line.append(edit self, more: [u8]) {
   @text.truncate(@text.trim_end().size)
   @text.push(' ')
   @text.extend(more.trim_start())
+  proof spacing.joining_hides_no_mark(
+    @text,
+    old @text,
+    (old @text).trim_end().size,
+    more,
+    more.size - more.trim_start().size,
+  )
 }
 
 // The columns that `render` puts in front of the text.

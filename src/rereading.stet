@@ -35,8 +35,16 @@ pub spec fn is_drawn(text: [u8]) -> Bool {
 }
 
 // Whether a reader will give the line to the right speaker. `Line.render` claims that it will.
-pub spec fn reads_back(line: Line) -> Bool {
+pub spec fn reads_back(line: Line) -> Bool { has_no_loose_mark(line) and hides_no_mark(line) }
+
+// Whether the line's text begins with no mark, unless it was found where a mark is text.
+pub spec fn has_no_loose_mark(line: Line) -> Bool {
   line.is_fenced or line.has_own_mark or not opens_with_mark(line)
+}
+
+// Whether making the line's spaces plain can't uncover a mark. Nothing in a patch's context is one.
+pub spec fn hides_no_mark(line: Line) -> Bool {
+  not spacing.could_hide_mark(line.text) or (line.is_in_patch and line.text.first() == ' ')
 }
 
 // Whether each line has a word, and reads back. More words at its end can't spoil such a line.
@@ -47,7 +55,7 @@ pub spec fn is_paragraph(lines: [Line]) -> Bool {
 // Whether the text's first word, if it has one, could never be taken for a quote mark.
 pub spec fn starts_plainly(text: [u8]) -> Bool {
   word = text.word_list().first() else return true
-  word.first() is not some('>' | '|' | ':')
+  word.first() is not some('>' | '|' | ':') and not spacing.has_unusual_space_at(word, 0)
 }
 
 // Whether every line that may be rewrapped starts plainly.
@@ -83,4 +91,18 @@ pub proof fn respacing_opens_no_mark(line: Line, respaced: Line, from: Int) {
   }
 
   prove if is_drawn(line.text) { is_drawn(respaced.text) }
+}
+
+pub proof fn plain_start_reads_back(line: Line) {
+  require starts_plainly(line.text)
+  claim reads_back(line)
+
+  text = line.text
+  start = text.word_start(0)
+  prove every at in 0..start { not spacing.has_unusual_space_at(text, at) }
+  if start < text.size {
+    word = text[start..text.word_end(start + 1)]
+    prove text.word_list().first() == word
+    prove spacing.has_unusual_space_at(text, start) == spacing.has_unusual_space_at(word, 0)
+  }
 }

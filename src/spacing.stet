@@ -60,12 +60,13 @@ pub spec fn is_respaced_from(text: [u8], raw: [u8], from: Int) -> Bool {
       or any at in from..text.size { text[at] == '|' })
 }
 
+spec fn is_margin(byte: u8) -> Bool { byte.is_space() or byte is '>' | '|' | ':' }
+
 // Whether the text is UTF-8, and has an unusual space among the marks and spaces that it begins
 // with.
 pub spec fn could_hide_mark(text: [u8]) -> Bool {
   text.utf8() is not none and any at in 0..text.size {
-    has_unusual_space_at(text, at)
-      and every before in 0..at { text[before].is_space() or text[before] is '>' | '|' | ':' }
+    has_unusual_space_at(text, at) and every before in 0..at { is_margin(text[before]) }
   }
 }
 
@@ -73,17 +74,24 @@ pub spec fn could_hide_mark(text: [u8]) -> Bool {
 // words are left, since they may be there to hold two words together.
 pub fn with_plain_edges(raw: [u8]) -> List<u8> {
   claim is_respacing_of(result, raw, raw.size)
+  claim not could_hide_mark(result)
   claim result == raw or raw.utf8() is not none
   claim result == raw or any from in 0..raw.size { is_respaced_from(result, raw, from) }
 
   // In another encoding, the same bytes could be letters.
   text = raw.utf8() else return raw
   (margin, rest) = unicode.split_prefix_where(text, each => is_gap(each) or each is '>' | '|' | ':')
+  prove margin.size <= raw.size and margin.bytes == raw[..margin.size]
+  prove margin.size == raw.size
+    or (raw.decode_char(margin.size) is some((next, _))
+      and not is_gap(next)
+      and next is not '>' | '|' | ':')
   (_, trailing) = unicode.split_suffix_where(rest, each => is_gap(each))
   if margin.is_ascii() and trailing.is_ascii() { return raw }
 
   var plain = List<u8>(), at = 0
-  spec var first = -1  // Where the first space was made plain.
+  spec var first = -1                    // Where the first space was made plain.
+  spec var word = -1, word_in_plain = 0  // Where the first word begins, once it's been reached.
   while at < raw.size {
     invariant 0 <= at <= raw.size and is_respacing_of(plain, raw, at)
     invariant if first < 0 {
@@ -97,6 +105,24 @@ pub fn with_plain_edges(raw: [u8]) -> List<u8> {
           or any done in first..plain.size { plain[done] == '|' })
     }
 
+    invariant if word < 0 {
+      at <= margin.size
+        and (at == raw.size or raw.decode_char(at) is not none)
+        and every byte in plain { is_margin(byte) }
+    } else {
+      word < at
+        and 0 <= word_in_plain < plain.size
+        and raw.decode_char(word) is not none
+        and not has_unusual_space_at(raw, word)
+        and not is_margin(raw[word])
+        and (every done in 0..word_in_plain { is_margin(plain[done]) })
+        and min(plain.size - word_in_plain, utf8_width(raw[word]))
+          == min(at - word, utf8_width(raw[word]))
+        and every done in 0..min(at - word, utf8_width(raw[word])) {
+          plain[word_in_plain + done] == raw[word + done]
+        }
+    }
+
     spec before = plain
     is_edge = at < margin.size or at >= raw.size - trailing.size
     if is_edge and raw.decode_char(at) is some((character, size)) and is_unusual_space(character) {
@@ -105,13 +131,61 @@ pub fn with_plain_edges(raw: [u8]) -> List<u8> {
       prove is_plain_form(plain[before.size..], raw, at, at + size)
       at += size
     } else {
+      spec word_in_plain = if word < 0 { plain.size } else { word_in_plain }
+      spec word = if word < 0 and not is_margin(raw[at]) { at } else { word }
       plain.push(raw[at])
       at += 1
     }
   }
 
+  prove word < 0 or plain.decode_char(word_in_plain) == raw.decode_char(word)
   prove first < 0 or is_respaced_from(plain, raw, first)
   plain
 }
 
 fn is_gap(character: Char) -> Bool { character.is_space() or is_unusual_space(character) }
+
+pub proof fn dropping_marks_hides_none(raw: [u8], margin: Int) {
+  require 0 <= margin <= raw.size, not could_hide_mark(raw)
+  require every at in 0..margin { raw[at] is '>' | '|' | ':' | ' ' }
+  claim not could_hide_mark(raw[margin..])
+
+  if raw[margin..].utf8() is not none {
+    utf8_ascii(raw[..margin])
+    utf8_join(raw[..margin], raw[margin..])
+    prove raw[..margin] + raw[margin..] == raw
+    prove every at in 0..raw.size - margin {
+      has_unusual_space_at(raw[margin..], at) == has_unusual_space_at(raw, margin + at)
+    }
+  }
+}
+
+// Two texts that hide no mark hide none once they're trimmed and joined by a space.
+pub proof fn joining_hides_no_mark(joined: [u8], left: [u8], to: Int, right: [u8], from: Int) {
+  require 0 <= to <= left.size, every at in to..left.size { left[at].is_space() }
+  require 0 <= from <= right.size, every at in 0..from { right[at].is_space() }
+  require joined == left[..to] + [' '] + right[from..]
+  claim could_hide_mark(left) or could_hide_mark(right) or not could_hide_mark(joined)
+
+  if joined.utf8() is not none {
+    utf8_part(joined, 0, to)
+    utf8_ascii(left[to..])
+    utf8_join(left[..to], left[to..])
+    prove left[..to] + left[to..] == left
+    prove left.utf8() is not none
+    utf8_part(joined, to, joined.size)
+    utf8_rest(joined[to..])
+    prove joined[to..][1..] == right[from..]
+    utf8_ascii(right[..from])
+    utf8_join(right[..from], right[from..])
+    prove right[..from] + right[from..] == right
+    prove right.utf8() is not none
+    prove every at in 0..to {
+      if has_unusual_space_at(joined, at) { has_unusual_space_at(left, at) }
+    }
+
+    prove every at in to + 1..joined.size {
+      has_unusual_space_at(joined, at) == has_unusual_space_at(right, at - to - 1 + from)
+    }
+  }
+}
