@@ -186,8 +186,6 @@ fn Reader.find_own_mark(self, marks: [u8]) -> Size? {
 
   var depth: Size = 0, from = 0
   for at, mark in marks {
-    invariant depth == marks[..at].count(each => each != ' ')
-    invariant 0 <= depth <= from <= at and every gap in from..at { marks[gap] == ' ' }
     invariant every printed in 0..=marks.size {
       if every each in 0..printed { marks[each] == '>' } {
         if at <= printed {

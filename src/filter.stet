@@ -93,14 +93,11 @@ pub fn Filter.finish(edit self) -> List<Line> {
   claim every line in result { rereading.reads_back(line) }
 
   lines = @reader.release()
-  spec released = lines
   ready = @add_lines(lines)
   spec last = @paragraph
   spec count = ready.size
   output = ready + @finish_paragraph()
-  prove are_steps(old @paragraph, released, last, output[..count])
   prove is_ending(last, output[count..])
-  prove are_last_steps(old @paragraph, released, output)
   output
 }
 

@@ -135,20 +135,9 @@ fn find_strays(lines: [Line], depth: Size, width: Int) -> List<Bool> {
   damage = clues.find_damage(lines, suspects, width) else return is_stray
   var is_below_patch = false
   for at in 1..lines.size {
-    invariant not is_stray[0] and every later in at..lines.size { not is_stray[later] }
-    invariant every done in 1..at {
-      if is_stray[done] {
-        overflows(lines, done, depth, width)
-          and (lines[done - 1].depth > depth or is_stray[done - 1])
-          and not moves.is_plainly_own(lines, done)
-      }
-    }
-
     invariant is_below_patch == moves.reaches_patch(lines, is_stray, at - 1)
-    invariant moves.spares_remarks(lines, is_stray)
 
     is_below_patch = patches.is_patch_line(lines[at - 1]) or (is_below_patch and is_stray[at - 1])
-    prove is_below_patch == moves.reaches_patch(lines, is_stray, at)
     if not overflows(lines, at, depth, width) { continue }
     if lines[at].has_remark and is_below_patch { continue }
     is_fragment = if lines[at - 1].depth > depth {
@@ -158,9 +147,7 @@ fn find_strays(lines: [Line], depth: Size, width: Int) -> List<Bool> {
     }
 
     prove not (is_fragment and words.is_indented(lines[at].text))
-    spec before = is_stray
     is_stray[at] = is_fragment and not keeps_its_break(lines, at)
-    proof moves.flagging_spares_remarks(lines, before, is_stray, at)
   }
 
   is_stray

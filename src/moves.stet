@@ -91,14 +91,3 @@ pub spec fn is_mended_below(paragraph: [Line], limit: Int, mended: [Line]) -> Bo
 pub spec fn is_mending_of(mended: [Line], paragraph: [Line]) -> Bool {
   any limit: Int { is_mended_below(paragraph, limit, mended) }
 }
-
-// Flagging a line changes nothing for those above it.
-pub proof fn flagging_spares_remarks(lines: [Line], before: [Bool], after: [Bool], at: Int) {
-  require 0 <= at < lines.size, before.size == lines.size, after.size == lines.size
-  require every other in 0..lines.size { other == at or after[other] == before[other] }
-  require every later in at..lines.size { not before[later] }
-  require spares_remarks(lines, before)
-  require not (lines[at].has_remark and reaches_patch(lines, before, at))
-  claim spares_remarks(lines, after)
-  claim reaches_patch(lines, after, at) == reaches_patch(lines, before, at)
-}

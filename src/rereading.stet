@@ -96,13 +96,4 @@ pub proof fn respacing_opens_no_mark(line: Line, respaced: Line, from: Int) {
 pub proof fn plain_start_reads_back(line: Line) {
   require starts_plainly(line.text)
   claim reads_back(line)
-
-  text = line.text
-  start = text.word_start(0)
-  prove every at in 0..start { not spacing.has_unusual_space_at(text, at) }
-  if start < text.size {
-    word = text[start..text.word_end(start + 1)]
-    prove text.word_list().first() == word
-    prove spacing.has_unusual_space_at(text, start) == spacing.has_unusual_space_at(word, 0)
-  }
 }

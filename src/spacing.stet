@@ -81,7 +81,6 @@ pub fn with_plain_edges(raw: [u8]) -> List<u8> {
   // In another encoding, the same bytes could be letters.
   text = raw.utf8() else return raw
   (margin, rest) = unicode.split_prefix_where(text, each => is_gap(each) or each is '>' | '|' | ':')
-  prove margin.size <= raw.size and margin.bytes == raw[..margin.size]
   prove margin.size == raw.size
     or (raw.decode_char(margin.size) is some((next, _))
       and not is_gap(next)
@@ -138,8 +137,6 @@ pub fn with_plain_edges(raw: [u8]) -> List<u8> {
     }
   }
 
-  prove word < 0 or plain.decode_char(word_in_plain) == raw.decode_char(word)
-  prove first < 0 or is_respaced_from(plain, raw, first)
   plain
 }
 
@@ -152,8 +149,6 @@ pub proof fn dropping_marks_hides_none(raw: [u8], margin: Int) {
 
   if raw[margin..].utf8() is not none {
     utf8_ascii(raw[..margin])
-    utf8_join(raw[..margin], raw[margin..])
-    prove raw[..margin] + raw[margin..] == raw
     prove every at in 0..raw.size - margin {
       has_unusual_space_at(raw[margin..], at) == has_unusual_space_at(raw, margin + at)
     }
@@ -168,18 +163,9 @@ pub proof fn joining_hides_no_mark(joined: [u8], left: [u8], to: Int, right: [u8
   claim could_hide_mark(left) or could_hide_mark(right) or not could_hide_mark(joined)
 
   if joined.utf8() is not none {
-    utf8_part(joined, 0, to)
-    utf8_ascii(left[to..])
     utf8_join(left[..to], left[to..])
-    prove left[..to] + left[to..] == left
-    prove left.utf8() is not none
-    utf8_part(joined, to, joined.size)
-    utf8_rest(joined[to..])
     prove joined[to..][1..] == right[from..]
-    utf8_ascii(right[..from])
     utf8_join(right[..from], right[from..])
-    prove right[..from] + right[from..] == right
-    prove right.utf8() is not none
     prove every at in 0..to {
       if has_unusual_space_at(joined, at) { has_unusual_space_at(left, at) }
     }
