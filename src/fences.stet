@@ -1,5 +1,5 @@
-// Parses each line in the light of those before it. A `>` inside a fence isn't a quote mark, and a
-// `|` that could begin a table row is one if the mail has been quoting with it.
+// Parses each line in the light of those before it. A `>` inside a fence or a patch isn't a quote
+// mark, and a `|` that could begin a table row is one if the mail has been quoting with it.
 import ./bars
 import ./patches
 import ./quotes { Line }
@@ -83,15 +83,7 @@ pub fn Reader.read(edit self, raw: [u8], is_quoted_below: Bool = false) -> Line 
     if rereading.is_rendering_of(raw, printed)
         and @is_ready_for(printed, is_quoted_below)
         and (@is_context(printed) or not spacing.could_hide_mark(printed.text)) {
-      raw.size - printed.text.size <= plain.size
-        and rereading.is_rendering_of(plain, Line {
-          ..printed,
-          text: plain[raw.size - printed.text.size..],
-        })
-        and @is_ready_for(
-          Line { ..printed, text: plain[raw.size - printed.text.size..] },
-          is_quoted_below,
-        )
+      @is_ready_for_plain(printed, raw, plain, is_quoted_below)
     }
   } by {
     respacing_keeps_setting(self, printed, raw, plain, is_quoted_below)
@@ -186,6 +178,7 @@ fn Reader.find_own_mark(self, marks: [u8]) -> Size? {
 
   var depth: Size = 0, from = 0
   for at, mark in marks {
+    // Past the printed marks, the depth stands still until the next one, which wasn't the writer's.
     invariant every printed in 0..=marks.size {
       if every each in 0..printed { marks[each] == '>' } {
         if at <= printed {
@@ -250,28 +243,34 @@ fn closes(text: [u8], marker: [u8]) -> Bool {
   text.starts_with(marker) and text.all(byte => byte == marker[0])
 }
 
+// Whether the plain line could have been printed with the same marks as the raw one, for a line
+// that this reader is ready for.
+spec fn Reader.is_ready_for_plain(
+  self,
+  printed: Line,
+  raw: [u8],
+  plain: List<u8>,
+  is_quoted_below: Bool,
+) -> Bool {
+  margin = raw.size - printed.text.size
+  if not 0 <= margin <= plain.size { return false }
+  respaced = Line { ..printed, text: plain[margin..] }
+  rereading.is_rendering_of(plain, respaced) and @is_ready_for(respaced, is_quoted_below)
+}
+
+// Making a printed line's spaces plain leaves its marks as they were, and uncovers no more.
 proof fn respacing_keeps_setting(
   reader: Reader,
   printed: Line,
   raw: [u8],
-  plain: [u8],
+  plain: List<u8>,
   is_quoted_below: Bool,
 ) {
   require rereading.is_rendering_of(raw, printed), reader.is_ready_for(printed, is_quoted_below)
   require reader.is_context(printed) or not spacing.could_hide_mark(printed.text)
   require plain == raw or raw.utf8() is not none
   require plain == raw or any from in 0..raw.size { spacing.is_respaced_from(plain, raw, from) }
-  require plain.size <= 1 << 48
-  claim raw.size - printed.text.size <= plain.size
-  claim rereading.is_rendering_of(plain, Line {
-    ..printed,
-    text: plain[raw.size - printed.text.size..],
-  })
-
-  claim reader.is_ready_for(
-    Line { ..printed, text: plain[raw.size - printed.text.size..] },
-    is_quoted_below,
-  )
+  claim reader.is_ready_for_plain(printed, raw, plain, is_quoted_below)
 
   if plain != raw {
     margin = raw.size - printed.text.size

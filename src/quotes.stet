@@ -13,8 +13,7 @@ pub data Line {
   is_verbatim: Bool = false,   // Whether it keeps its own line breaks and spacing.
   has_own_mark: Bool = false,  // Whether the text begins with what would be a mark elsewhere.
   is_in_patch: Bool = false,   // Whether it carries on a patch that its speaker began above.
-  // Whether it, or a line that has joined it, may be a comment on a patch.
-  has_remark: Bool = false,
+  has_remark: Bool = false,    // Whether it, or a line joined to it, may comment on a patch.
 }
 
 // The words of these lines, in order.

@@ -93,6 +93,8 @@ pub fn with_plain_edges(raw: [u8]) -> List<u8> {
   spec var word = -1, word_in_plain = 0  // Where the first word begins, once it's been reached.
   while at < raw.size {
     invariant 0 <= at <= raw.size and is_respacing_of(plain, raw, at)
+
+    // Nothing has changed before the first space that was made plain, and no bar after it is lost.
     invariant if first < 0 {
       plain == raw[..at]
     } else {
@@ -104,6 +106,7 @@ pub fn with_plain_edges(raw: [u8]) -> List<u8> {
           or any done in first..plain.size { plain[done] == '|' })
     }
 
+    // Only marks and plain spaces come before the first word, whose first character is copied.
     invariant if word < 0 {
       at <= margin.size
         and (at == raw.size or raw.decode_char(at) is not none)
@@ -142,6 +145,7 @@ pub fn with_plain_edges(raw: [u8]) -> List<u8> {
 
 fn is_gap(character: Char) -> Bool { character.is_space() or is_unusual_space(character) }
 
+// What follows a line's marks hides none, if the whole line doesn't.
 pub proof fn dropping_marks_hides_none(raw: [u8], margin: Int) {
   require 0 <= margin <= raw.size, not could_hide_mark(raw)
   require every at in 0..margin { raw[at] is '>' | '|' | ':' | ' ' }

@@ -93,6 +93,8 @@ pub fn Finder.find(edit self, paragraph: [Line]) -> List<Bool> {
 
     if line.depth == @patch_depth { @patch_depth = none }
     if @section is some(:patch) { @patch_depth = line.depth }
+
+    // The reader also knows of a patch that another speaker's patch has cut into.
     is_kept.push(
       @section is not none or line.is_fenced or line.is_in_patch or is_kept_alone(line.text)
     )
