@@ -1,28 +1,14 @@
 # Notes
 
 ## Open questions about the spec
-- **What is "the previous line" when several mail programs broke the same line?** The latest break is
-  undone first. An earlier break is then measured against the line as it stood before the later one,
-  with a width of its own. So a paragraph can have one estimated width for each depth of fragment.
-- **Who gets a fragment that could just as well be an answer?** It stays where it is. A stray word
-  that's left behind is ugly, but an answer in the wrong mouth is a lie. But some answers look
-  exactly like the commonest strays, and leaving all of those would mend nothing. README.md lists
-  the ones that can still be taken.
-- **Are initials, as in `JD> text`, a quoting prefix?** Not here. Unifying them would lose who spoke,
-  and they look just like a pasted prompt such as `SQL>`. They count as words.
 - **When has the mail "already quoted" with a `|` or a `:`?** Once an earlier line has had it as a
   mark, even a blank line. A mark further left on the same line doesn't count.
 - **Do one or two plain words below a patch count as "a line whose first three words" are plain?**
   No, it takes three. `other` or `unsigned long` is a common end for a line of code, so such a line
   is judged as any stray is.
-- **Is `>>> x` a Python prompt or a quote?** Outside a fence it's a quote, so a pasted session can be
-  rewrapped and take the output below it. Leaving it would mean leaving real quotes that look the same.
-- **How much like prose can code be?** Unindented code or a log that has the end of a sentence in it,
-  as `echo "Done."` does, is rewrapped. So is a list with no markers, or with `o` or bare numbers,
-  unless its lines are short. Keeping those would leave more prose unwrapped.
-- **When does a fence that isn't closed end?** A quoted one ends when a shallower speaker takes over
-  after a blank line, so code that carries on below a comment is no longer protected. An unquoted
-  one, even a `~~~` under a heading, lasts to the end of the mail, and nothing below it is mended.
+- **Is a bare `>` part of the paragraph of a `>From` line next to it?** No, it's a blank line, so an
+  answer that it sets off stays its writer's. A quoted paragraph that's just one `>From` line is then
+  left as text.
 
 ## Rules that must always hold
 1. Every word of my mail survives, whole and in its original order.
@@ -34,6 +20,10 @@
 6. A printed line, read back as mail, has the speaker and the words that it was printed for.
 
 ## Other rules
+- If several mail programs broke the same line, the latest break is undone first. An earlier one is
+  then measured against the line as it stood before the later one, with a width of its own.
+- Initials, as in `JD> text`, are words and not a quoting prefix.
+- A no-break space counts as a space, also after `>From` and between a comment's first three words.
 - A paragraph's estimated width is that of its widest deeper line, leaving out lines of one word.
   Nothing is mended below 30 columns, and at 60 or less it takes two signs that a sentence runs on.
 - A line that wouldn't have fit still stays if it reads as an answer: a new sentence after a finished
@@ -55,7 +45,8 @@
   space, stays on the line of the word before it, even past the width. A line whose quote marks alone
   fill the width isn't wrapped.
 - A common marker such as `-`, `1.` or `a)`, before a space, makes a list item. Any other symbol or
-  numbering does if two of a speaker's lines in the paragraph begin with it.
+  numbering does if two of a speaker's lines in the paragraph begin with it. A list with no markers,
+  or with `o` or bare numbers, is rewrapped unless its lines are short.
 - A list, or a sign-off such as "Regards" or "cheers,", keeps its breaks to the end of its
   paragraph. A `--` signature keeps them until the speaker changes. Kept lines still get their
   strays back, and may then be wider than the width.
@@ -66,13 +57,18 @@
   A fence ends it, and so does a deeper line straight below its first.
 - A comment that may not join a patch is no sign of damage. If it has been taken by a stray of the
   patch, that stray doesn't return. Letters of any script count, with their accents, as does `’`.
+- A quoted fence that isn't closed ends when a shallower speaker takes over after a blank line. An
+  unquoted one, even a `~~~` under a heading, lasts to the end of the mail, and nothing below it is
+  mended.
 - A line that begins with three backticks or tildes is never rewrapped, and gets no strays back.
 - Any line that's indented by two spaces or a tab counts as code. So do lines with no full stop, if
   most of them begin with the same word as another.
 - `|` and `:` are quote marks only before a space, `>` or the end of the line, and not in a table
-  row or a tree of files. Any line with another `|` in it counts as one of those, until the mail has
-  quoted a line with the same marks. After that, a row has to end with `|`.
+  row or a tree of files. Any line with another `|` in it counts as one of those, unless it begins
+  with the marks of the latest line of words that was quoted with a bar. Then a row has to end with
+  `|`.
 - In UTF-8, no-break and other unusual spaces before a line's first word or after its last become
   plain spaces of the same width, so a line of them is blank. Zero-width ones there are dropped, as
-  a byte-order mark is. A line that isn't UTF-8 keeps such bytes, and is then never rewrapped.
+  a byte-order mark is. A line that isn't UTF-8 keeps such bytes, and is then never rewrapped. A
+  patch's context line keeps them too, unless it has nothing else.
 - Every line ends as the input's first line does, with LF or CR LF.

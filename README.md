@@ -35,6 +35,7 @@ END
 Yes.
 ```
 
+## Limits
 A line that could just as well be an answer is left where it is, so a stray is sometimes missed. An
 answer that's straight below a full line, with no blank line between, can still be taken for a stray:
 - if that line stops in mid-sentence, and the answer is in lower case, is just a day or a month, or
@@ -76,7 +77,8 @@ stray of three plain words, from a patch to prose, is left where it is.
 Mail in UTF-16, or with lone CRs for line endings, is refused, and nothing is printed. Only what comes
 before the first LF is looked at: a UTF-16 byte-order mark or a NUL byte there means UTF-16, and a
 word after a CR means lone CRs. So UTF-16 with no mark gets through if its first line has no NUL, as
-an empty or a Chinese one may not. A CR further down counts as a space.
+an empty or a Chinese one may not. A CR further down counts as a space. If mending or rewrapping
+brings such a CR, or a NUL, up onto the first line, a second run refuses the output.
 
 NOTES.md has the finer rules.
 
@@ -92,15 +94,20 @@ that it returns for printing.
 - **In a paragraph with one speaker,** such as an answer set off by blank lines, no word changes
   speaker.
 - **Lists, code and signatures keep their breaks,** if they're recognized from a single line.
-  - Mending never takes a fenced or indented line. It takes a list item, a header, a sign-off or the
-    start of a signature or a patch only if a deeper line carries on below it in lower case. The
-    same goes for a line of code, unless the line above looks like code too.
+  - Mending never takes a fenced or indented line, or one that carries on a patch. It takes a list
+    item, a header, a sign-off or the start of a signature or a patch only if a deeper line carries
+    on below it in lower case. The same goes for a line of code, unless the line above looks like
+    code too.
+  - A line that was read as a comment never joins a line of a patch, even by way of other strays.
   - Such lines come out just as mending left them, with any strays that they got back. So do the
     lines after an unfenced list item, header, sign-off or start of a signature or a patch, until
     the speaker changes or the paragraph ends.
-- **Each line that's printed reads back with the same speaker and the same text,** by this program's
-  own parser. That's proved of one line at a time, without its line ending or the step that makes
-  its spaces plain, and for a fenced line only if the reader knows that it's in the fence.
+- **Each line that's printed reads back with the same speaker and the same words,** by the reader
+  that the command uses, with its step for spaces and its memory of bars. No printed line has a mark
+  hidden behind a no-break space, and reading one back gives the reader no bars to remember. That's
+  proved of one line at a time, without its line ending, for a reader that isn't inside a shallower
+  speaker's fence. A line whose own text begins with a mark, such as fenced code, a patch's context,
+  `| A -> 1` or `>From`, is covered only if the lines around it have told the reader so.
 
 No proof says that any stray is returned: a filter that mended nothing would keep all of these rules.
 
@@ -109,10 +116,15 @@ No proof says that any stray is returned: a filter that mended nothing would kee
   tries both, with and without damage.
 - How columns are counted, which characters are quote marks, and what counts as a fence, a list item,
   a header, a sign-off, a line of code or lower case. The proofs take the code's word for those.
-- That a line of no-break spaces is blank, and that such spaces hide no quote mark.
+- That a line of no-break spaces is blank.
+- When a `|`, a `:` or a `>From` is the writer's own, which lines belong to a patch, that its context
+  comes out byte for byte, and what reads as a comment. The proofs take the code's word for those too.
+- That UTF-16 and lone CRs are refused, and nothing else is.
 - Recognizing a list, code or a signature from several lines together, a signature or a patch that
   goes on past a blank line or a comment, and deliberate breaks in prose.
-- That a whole output reads back as it was meant, with its fences, spaces and line endings.
+- That a whole output reads back as it was meant, with its line endings. This is the part that isn't
+  proved above: that a second reader finds each fence, patch, `>From` paragraph and bar of the
+  writer's own where the first did. Generated mail tries all of them.
 - That rewrapped lines fit the width.
 - That the command passes every input line to the filter and prints all that it returns, and that
   nothing panics.
