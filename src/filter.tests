@@ -236,3 +236,19 @@ test "a mailbox's >From is the writer's own word, unless its paragraph is a quot
   expect filtered(">From Monday on, the bridge is shut.\n>Is it green yet?\n\n{answer}")
     == "> From Monday on, the bridge is shut.\n> Is it green yet?\n\n{answer}"
 }
+
+test "unusual spaces don't hide a mailbox's >From" {
+  expect filtered(">From\u{a0}what I can tell") == ">From\u{a0}what I can tell"
+  expect filtered("\u{200b}>From Monday on.\n>Why?") == "> From Monday on.\n> Why?"
+}
+
+test "a patch ends with the fence that it's in" {
+  fenced = "```\n@@ -1 +1 @@\n > quoted in the file\n```"
+  expect filtered("{fenced}\n > Why?") == "{fenced}\n> Why?"
+}
+
+test "a comment on a patch isn't a sign that the next answer is a stray" {
+  added = "> +    unsigned long remaining = compute_remaining(connection, limit, flags,"
+  mail = "> @@ -1 +1 @@\n{added}\nthis needs a lock\n{added}\nSame here"
+  expect filtered(mail) == mail
+}
