@@ -31,7 +31,7 @@ awk -v line="$line" 'BEGIN { while (n++ < 50000) print "> " line "\na) the kitch
 cmp lists output
 
 # Each `>From` is held back until the last line shows that the paragraph is a quote.
-awk -v line="$line" 'BEGIN { while (n++ < 50000) print ">From " line; print "> be" }' > mailbox
+awk -v line="$line" 'BEGIN { while (n++ < 50000) print ">From " line "."; print "> be" }' > mailbox
 check mailbox '>'
 
 # Each of a patch's long lines has a comment below it, and then a quote in its context.
