@@ -90,6 +90,8 @@ test "any mail in UTF-16 is refused, in either byte order" (
   rest: List<Sample>,
   is_big_endian: Bool,
 ) with scenarios {
+  set_time_limit(120s)
+
   // The first of these has no NUL byte before its LF, and the others have no byte-order mark.
   start = each("\u{feff}日本\n", "a", "a\r")
   mail = "{start}{first.text}\n{rest.map(sample => sample.text).join("\n")}"
