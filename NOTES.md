@@ -1,14 +1,11 @@
 # Notes
 
 ## Open questions about the spec
-- **When has the mail "already quoted" with a `|` or a `:`?** Once an earlier line has had it as a
-  mark, even a blank line. A mark further left on the same line doesn't count.
-- **Do one or two plain words below a patch count as "a line whose first three words" are plain?**
-  No, it takes three. `other` or `unsigned long` is a common end for a line of code, so such a line
-  is judged as any stray is.
-- **Is a bare `>` part of the paragraph of a `>From` line next to it?** No, it's a blank line, so an
-  answer that it sets off stays its writer's. A quoted paragraph that's just one `>From` line is then
-  left as text.
+- **Is a line movable if it begins with three backticks or tildes but opens no fence, or if it's a
+  `--` in the middle of a quote's sentence?** No. Mending spares those as code and as a signature.
+- **Is `...` or `[...]` a guess, as `[snip]` is?** Only where a line of code would be movable. A line
+  of symbols alone is spared as code, so elsewhere it has no row and can't be joined.
+- **What if `--keep` or `--join` is given twice?** The lines add up, so none that I name is ignored.
 
 ## Rules that must always hold
 1. Every word of my mail survives, whole and in its original order.
@@ -18,8 +15,20 @@
 4. Rewrapping never hands a word to another speaker.
 5. Lists, pasted code and signatures keep their own line breaks.
 6. A printed line, read back as mail, has the speaker and the words that it was printed for.
+7. The report says `moved` of exactly the lines whose words change speaker in the mail that the same
+   options print, and gives their true depths.
+8. A kept line keeps its speaker. A joined line gets the speaker of the line above, or nothing is
+   printed.
+
+They all hold whatever lines I name.
 
 ## Other rules
+- The rules below that go by a line's wording, or by signs of damage, are guesses, which `--keep` and
+  `--join` overrule. Those that spare a list, code, a signature, a patch or a comment on one aren't.
+- Naming a line neither adds nor removes a sign of damage at its depth, and changes no speaker in
+  another paragraph. Deeper lines are judged on the lines as they then stand.
+- A number in LINES is plain digits, as many as I like, and may have zeros in front. A sign or a
+  space is malformed. What follows the mail's last LF is a line unless it's empty.
 - If several mail programs broke the same line, the latest break is undone first. An earlier one is
   then measured against the line as it stood before the later one, with a width of its own.
 - Initials, as in `JD> text`, are words and not a quoting prefix.
@@ -31,8 +40,8 @@
   "yes" or "thanks".
 - A smiley or an emoji ends a sentence, as a full stop does. A web link may, so a line below one moves
   only if other lines show the damage, or the quote's sentence carries on below it.
-- A note that the quote was cut never moves. That's a line such as `[snip]` or `...`, or several
-  words in square brackets.
+- A note that the quote was cut moves only if I join it. That's a line such as `[snip]` or `...`, or
+  several words in square brackets.
 - A line that begins with a capital moves only if other lines show the damage, the quote's sentence
   carries on below it, everything is in capitals, or it's a day or a month after a word like "on".
 - A line that looks like a list, code or a signature is no sign of damage. It's taken for a stray
@@ -57,6 +66,7 @@
   A fence ends it, and so does a deeper line straight below its first.
 - A comment that may not join a patch is no sign of damage. If it has been taken by a stray of the
   patch, that stray doesn't return. Letters of any script count, with their accents, as does `’`.
+  It takes three plain words to make a comment, so a line of one or two is judged as any stray is.
 - A quoted fence that isn't closed ends when a shallower speaker takes over after a blank line. An
   unquoted one, even a `~~~` under a heading, lasts to the end of the mail, and nothing below it is
   mended.
@@ -67,6 +77,8 @@
   row or a tree of files. Any line with another `|` in it counts as one of those, unless it begins
   with the marks of the latest line of words that was quoted with a bar. Then a row has to end with
   `|`.
+- The mail has quoted with a `|` or a `:` once an earlier line has had it as a mark, even a blank
+  line. A mark further left on the same line doesn't count.
 - In UTF-8, no-break and other unusual spaces before a line's first word or after its last become
   plain spaces of the same width, so a line of them is blank. Zero-width ones there are dropped, as
   a byte-order mark is. A line that isn't UTF-8 keeps such bytes, and is then never rewrapped. A
