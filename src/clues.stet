@@ -5,7 +5,7 @@ import ./words
 
 // Mail programs usually wrap at 60 columns or more, and none is believed to wrap below 30.
 const narrowest_usual_width = 60
-const narrowest_width = 30
+pub const narrowest_width = 30
 
 // How much the lengths of an author's full lines can differ.
 const raggedness = 8
@@ -53,7 +53,7 @@ pub fn find_damage(lines: [Line], suspects: [Int], width: Int) -> Damage? {
     author_width = max(author_width, restored_columns(lines, at))
   }
 
-  if weight >= 2 and width >= narrowest_width { Damage { width, author_width } } else { none }
+  if weight >= 2 { Damage { width, author_width } } else { none }
 }
 
 // Whether the suspect at this position is part of the damage.
@@ -121,13 +121,18 @@ fn is_question(text: [u8]) -> Bool {
   words.opening(text) is :capital and text.trim_end().ends_with("?")
 }
 
-// Overflow isn't indented, and has itself been wrapped by the program that made it. A fence has
-// none, and would stop being a fence if it were given some.
+// Whether the break between these lines has to stay, whatever they say. Overflow isn't indented. A
+// fence has none, and would stop being a fence if it were given some.
+pub fn is_hard_break(above: Line, line: Line) -> Bool {
+  words.is_indented(line.text)
+    or words.is_fence(words.first(above.text))
+    or words.is_fence(words.first(line.text))
+    or line.text.trim() == "--".bytes
+}
+
+// Overflow has itself been wrapped by the program that made it.
 fn could_be_overflow(above: Line, line: Line) -> Bool {
-  not words.is_indented(line.text)
-    and not words.is_fence(words.first(above.text))
-    and not words.is_fence(words.first(line.text))
-    and line.text.trim() != "--".bytes
+  not is_hard_break(above, line)
     and not is_cut_note(line.text)
     and (line.columns() <= above.columns_with(line) or not words.has_several(line.text))
 }

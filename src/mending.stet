@@ -9,6 +9,7 @@ import ./patches
 import ./quotes { Line, all_words, joined_speech, speech }
 import ./rereading
 import ./verbatim
+import ./verdicts { Verdict, strays }
 import ./words
 
 pub spec fn has_one_speaker(lines: [Line]) -> Bool {
@@ -44,9 +45,9 @@ fn undo_breaks(lines: [Line], depth: Size) -> List<Line> {
 
   // Only the strays change speaker.
   claim speech(result)
-    == joined_speech(lines, find_strays(lines, depth, estimate_width(lines, depth)), lines.size)
+    == joined_speech(lines, strays(judge(lines, depth, estimate_width(lines, depth))), lines.size)
 
-  quotes.rejoin(lines, find_strays(lines, depth, estimate_width(lines, depth)))
+  quotes.rejoin(lines, strays(judge(lines, depth, estimate_width(lines, depth))))
 }
 
 // Returns the depths at which there could be fragments, from shallowest to deepest.
@@ -88,39 +89,46 @@ fn overflows(lines: [Line], at: Int, depth: Size, width: Int) -> Bool {
 // `b) too short` only looks like one, and the quote's sentence carries on below it.
 fn keeps_its_break(lines: [Line], at: Int) -> Bool {
   require 0 < at < lines.size
-  claim result or words.is_indented(lines[at].text) or not moves.is_plainly_own(lines, at)
+  claim result or not moves.is_plainly_own(lines, at)
 
   lines[at].is_fenced
     or lines[at].is_in_patch
+    or clues.is_hard_break(lines[at - 1], lines[at])
     or (not clues.is_inside_sentence(lines, at) and verbatim.looks_kept(lines, at))
 }
 
-// Says, for each line, whether it's a fragment at this depth of the line above it.
-fn find_strays(lines: [Line], depth: Size, width: Int) -> List<Bool> {
+// Says, for each line, whether it could be a fragment at this depth of the line above it, and
+// whether it's taken for one.
+fn judge(lines: [Line], depth: Size, width: Int) -> List<Verdict> {
   claim result.size == lines.size
 
   // Nothing is mended below 30 columns.
-  claim every is_stray in result { width >= 30 or not is_stray }
+  claim every verdict in result { width >= 30 or verdict is :immovable }
 
-  // A stray's first word, after a space, would have taken the line above it past the width.
+  // A movable line's first word, after a space, would have taken the line above it past the width.
   claim every at in 0..lines.size {
-    if result[at] {
+    if result[at] is not :immovable {
       at > 0 and lines[at - 1].columns() + 1 + words.columns(words.first(lines[at].text)) > width
     }
   }
 
-  // It comes after a deeper line, or after another stray.
+  // It comes after a deeper line, or after a stray.
   claim every at in 1..lines.size {
-    if result[at] {
-      lines[at].depth == depth and (lines[at - 1].depth > depth or result[at - 1])
+    if result[at] is not :immovable {
+      lines[at].depth == depth and (lines[at - 1].depth > depth or result[at - 1] is :moved(_))
     }
   }
 
   // A list, code or a signature keeps its break.
-  claim every at in 1..lines.size { not (result[at] and moves.is_plainly_own(lines, at)) }
+  claim every at in 1..lines.size {
+    result[at] is :immovable or not moves.is_plainly_own(lines, at)
+  }
 
   // A comment never joins a line of a patch, even by way of other strays.
-  claim moves.spares_remarks(lines, result)
+  claim moves.spares_remarks(lines, strays(result))
+
+  var judged = List.filled(lines.size, Verdict.immovable)
+  if width < clues.narrowest_width { return judged }
 
   var suspects = List<Int>()
   for at in 1..lines.size {
@@ -131,24 +139,27 @@ fn find_strays(lines: [Line], depth: Size, width: Int) -> List<Bool> {
     if not verbatim.looks_kept(lines, at) { suspects.push(at) }
   }
 
-  var is_stray = List.filled(lines.size, false)
-  damage = clues.find_damage(lines, suspects, width) else return is_stray
+  damage = clues.find_damage(lines, suspects, width)
   var is_below_patch = false
   for at in 1..lines.size {
-    invariant is_below_patch == moves.reaches_patch(lines, is_stray, at - 1)
+    invariant is_below_patch == moves.reaches_patch(lines, strays(judged), at - 1)
 
-    is_below_patch = patches.is_patch_line(lines[at - 1]) or (is_below_patch and is_stray[at - 1])
-    if not overflows(lines, at, depth, width) { continue }
-    if lines[at].has_remark and is_below_patch { continue }
-    is_fragment = if lines[at - 1].depth > depth {
-      damage.includes(lines, at)
+    follows_stray = judged[at - 1] is :moved(_)
+    is_below_patch = patches.is_patch_line(lines[at - 1]) or (is_below_patch and follows_stray)
+    is_movable = (follows_stray or lines[at - 1].depth > depth)
+      and overflows(lines, at, depth, width)
+      and not (lines[at].has_remark and is_below_patch)
+      and not keeps_its_break(lines, at)
+    if not is_movable { continue }
+
+    is_stray = if follows_stray {
+      clues.continues_fragment(lines, at)
     } else {
-      is_stray[at - 1] and clues.continues_fragment(lines, at)
+      damage is some(found) and found.includes(lines, at)
     }
 
-    prove not (is_fragment and words.is_indented(lines[at].text))
-    is_stray[at] = is_fragment and not keeps_its_break(lines, at)
+    judged[at] = if is_stray { :moved(width) } else { :left(width) }
   }
 
-  is_stray
+  judged
 }

@@ -183,3 +183,36 @@ test "a stray below a link or an address returns if the sentence plainly carries
   address = "> On Tue, Jan 5, 2027 at 10:00 AM Ann Lee <ann.lee@bridges.example.com>"
   expect mended("{address}\nwrote:") == "{address} wrote:"
 }
+
+fn verdicts_on(paragraph: Str) -> List<Verdict> {
+  lines = parse_all(paragraph)
+  judge(lines, 0, estimate_width(lines, 0))
+}
+
+test "a line that's left for its wording is movable" {
+  answer = each("Margaret.", "yes", "[snip]", "Why not?", "so it was, ".repeat(9))
+  expect verdicts_on("{cut_off}\n{answer}") == [:immovable, :left(71)]
+}
+
+test "a list, code, a signature or a header is movable only inside a sentence" {
+  own = each("a) green", "paint(bridge);", "[...]", "Regards,", "To: ann", "diff -u")
+  expect verdicts_on("{cut_off}\n{own}")[1] == :immovable
+  expect verdicts_on("{cut_off}\n{own}\n> or blue.")[1] == :left(71)
+}
+
+test "a hard break is never movable" {
+  own = each("  green", "--", "```", "~~~ Ann ~~~")
+  expect verdicts_on("{cut_off}\n{own}\n> or blue.")[1] == :immovable
+  expect verdicts_on("> {each("```", "~~~")}{cut_off}\ngreen")[1] == :immovable
+}
+
+test "nothing is movable below 30 columns" {
+  expect verdicts_on("> can you send me the file on\nNo.")[1] == :immovable
+  expect verdicts_on("> can you send me the files on\nNo.")[1] == :left(30)
+}
+
+test "a line below its own speaker's is movable only if that one moved" {
+  full = "green, although several members would have preferred it to be blue."
+  expect verdicts_on("{cut_off}\nall {full}\nSo") == [:immovable, :moved(71), :left(71)]
+  expect verdicts_on("{cut_off}\nAll {full}\nSo") == [:immovable, :left(71), :immovable]
+}
