@@ -3,6 +3,7 @@ import ./mailbox
 import ./mending
 import ./moves
 import ./quotes { Line, all_words, speech, verbatim_lines }
+import ./report
 import ./rereading
 import ./splitting
 import ./verbatim
@@ -13,6 +14,8 @@ pub type Filter {
   reader: mailbox.Reader,
   finder: verbatim.Finder,
   paragraph: List<Line>,
+  pub readonly line_count: Int,
+  pub readonly rows: List<report.Row>?,  // Those of the finished paragraphs, if they're wanted.
 }
   claim rereading.is_paragraph(@paragraph)
 
@@ -64,8 +67,15 @@ pub spec fn are_last_steps(before: [Line], lines: [Line], output: [Line]) -> Boo
   }
 }
 
-pub fn Filter.new(width: Int) -> Filter {
-  Filter { width, reader: mailbox.Reader.new(), finder: verbatim.Finder.new(), paragraph: [] }
+pub fn Filter.new(width: Int, wants_rows: Bool = false) -> Filter {
+  Filter {
+    width,
+    reader: mailbox.Reader.new(),
+    finder: verbatim.Finder.new(),
+    paragraph: [],
+    line_count: 0,
+    rows: if wants_rows { List<report.Row>() } else { none },
+  }
 }
 
 // Takes the next line of input, without its LF, and returns the lines that are now ready to print.
@@ -78,7 +88,7 @@ pub fn Filter.add(edit self, raw: [u8]) -> List<Line> {
 
   claim every line in result { rereading.reads_back(line) }
 
-  lines = @reader.add(raw.strip_suffix("\r") else raw)
+  lines = @count(@reader.add(raw.strip_suffix("\r") else raw))
   @add_lines(lines)
 }
 
@@ -92,13 +102,23 @@ pub fn Filter.finish(edit self) -> List<Line> {
 
   claim every line in result { rereading.reads_back(line) }
 
-  lines = @reader.release()
+  lines = @count(@reader.release())
   ready = @add_lines(lines)
   spec last = @paragraph
   spec count = ready.size
   output = ready + @finish_paragraph()
   prove is_ending(last, output[count..])
   output
+}
+
+// Numbers the lines that have just been read.
+fn Filter.count(edit self, take lines: List<Line>) -> List<Line> {
+  for edit line in lines {
+    @line_count += 1
+    line.number = @line_count
+  }
+
+  lines
 }
 
 fn Filter.add_lines(edit self, take lines: List<Line>) -> List<Line> {
@@ -151,7 +171,7 @@ fn Filter.finish_paragraph(edit self) -> List<Line> {
   // An answer that's set off by blank lines stays with its speaker.
   claim if mending.has_one_speaker(old @paragraph) { speech(result) == speech(old @paragraph) }
 
-  var lines = mending.mend(replace(edit @paragraph, []))
+  var lines = mend_and_report(replace(edit @paragraph, []), edit @rows)
   for at, is_kept in @finder.find(lines) { lines[at].is_verbatim = is_kept }
 
   output = wrapping.rewrap(lines, @width)
@@ -162,6 +182,14 @@ fn Filter.finish_paragraph(edit self) -> List<Line> {
   }
 
   output
+}
+
+fn mend_and_report(take paragraph: List<Line>, edit rows: List<report.Row>?) -> List<Line> {
+  // Only a report needs a copy of the lines as they were read.
+  edit wanted = rows else return mending.mend(paragraph).lines
+  mended = mending.mend(paragraph)
+  wanted.append(report.rows(paragraph, mended.verdicts))
+  mended.lines
 }
 
 proof fn one_more_step(

@@ -16,13 +16,19 @@ pub spec fn has_one_speaker(lines: [Line]) -> Bool {
   every line in lines { line.depth == lines[0].depth }
 }
 
-pub fn mend(take paragraph: List<Line>) -> List<Line> {
-  claim all_words(result) == all_words(old paragraph)
-  claim if has_one_speaker(old paragraph) { speech(result) == speech(old paragraph) }
-  claim moves.is_mending_of(result, old paragraph)
-  claim if rereading.is_paragraph(old paragraph) { rereading.is_paragraph(result) }
+pub data Mending {
+  lines: List<Line>,
+  verdicts: List<Verdict>,  // One for each line that there was before.
+}
+
+pub fn mend(take paragraph: List<Line>) -> Mending {
+  claim all_words(result.lines) == all_words(old paragraph)
+  claim if has_one_speaker(old paragraph) { speech(result.lines) == speech(old paragraph) }
+  claim moves.is_mending_of(result.lines, old paragraph)
+  claim if rereading.is_paragraph(old paragraph) { rereading.is_paragraph(result.lines) }
 
   var lines = paragraph
+  var judged = List.filled(lines.size, Verdict.immovable)
   depths = fragment_depths(lines)
   for round, depth in depths {
     invariant moves.is_mended_below(
@@ -31,23 +37,26 @@ pub fn mend(take paragraph: List<Line>) -> List<Line> {
       lines,
     )
 
-    lines = undo_breaks(lines, depth)
+    mended = undo_breaks(lines, depth)
+    judged = verdicts.merge(judged, mended.verdicts)
+    lines = mended.lines
   }
 
-  lines
+  Mending { lines, verdicts: judged }
 }
 
 // Undoes the breaks of the program that left its fragments at this depth.
-fn undo_breaks(lines: [Line], depth: Size) -> List<Line> {
-  claim all_words(result) == all_words(lines)
-  claim moves.is_round(lines, depth, result)
-  claim if rereading.is_paragraph(lines) { rereading.is_paragraph(result) }
+fn undo_breaks(lines: [Line], depth: Size) -> Mending {
+  claim all_words(result.lines) == all_words(lines)
+  claim moves.is_round(lines, depth, result.lines)
+  claim if rereading.is_paragraph(lines) { rereading.is_paragraph(result.lines) }
 
   // Only the strays change speaker.
-  claim speech(result)
-    == joined_speech(lines, strays(judge(lines, depth, estimate_width(lines, depth))), lines.size)
+  claim result.verdicts == judge(lines, depth, estimate_width(lines, depth))
+  claim speech(result.lines) == joined_speech(lines, strays(result.verdicts), lines.size)
 
-  quotes.rejoin(lines, strays(judge(lines, depth, estimate_width(lines, depth))))
+  judged = judge(lines, depth, estimate_width(lines, depth))
+  Mending { lines: quotes.rejoin(lines, strays(judged)), verdicts: judged }
 }
 
 // Returns the depths at which there could be fragments, from shallowest to deepest.
@@ -87,14 +96,15 @@ fn overflows(lines: [Line], at: Int, depth: Size, width: Int) -> Bool {
 
 // Whether the line at this position is its own speaker's list, code or signature. A stray such as
 // `b) too short` only looks like one, and the quote's sentence carries on below it.
-fn keeps_its_break(lines: [Line], at: Int) -> Bool {
+fn keeps_its_break(lines: [Line], at: Int, looks_kept: Bool) -> Bool {
   require 0 < at < lines.size
+  proved require looks_kept == verbatim.looks_kept(lines, at)
   claim result or not moves.is_plainly_own(lines, at)
 
   lines[at].is_fenced
     or lines[at].is_in_patch
     or clues.is_hard_break(lines[at - 1], lines[at])
-    or (not clues.is_inside_sentence(lines, at) and verbatim.looks_kept(lines, at))
+    or (looks_kept and not clues.is_inside_sentence(lines, at))
 }
 
 // Says, for each line, whether it could be a fragment at this depth of the line above it, and
@@ -130,13 +140,16 @@ fn judge(lines: [Line], depth: Size, width: Int) -> List<Verdict> {
   var judged = List.filled(lines.size, Verdict.immovable)
   if width < clues.narrowest_width { return judged }
 
+  // Finding how a line looks can mean reading a whole answer, so it's only done once.
+  var looks_kept = List<Bool?>.filled(lines.size, none)
   var suspects = List<Int>()
   for at in 1..lines.size {
     if lines[at - 1].depth <= depth or not overflows(lines, at, depth, width) { continue }
 
     // A comment on a patch is no evidence of damage, and nor is a list, code or a signature.
     if lines[at].has_remark and patches.is_patch_line(lines[at - 1]) { continue }
-    if not verbatim.looks_kept(lines, at) { suspects.push(at) }
+    looks_kept[at] = verbatim.looks_kept(lines, at)
+    if looks_kept[at] == false { suspects.push(at) }
   }
 
   damage = clues.find_damage(lines, suspects, width)
@@ -149,7 +162,7 @@ fn judge(lines: [Line], depth: Size, width: Int) -> List<Verdict> {
     is_movable = (follows_stray or lines[at - 1].depth > depth)
       and overflows(lines, at, depth, width)
       and not (lines[at].has_remark and is_below_patch)
-      and not keeps_its_break(lines, at)
+      and not keeps_its_break(lines, at, looks_kept[at] else verbatim.looks_kept(lines, at))
     if not is_movable { continue }
 
     is_stray = if follows_stray {

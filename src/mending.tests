@@ -1,8 +1,10 @@
 import ./helpers { parse_all, render_all }
 
-fn mended(paragraph: Str) -> Text { render_all(mend(parse_all(paragraph))) }
+fn mended(paragraph: Str) -> Text { render_all(mend(parse_all(paragraph)).lines) }
 
-fn is_left_alone(paragraph: Str) -> Bool { mend(parse_all(paragraph)) == parse_all(paragraph) }
+fn is_left_alone(paragraph: Str) -> Bool {
+  mend(parse_all(paragraph)).lines == parse_all(paragraph)
+}
 
 test "stray words return to the line above" {
   expect mended("""
@@ -184,10 +186,7 @@ test "a stray below a link or an address returns if the sentence plainly carries
   expect mended("{address}\nwrote:") == "{address} wrote:"
 }
 
-fn verdicts_on(paragraph: Str) -> List<Verdict> {
-  lines = parse_all(paragraph)
-  judge(lines, 0, estimate_width(lines, 0))
-}
+fn verdicts_on(paragraph: Str) -> List<Verdict> { mend(parse_all(paragraph)).verdicts }
 
 test "a line that's left for its wording is movable" {
   answer = each("Margaret.", "yes", "[snip]", "Why not?", "so it was, ".repeat(9))

@@ -14,6 +14,7 @@ pub data Line {
   has_own_mark: Bool = false,  // Whether the text begins with what would be a mark elsewhere.
   is_in_patch: Bool = false,   // Whether it carries on a patch that its speaker began above.
   has_remark: Bool = false,    // Whether it, or a line joined to it, may comment on a patch.
+  number: Int = 0,             // Its place in the input, from 1, once the filter has counted it.
 }
 
 // The words of these lines, in order.
@@ -76,6 +77,7 @@ pub spec data Draft {
   has_own_mark: Bool,
   is_in_patch: Bool,
   has_remark: Bool,
+  number: Int,
 }
 
 pub spec fn draft_of(line: Line) -> Draft {
@@ -88,6 +90,7 @@ pub spec fn draft_of(line: Line) -> Draft {
     has_own_mark: line.has_own_mark,
     is_in_patch: line.is_in_patch,
     has_remark: line.has_remark,
+    number: line.number,
   }
 }
 
