@@ -5,16 +5,18 @@ import ./moves
 import ./quotes { Line, all_words, speech, verbatim_lines }
 import ./report
 import ./rereading
+import ./rulings { Rulings }
 import ./splitting
 import ./verbatim
 import ./wrapping
 
 pub type Filter {
   width: Int,
+  rulings: Rulings,
   reader: mailbox.Reader,
   finder: verbatim.Finder,
   paragraph: List<Line>,
-  pub readonly line_count: Int,
+  pub readonly line_count: Size,
   pub readonly rows: List<report.Row>?,  // Those of the finished paragraphs, if they're wanted.
 }
   claim rereading.is_paragraph(@paragraph)
@@ -67,9 +69,14 @@ pub spec fn are_last_steps(before: [Line], lines: [Line], output: [Line]) -> Boo
   }
 }
 
-pub fn Filter.new(width: Int, wants_rows: Bool = false) -> Filter {
+pub fn Filter.new(
+  width: Int,
+  take rulings: Rulings = Rulings {},
+  wants_rows: Bool = false,
+) -> Filter {
   Filter {
     width,
+    rulings,
     reader: mailbox.Reader.new(),
     finder: verbatim.Finder.new(),
     paragraph: [],
@@ -111,11 +118,12 @@ pub fn Filter.finish(edit self) -> List<Line> {
   output
 }
 
-// Numbers the lines that have just been read.
+// Numbers the lines that have just been read, and gives each its ruling.
 fn Filter.count(edit self, take lines: List<Line>) -> List<Line> {
   for edit line in lines {
     @line_count += 1
     line.number = @line_count
+    line.ruling = @rulings.on(@line_count)
   }
 
   lines

@@ -1,4 +1,4 @@
-// mendquotes [--width N] [--report] [FILE]
+// mendquotes [--width N] [--report] [--keep LINES] [--join LINES] [FILE]
 //
 // Reads mail from the named file, or standard input if there's none, and prints it mended.
 import cli
@@ -8,6 +8,8 @@ import ./filter { Filter }
 import ./quotes { Line }
 import ./report
 import ./rereading
+import ./rulings { Rulings }
+import ./selections { Selection }
 
 type Width = Int where it >= 1, "has to be at least 1"
 
@@ -16,9 +18,15 @@ data Options {
   file: cli.FileOrDash?,  // the mail to read, in place of standard input
   width: Width = 72,      // the columns to rewrap to, including quote marks
   report: Bool,           // list each line that could have moved, in place of the mail
+  keep: List<Selection>,  // leave these lines with their speaker, as in 2,7-9
+  join: List<Selection>,  // join each of these lines to the one above
 }
+  where not selections.union(keep).overlaps(selections.union(join)),
+    "a line is in both --keep and --join"
 
-Options is cli.Cli { file as "FILE", width as "-w --width" }
+Options is cli.Cli {
+  file as "FILE", width as "-w --width", keep as "--keep LINES", join as "--join LINES"
+}
 
 fn print_lines(lines: [Line], ending: Str, print: fn([u8]) fails io.Error) {
   proved require every line in lines { rereading.reads_back(line) }
@@ -49,19 +57,30 @@ inline fn read_mail(
 }
 
 fn run(options: Options) {
+  rulings = Rulings { kept: selections.union(options.keep), joined: selections.union(options.join) }
   var input = io.reader_or_stdin(options.file?.path())
-  first = input.read_until('\n') else return
+  first = input.read_until('\n') else return rulings.check([], 0)
   encodings.check_first_line(first)
 
   // The output's lines all end as the input's first line does.
   ending = if first.ends_with("\r") { "\r\n" } else { "\n" }
-  var filter = Filter.new(options.width, options.report)
+
+  // A named line can fail however far down it is, and then nothing may have been printed.
+  prints_at_once = rulings.is_empty() and not options.report
+  var filter = Filter.new(options.width, rulings, wants_rows: not prints_at_once)
   io.with_stdout(print => {
+    var held = List<Line>()
     read_mail(first, edit input, edit filter, lines => {
-      if not options.report { print_lines(lines, ending, print) }
+      if prints_at_once {
+        print_lines(lines, ending, print)
+      } else if not options.report {
+        held.extend(lines)
+      }
     })
 
-    if filter.rows is some(rows) { print_rows(rows, ending, print) }
+    rows = filter.rows else return
+    rulings.check(rows, filter.line_count)
+    if options.report { print_rows(rows, ending, print) } else { print_lines(held, ending, print) }
   })
 }
 

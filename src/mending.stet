@@ -165,10 +165,11 @@ fn judge(lines: [Line], depth: Size, width: Int) -> List<Verdict> {
       and not keeps_its_break(lines, at, looks_kept[at] else verbatim.looks_kept(lines, at))
     if not is_movable { continue }
 
-    is_stray = if follows_stray {
-      clues.continues_fragment(lines, at)
-    } else {
-      damage is some(found) and found.includes(lines, at)
+    is_stray = match lines[at].ruling {
+      some(:keep) => false
+      some(:join) => true
+      none if follows_stray => clues.continues_fragment(lines, at)
+      none => damage is some(found) and found.includes(lines, at)
     }
 
     judged[at] = if is_stray { :moved(width) } else { :left(width) }

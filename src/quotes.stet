@@ -1,6 +1,7 @@
 // Splits a line of mail into its quote marks and its text, and writes it back with uniform marks.
 // Text stays as bytes, so that mail in any ASCII-based encoding comes through unharmed.
 import ./rereading
+import ./rulings { Ruling }
 import ./spacing
 import ./splitting
 import ./words
@@ -15,6 +16,7 @@ pub data Line {
   is_in_patch: Bool = false,   // Whether it carries on a patch that its speaker began above.
   has_remark: Bool = false,    // Whether it, or a line joined to it, may comment on a patch.
   number: Int = 0,             // Its place in the input, from 1, once the filter has counted it.
+  ruling: Ruling? = none,      // What the user has said to do with it.
 }
 
 // The words of these lines, in order.
@@ -78,6 +80,7 @@ pub spec data Draft {
   is_in_patch: Bool,
   has_remark: Bool,
   number: Int,
+  ruling: Ruling?,
 }
 
 pub spec fn draft_of(line: Line) -> Draft {
@@ -91,6 +94,7 @@ pub spec fn draft_of(line: Line) -> Draft {
     is_in_patch: line.is_in_patch,
     has_remark: line.has_remark,
     number: line.number,
+    ruling: line.ruling,
   }
 }
 

@@ -21,13 +21,11 @@ pub fn rows(paragraph: [Line], judged: [Verdict]) -> List<Row> {
   found
 }
 
+pub fn Row.has_moved(self) -> Bool { @final_depth != @line.depth }
+
 // Returns the row with no line ending.
 pub fn Row.render(self) -> List<u8> {
-  outcome = if @final_depth == @line.depth {
-    "left at {@line.depth}"
-  } else {
-    "moved from {@line.depth} to {@final_depth}"
-  }
-
+  depth = @line.depth
+  outcome = if @has_moved() { "moved from {depth} to {@final_depth}" } else { "left at {depth}" }
   concat(["line {@line.number}: {outcome}, width {@width}: ", @line.text.trim()])
 }

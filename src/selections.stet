@@ -50,6 +50,7 @@ pub fn union(selections: [Selection]) -> Selection {
 pub fn Selection.is_empty(self) -> Bool { @ranges.is_empty() }
 
 pub fn Selection.has(self, number: Size) -> Bool {
+  if @is_empty() { return false }  // Most runs name no lines, and needn't make a Nat for each.
   line = Nat.from_u64(u64(number))
   @meets(line, line)
 }
