@@ -1,5 +1,7 @@
 import ./filter { Filter }
 import ./quotes { Line }
+import ./rulings { Ruling, Rulings }
+import ./selections { Selection }
 
 pub fn parse_all(mail: Str) -> List<Line> { mail.lines().map(raw => quotes.parse(raw)) }
 
@@ -11,4 +13,20 @@ pub fn filtered(mail: Str, width: Int = 72) -> Text {
   var filter = Filter.new(width), output = List<Line>()
   for raw in mail.lines() { output.append(filter.add(raw)) }
   render_all(output + filter.finish())
+}
+
+// Takes each line's ruling, in order.
+pub fn rulings_for(lines: [Ruling?]) -> Rulings {
+  Rulings { kept: lines_with(lines, :keep), joined: lines_with(lines, :join) }
+}
+
+fn lines_with(lines: [Ruling?], wanted: Ruling) -> Selection {
+  var found = List<Selection>()
+  for at, ruling in lines {
+    if ruling == wanted {
+      found.push(Selection.read("{at + 1}") else panic("it's a number"))
+    }
+  }
+
+  selections.union(found)
 }

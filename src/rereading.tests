@@ -1,16 +1,18 @@
 // Reads what the filter prints as the next reader would, with its fences, and checks that each line
 // has the speaker and the words that it was printed for.
 import ./filter { Filter }
+import ./helpers { rulings_for }
 import ./mailbox
 import ./quotes { Line }
+import ./rulings { Ruling }
 
 fn spoken(line: Line) -> (Int, List<List<u8>>) {
   (line.depth, line.text.replace("\u{a0}", " ").words().map(word => copy word))
 }
 
 // In this mail, `é` stands for its one byte in Latin-1, which isn't UTF-8.
-fn expect_read_back(mail: [Text], width: Int) {
-  var filter = Filter.new(width), output = List<Line>()
+fn expect_read_back(mail: [Text], width: Int, named: [Ruling?] = []) {
+  var filter = Filter.new(width, rulings_for(named)), output = List<Line>()
   for raw in mail { output.append(filter.add(raw.bytes.replace("é", [0xe9]))) }
   output.append(filter.finish())
 
@@ -82,6 +84,12 @@ table Phrase | text: Str {
 test "the writer's own marks read back as text" (lines: List<(Marks, Phrase)>, width: Width) {
   start = each("", "@@ -1 +1 @@", "> @@ -1 +1 @@", "| So.")
   expect_read_back([start] + lines.map(((marks, phrase)) => marks.text + phrase.text), width)
+}
+
+test "mail reads back whatever is named" (lines: List<(Marks, Phrase, Ruling?)>, width: Width) {
+  start: List<Text> = [each("", "@@ -1 +1 @@", "> @@ -1 +1 @@", "> > ```"), ">{cut_off}"]
+  mail = start + lines.map(((marks, phrase, _)) => marks.text + phrase.text)
+  expect_read_back(mail, width, [none, none] + lines.map(line => line.2))
 }
 
 const cut_off = "> The committee met on Tuesday and agreed that the new bridge should be"

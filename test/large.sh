@@ -41,3 +41,20 @@ awk -v line="$line" 'BEGIN {
 }' > patch
 "$PROGRAM" patch > output
 cmp patch output
+
+# Every other stray is named by itself, up to the size that one argument can have.
+named=$(awk 'BEGIN { for (n = 2; n < 60000; n += 4) printf "%d,", n; print 2 }')
+"$PROGRAM" --report --keep "$named" one_paragraph > output
+test "$(grep -c ': left at 0, width 70: be$' output)" = 15000
+test "$(grep -c ': moved from 0 to 2, width 70: be$' output)" = 35000
+
+"$PROGRAM" one_broken_line > expected
+"$PROGRAM" --join "2-$(grep -c '' one_broken_line)" one_broken_line > output
+cmp expected output
+
+# Nothing is printed, though only the last line fails.
+code=0
+"$PROGRAM" --join 2,150000 paragraphs > output 2> errors || code=$?
+test "$code" = 1
+test ! -s output
+grep -q "line 150000 can't be joined" errors
