@@ -120,6 +120,13 @@ pub fn Filter.finish(edit self) -> List<Line> {
 
 // Numbers the lines that have just been read, and gives each its ruling.
 fn Filter.count(edit self, take lines: List<Line>) -> List<Line> {
+  claim @line_count == old @line_count + result.size and result.size == (old lines).size
+  claim every at in 0..result.size {
+    result[at].number == old @line_count + at + 1
+      and result[at]
+        == Line { ..(old lines)[at], number: result[at].number, ruling: result[at].ruling }
+  }
+
   for edit line in lines {
     @line_count += 1
     line.number = @line_count

@@ -98,7 +98,7 @@ fn overflows(lines: [Line], at: Int, depth: Size, width: Int) -> Bool {
 // `b) too short` only looks like one, and the quote's sentence carries on below it.
 fn keeps_its_break(lines: [Line], at: Int, looks_kept: Bool) -> Bool {
   require 0 < at < lines.size
-  proved require looks_kept == verbatim.looks_kept(lines, at)
+  proved require looks_kept or not moves.looks_own(lines, at)
   claim result or not moves.is_plainly_own(lines, at)
 
   lines[at].is_fenced
@@ -137,6 +137,15 @@ fn judge(lines: [Line], depth: Size, width: Int) -> List<Verdict> {
   // A comment never joins a line of a patch, even by way of other strays.
   claim moves.spares_remarks(lines, strays(result))
 
+  // A kept line stays, and a joined one moves if it's movable.
+  claim every at in 0..lines.size {
+    match lines[at].ruling {
+      some(:keep) => result[at] is not :moved(_)
+      some(:join) => result[at] is not :left(_)
+      none => true
+    }
+  }
+
   var judged = List.filled(lines.size, Verdict.immovable)
   if width < clues.narrowest_width { return judged }
 
@@ -155,7 +164,8 @@ fn judge(lines: [Line], depth: Size, width: Int) -> List<Verdict> {
   damage = clues.find_damage(lines, suspects, width)
   var is_below_patch = false
   for at in 1..lines.size {
-    invariant is_below_patch == moves.reaches_patch(lines, strays(judged), at - 1)
+    invariant lines.is_empty()
+      or is_below_patch == moves.reaches_patch(lines, strays(judged), at - 1)
 
     follows_stray = judged[at - 1] is :moved(_)
     is_below_patch = patches.is_patch_line(lines[at - 1]) or (is_below_patch and follows_stray)

@@ -31,8 +31,15 @@ pub spec fn is_plainly_own(lines: [Line], at: Int) -> Bool {
     return false
   }
 
-  verbatim.begins_section(line.text)
-    or (code.is_code_line(line.text) and not verbatim.is_code(lines[at - 1]))
+  looks_own(lines, at)
+}
+
+// Whether the line at this position shows by itself that it's a list, code or a signature.
+pub spec fn looks_own(lines: [Line], at: Int) -> Bool {
+  require 0 < at < lines.size
+
+  verbatim.begins_section(lines[at].text)
+    or (code.is_code_line(lines[at].text) and not verbatim.is_code(lines[at - 1]))
 }
 
 // Whether the line at this position would end up on a line of a patch, if it joined the one above.

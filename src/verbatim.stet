@@ -2,6 +2,7 @@
 // the middle of a list or a signature doesn't look like a change of speaker. Mending only asks
 // about the lines that it could take.
 import ./code
+import ./moves
 import ./quotes { Line }
 import ./rereading
 import ./spacing
@@ -121,6 +122,8 @@ pub fn Finder.find(edit self, paragraph: [Line]) -> List<Bool> {
 // Whether the line at this position looks like its own speaker's list, code or signature, and not
 // like the end of the line above it.
 pub fn looks_kept(lines: [Line], at: Int) -> Bool {
+  claim result or not moves.looks_own(lines, at)
+
   above = lines[at - 1]
   line = lines[at]
   if line.is_in_patch or begins_section(line.text) { return true }
