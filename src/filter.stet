@@ -8,6 +8,7 @@ import ./rereading
 import ./rulings { Rulings }
 import ./splitting
 import ./verbatim
+import ./verdicts
 import ./wrapping
 
 pub type Filter {
@@ -34,10 +35,29 @@ pub spec fn is_repair_of(repaired: [Line], paragraph: [Line]) -> Bool {
   }
 }
 
+pub spec fn spares_kept_lines(paragraph: [Line], output: [Line]) -> Bool {
+  any has_moved: List<Bool> { verdicts.accounts_for(has_moved, paragraph, output) }
+}
+
+// Whether true rows for the paragraph have been added, if rows are wanted.
+spec fn is_reported(
+  before: List<report.Row>?,
+  after: List<report.Row>?,
+  paragraph: [Line],
+  output: [Line],
+) -> Bool {
+  earlier = before else return after is none
+  after is some(rows)
+    and rows.size >= earlier.size
+    and rows[..earlier.size] == earlier
+    and report.is_true_of(rows[earlier.size..], paragraph, output)
+}
+
 // Whether the paragraph has come out repaired. An answer that's set off by blank lines stays with
-// its speaker.
+// its speaker, and so does a kept line.
 pub spec fn is_ending(paragraph: [Line], output: [Line]) -> Bool {
   is_repair_of(output, paragraph)
+    and spares_kept_lines(paragraph, output)
     and (not mending.has_one_speaker(paragraph) or speech(output) == speech(paragraph))
 }
 
@@ -181,6 +201,8 @@ fn Filter.add_line(edit self, take line: Line) -> List<Line> {
 fn Filter.finish_paragraph(edit self) -> List<Line> {
   claim all_words(result) == all_words(old @paragraph) and @paragraph.is_empty()
   claim is_repair_of(result, old @paragraph)
+  claim spares_kept_lines(old @paragraph, result)
+  claim is_reported(old @rows, @rows, old @paragraph, result)
   claim every line in result { rereading.reads_back(line) }
 
   // An answer that's set off by blank lines stays with its speaker.
@@ -200,6 +222,9 @@ fn Filter.finish_paragraph(edit self) -> List<Line> {
 }
 
 fn mend_and_report(take paragraph: List<Line>, edit rows: List<report.Row>?) -> List<Line> {
+  claim spares_kept_lines(old paragraph, result)
+  claim is_reported(old rows, rows, old paragraph, result)
+
   // Only a report needs a copy of the lines as they were read.
   edit wanted = rows else return mending.mend(paragraph).lines
   mended = mending.mend(paragraph)

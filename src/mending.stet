@@ -9,7 +9,8 @@ import ./patches
 import ./quotes { Line, all_words, joined_speech, speech }
 import ./rereading
 import ./verbatim
-import ./verdicts { Verdict, strays }
+import ./tracing { gathered, is_fair, traces }
+import ./verdicts { Verdict, moved, strays }
 import ./words
 
 pub spec fn has_one_speaker(lines: [Line]) -> Bool {
@@ -26,11 +27,16 @@ pub fn mend(take paragraph: List<Line>) -> Mending {
   claim if has_one_speaker(old paragraph) { speech(result.lines) == speech(old paragraph) }
   claim moves.is_mending_of(result.lines, old paragraph)
   claim if rereading.is_paragraph(old paragraph) { rereading.is_paragraph(result.lines) }
+  claim verdicts.accounts_for(moved(result.verdicts), old paragraph, result.lines)
 
   var lines = paragraph
   var judged = List.filled(lines.size, Verdict.immovable)
   depths = fragment_depths(lines)
+  proof tracing.nothing_flagged(traces(lines), moved(judged))
   for round, depth in depths {
+    invariant judged.size == (old paragraph).size
+    invariant traces(lines) == gathered(traces(old paragraph), moved(judged))
+    invariant is_fair(traces(old paragraph), moved(judged))
     invariant moves.is_mended_below(
       old paragraph,
       if round == 0 { 0 } else { depths[round - 1] + 1 },
@@ -38,10 +44,19 @@ pub fn mend(take paragraph: List<Line>) -> Mending {
     )
 
     mended = undo_breaks(lines, depth)
+    spec earlier = moved(judged)
     judged = verdicts.merge(judged, mended.verdicts)
+    proof tracing.rounds_add_up(
+      traces(old paragraph),
+      earlier,
+      moved(mended.verdicts),
+      moved(judged),
+    )
     lines = mended.lines
   }
 
+  proof tracing.in_terms_of_lines(old paragraph, moved(judged), judged.size)
+  proof tracing.traces_keep_speech(lines)
   Mending { lines, verdicts: judged }
 }
 
@@ -53,9 +68,13 @@ fn undo_breaks(lines: [Line], depth: Size) -> Mending {
 
   // Only the strays change speaker.
   claim result.verdicts == judge(lines, depth, estimate_width(lines, depth))
-  claim speech(result.lines) == joined_speech(lines, strays(result.verdicts), lines.size)
+  claim speech(result.lines) == joined_speech(lines, moved(result.verdicts), lines.size)
+  claim traces(result.lines) == gathered(traces(lines), moved(result.verdicts))
+  claim is_fair(traces(lines), moved(result.verdicts))
 
   judged = judge(lines, depth, estimate_width(lines, depth))
+  proof tracing.strays_get_deeper(lines, moved(judged), depth, lines.size)
+  proof tracing.in_terms_of_lines(lines, moved(judged), lines.size)
   Mending { lines: quotes.rejoin(lines, strays(judged)), verdicts: judged }
 }
 
@@ -135,7 +154,7 @@ fn judge(lines: [Line], depth: Size, width: Int) -> List<Verdict> {
   }
 
   // A comment never joins a line of a patch, even by way of other strays.
-  claim moves.spares_remarks(lines, strays(result))
+  claim moves.spares_remarks(lines, moved(result))
 
   // A kept line stays, and a joined one moves if it's movable.
   claim every at in 0..lines.size {
@@ -153,6 +172,10 @@ fn judge(lines: [Line], depth: Size, width: Int) -> List<Verdict> {
   var looks_kept = List<Bool?>.filled(lines.size, none)
   var suspects = List<Int>()
   for at in 1..lines.size {
+    invariant every each in 1..lines.size {
+      looks_kept[each] != false or not moves.looks_own(lines, each)
+    }
+
     if lines[at - 1].depth <= depth or not overflows(lines, at, depth, width) { continue }
 
     // A comment on a patch is no evidence of damage, and nor is a list, code or a signature.
@@ -165,7 +188,7 @@ fn judge(lines: [Line], depth: Size, width: Int) -> List<Verdict> {
   var is_below_patch = false
   for at in 1..lines.size {
     invariant lines.is_empty()
-      or is_below_patch == moves.reaches_patch(lines, strays(judged), at - 1)
+      or is_below_patch == moves.reaches_patch(lines, moved(judged), at - 1)
 
     follows_stray = judged[at - 1] is :moved(_)
     is_below_patch = patches.is_patch_line(lines[at - 1]) or (is_below_patch and follows_stray)

@@ -4,6 +4,7 @@ import ./rereading
 import ./rulings { Ruling }
 import ./spacing
 import ./splitting
+import ./tracing { gathered, traces }
 import ./words
 
 pub data Line {
@@ -233,6 +234,7 @@ pub fn Line.columns_with(self, next: Line) -> Int {
 pub fn rejoin(lines: [Line], joins_above: [Bool]) -> List<Line> {
   require joins_above.size == lines.size
   claim result.map(line => draft_of(line)) == rejoined(lines, joins_above, lines.size)
+  claim traces(result) == gathered(traces(lines), joins_above)
   claim all_words(result) == all_words(lines)
   claim speech(result) == joined_speech(lines, joins_above, lines.size)
   claim if joins_only_prose(lines, joins_above) { verbatim_lines(result) == verbatim_lines(lines) }
@@ -247,6 +249,7 @@ pub fn rejoin(lines: [Line], joins_above: [Bool]) -> List<Line> {
   var joined = List<Line>()
   for at, line in lines {
     invariant joined.map(each => draft_of(each)) == rejoined(lines, joins_above, at)
+    invariant traces(joined) == gathered(traces(lines)[..at], joins_above)
     invariant all_words(joined) == all_words(lines[..at])
     invariant if rereading.is_paragraph(lines) and joins_no_patch(lines, joins_above) {
       rereading.is_paragraph(joined)

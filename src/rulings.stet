@@ -30,6 +30,16 @@ pub fn Rulings.on(self, number: Size) -> Ruling? {
 
 // Takes the whole mail's rows, and fails for the lowest line whose ruling wasn't carried out.
 pub fn Rulings.check(self, rows: [report.Row], line_count: Size) {
+  claim if succeeds {
+    every number in 1..=line_count {
+      if @joined.has(number) {
+        any row in rows {
+          row.line.number == number and row.final_depth != row.line.depth
+        }
+      }
+    }
+  }
+
   var moved = Set<Int>()
   for row in rows {
     if row.has_moved() { moved.add(row.line.number) }
