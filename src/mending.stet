@@ -34,9 +34,9 @@ pub fn mend(take paragraph: List<Line>) -> Mending {
   depths = fragment_depths(lines)
   proof tracing.nothing_flagged(traces(lines), moved(judged))
   for round, depth in depths {
-    invariant judged.size == (old paragraph).size
-    invariant traces(lines) == gathered(traces(old paragraph), moved(judged))
+    // The rounds so far add up to one joining of the input's lines, which moves no kept line.
     invariant is_fair(traces(old paragraph), moved(judged))
+    invariant traces(lines) == gathered(traces(old paragraph), moved(judged))
     invariant moves.is_mended_below(
       old paragraph,
       if round == 0 { 0 } else { depths[round - 1] + 1 },

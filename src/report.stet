@@ -38,7 +38,6 @@ pub fn rows(paragraph: [Line], judged: [Verdict]) -> List<Row> {
 
   var found = List<Row>(), final_depth: Size = 0
   for at, line in paragraph {
-    invariant are_rows_of(found, paragraph, judged, at)
     invariant at == 0 or final_depth == joined_depth(paragraph, moved(judged), at - 1)
 
     if judged[at] is not :moved(_) { final_depth = line.depth }

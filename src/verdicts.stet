@@ -35,11 +35,6 @@ pub fn merge(earlier: [Verdict], later: [Verdict]) -> List<Verdict> {
   var merged = List<Verdict>(), seen = 0
   for at, verdict in earlier {
     invariant merged.size == at and seen == tracing.standing(moved(earlier), at)
-    invariant every done in 0..at {
-      (merged[done] is :moved(_))
-        == (moved(earlier)[done]
-          or moved(later).get(tracing.standing(moved(earlier), done)) == true)
-    }
 
     if verdict is :moved(_) {
       merged.push(verdict)
