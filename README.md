@@ -7,7 +7,7 @@ signatures keep their own line breaks.
 
 Build it with `stet build`, which writes tmp/main. Install that as `mendquotes`.
 
-    mendquotes [--width N] [FILE]
+    mendquotes [--width N] [--report] [--keep LINES] [--join LINES] [FILE]
 
 It reads standard input if there's no FILE, and rewraps to 72 columns unless you give a width. Give
 it plain text, already decoded from quoted-printable or base64. It exits with 1 if it can't read the
@@ -34,6 +34,45 @@ END
 
 Yes.
 ```
+
+## Seeing and overruling its guesses
+`--report` prints a row for each movable line, in place of the mail. `--keep` leaves lines with their
+speaker, and `--join` joins each to the line above it.
+
+```
+$ cat mail
+> When the figures have been checked, please send the full report on to
+Margaret.
+
+> The build fails on the older machines whenever the cache directory is
+works for me
+$ mendquotes --report mail
+line 2: left at 0, width 71: Margaret.
+line 5: moved from 0 to 1, width 71: works for me
+$ mendquotes --join 2 --keep 5 mail
+> When the figures have been checked, please send the full report on to
+> Margaret.
+
+> The build fails on the older machines whenever the cache directory is
+works for me
+```
+
+Lines are the input's, counted from 1 with the blank ones. LINES is numbers and ranges, such as
+`2,7-9`. A row gives the line's depth as it was read, the depth where its words end up if it moved,
+and the width that was estimated at its turn. With `--keep` or `--join`, the report shows their effect.
+
+A line is *movable* if, when its depth is mended:
+- the line above it in its paragraph is deeper, or has just joined a deeper one, and doesn't begin
+  with a fence's backticks or tildes;
+- the estimated width is at least 30, and its first word wouldn't have fit on that line;
+- and it isn't spared as a list, code, a signature, a header, a patch or a comment on a patch.
+
+Overflow follows a joined line as it would any stray, and stays with a kept one. A kept line still
+gets its own strays back. Keeping a line that wouldn't have moved does nothing.
+
+If a named line is past the end, or a joined line isn't movable, it prints no mail and no rows, names
+the lowest such line, and exits with 1. So when lines are named, the output is held in memory until
+the mail ends, as a report always is. A line that's in both options is a wrong option.
 
 ## Limits
 A line that could just as well be an answer is left where it is, so a stray is sometimes missed. An
@@ -83,7 +122,7 @@ brings such a CR, or a NUL, up onto the first line, a second run refuses the out
 NOTES.md has the finer rules.
 
 ## What's proved
-The first four hold for whole paragraphs, from the input lines that the filter is given to the lines
+The first six hold for whole paragraphs, from the input lines that the filter is given to the lines
 that it returns for printing.
 - **Every word survives, whole and in order.** Parsing a line removes only leading quote marks and
   spaces, and may make unusual spaces plain. Writing it adds only marks and a space.
@@ -102,6 +141,12 @@ that it returns for printing.
   - Such lines come out just as mending left them, with any strays that they got back. So do the
     lines after an unfenced list item, header, sign-off or start of a signature or a patch, until
     the speaker changes or the paragraph ends.
+- **A kept line keeps its speaker,** and the rules above hold whatever is kept or joined.
+- **The report's depths are true.** Each line whose words change speaker has a row, and each row has
+  its line as it was read and the depth at which that line's words come out. A line that moves gets
+  the speaker that the line above it ends up with.
+- **A joined line moves, or the run fails.** That's checked on every run. What's proved is that the
+  check passes only if each joined line of the mail has a row whose two depths differ.
 - **Each line that's printed reads back with the same speaker and the same words,** by the reader
   that the command uses, with its step for spaces and its memory of bars. No printed line has a mark
   hidden behind a no-break space, and reading one back gives the reader no bars to remember. That's
@@ -126,5 +171,9 @@ No proof says that any stray is returned: a filter that mended nothing would kee
   proved above: that a second reader finds each fence, patch, `>From` paragraph and bar of the
   writer's own where the first did. Generated mail tries all of them.
 - That rewrapped lines fit the width.
+- Reading LINES, and matching it to the right lines. That every movable line has a row and can be
+  joined, and that no other line has a row. A row's width and wording, and which line a failure names.
+- That naming a line changes no sign of damage, and no speaker in another paragraph. That a failure
+  prints nothing.
 - That the command passes every input line to the filter and prints all that it returns, and that
   nothing panics.
