@@ -1,11 +1,9 @@
 # Notes
 
 ## Open questions about the spec
-- **Is a line movable if it begins with three backticks or tildes but opens no fence, or if it's a
-  `--` in the middle of a quote's sentence?** No. Mending spares those as code and as a signature.
-- **Is `...` or `[...]` a guess, as `[snip]` is?** Only where a line of code would be movable. A line
-  of symbols alone is spared as code, so elsewhere it has no row and can't be joined.
-- **What if `--keep` or `--join` is given twice?** The lines add up, so none that I name is ignored.
+- **What does `--tight` print if a line would be misread without its space?** `> From Monday on.`
+  alone in its paragraph would become a mailbox's `>From`, and so my own words, and code such as
+  `>   > x` would gain a level. Rule 6 outranks the ticket, so just those lines keep the space.
 
 ## Rules that must always hold
 1. Every word of my mail survives, whole and in its original order.
@@ -19,12 +17,17 @@
    options print, and gives their true depths.
 8. A kept line keeps its speaker. A joined line gets the speaker of the line above, or nothing is
    printed.
+9. The same lines move with `--tight` as without it.
 
-They all hold whatever lines I name.
+They all hold whatever lines I name, and with `--tight`.
 
 ## Other rules
 - The rules below that go by a line's wording, or by signs of damage, are guesses, which `--keep` and
   `--join` overrule. Those that spare a list, code, a signature, a patch or a comment on one aren't.
+- A line is never movable if it begins with three backticks or tildes, even where that opens no fence,
+  or if it's `--`, even in the middle of a quote's sentence.
+- A line of symbols alone, such as `...` or `[...]`, is movable only where a line of code would be.
+- If `--keep` or `--join` is given twice, its lines add up.
 - Naming a line neither adds nor removes a sign of damage at its depth, and changes no speaker in
   another paragraph. Deeper lines are judged on the lines as they then stand.
 - A number in LINES is plain digits, as many as I like, and may have zeros in front. A sign or a
@@ -53,6 +56,10 @@ They all hold whatever lines I name.
 - A word that would read as a quote mark, a list marker or a fence, or that begins with a no-break
   space, stays on the line of the word before it, even past the width. A line whose quote marks alone
   fill the width isn't wrapped.
+- `--tight` drops only the space that follows the marks, and none of a line's own indentation. Whether
+  a line would be misread without it goes by this program's reader, which knows fences and patches.
+- With `--tight`, a paragraph whose quoted lines would all be `>From` lines is wrapped with room for
+  the space, and only the first of them keeps it.
 - A common marker such as `-`, `1.` or `a)`, before a space, makes a list item. Any other symbol or
   numbering does if two of a speaker's lines in the paragraph begin with it. A list with no markers,
   or with `o` or bare numbers, is rewrapped unless its lines are short.
