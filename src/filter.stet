@@ -13,6 +13,7 @@ import ./wrapping
 
 pub type Filter {
   width: Int,
+  is_tight: Bool,  // Whether to rewrap for marks that have no space after them.
   rulings: Rulings,
   reader: mailbox.Reader,
   finder: verbatim.Finder,
@@ -93,9 +94,11 @@ pub fn Filter.new(
   width: Int,
   take rulings: Rulings = Rulings {},
   wants_rows: Bool = false,
+  is_tight: Bool = false,
 ) -> Filter {
   Filter {
     width,
+    is_tight,
     rulings,
     reader: mailbox.Reader.new(),
     finder: verbatim.Finder.new(),
@@ -211,7 +214,7 @@ fn Filter.finish_paragraph(edit self) -> List<Line> {
   var lines = mend_and_report(replace(edit @paragraph, []), edit @rows)
   for at, is_kept in @finder.find(lines) { lines[at].is_verbatim = is_kept }
 
-  output = wrapping.rewrap(lines, @width)
+  output = wrapping.rewrap(lines, @width, @is_tight)
   prove every line in output {
     if rereading.starts_plainly(line.text) { rereading.reads_back(line) }
   } by {

@@ -309,9 +309,9 @@ pub fn Line.append(edit self, more: [u8]) {
   )
 }
 
-// The columns that `render` puts in front of the text.
-pub fn Line.uniform_margin(self) -> Int {
-  if @depth == 0 { 0 } else { @depth + 1 }
+// The columns that `render` or `render_tight` puts in front of the text.
+pub fn Line.uniform_margin(self, is_tight: Bool) -> Int {
+  if @depth == 0 or is_tight { @depth } else { @depth + 1 }
 }
 
 // Returns the line with one `>` for each level of quoting, and no line ending.
@@ -332,6 +332,9 @@ pub fn Line.render(self) -> List<u8> {
   output.extend(@text)
   output
 }
+
+// The same, with no space after the marks. A reader may mistake this for another speaker's line.
+pub fn Line.render_tight(self) -> List<u8> { List.filled(@depth, u8('>')) + @text }
 
 pub proof fn joining_within_speakers(lines: [Line], joins_above: [Bool], count: Int) {
   require 0 <= count <= lines.size, joins_above.size == lines.size

@@ -14,7 +14,8 @@ const unwrapped_line = 100
 // It takes more than the width to show that lines as short as this were wrapped by a program.
 const short_line = 50
 
-pub fn rewrap(lines: [Line], width: Int) -> List<Line> {
+// Tight lines have one more column, as they'll have no space after their marks.
+pub fn rewrap(lines: [Line], width: Int, is_tight: Bool = false) -> List<Line> {
   claim all_words(result) == all_words(lines)
   claim speech(result) == speech(lines)
   claim verbatim_lines(result) == verbatim_lines(lines)
@@ -31,10 +32,10 @@ pub fn rewrap(lines: [Line], width: Int) -> List<Line> {
     invariant if rereading.is_prose_plain(lines) { rereading.is_prose_plain(output) }
 
     // If the marks alone fill the width, then no wrapping could make the line fit.
-    if line.is_verbatim or line.uniform_margin() >= width {
+    if line.is_verbatim or line.uniform_margin(is_tight) >= width {
       output.push(line)
     } else {
-      output.append(fill(line, width))
+      output.append(fill(line, width, is_tight))
     }
   }
 
@@ -96,7 +97,7 @@ fn is_soft_break(above: Line, line: Line, shape: Shape, is_mid_paragraph: Bool) 
 }
 
 // Breaks a line into as few lines as fit the width.
-fn fill(line: Line, width: Int) -> List<Line> {
+fn fill(line: Line, width: Int, is_tight: Bool) -> List<Line> {
   claim all_words(result) == line.text.word_list()
   claim speech(result) == said_by(line.depth, line.text)
   claim every piece in result { piece.depth == line.depth and not piece.is_verbatim }
@@ -113,7 +114,7 @@ fn fill(line: Line, width: Int) -> List<Line> {
     proof splitting.word_is_one_word(word)
     if at == 0 or (can_start_line(word) and used + 1 + unbreakable_columns(all[at..]) > width) {
       output.push(Line { depth: line.depth, margin: line.margin, text: word })
-      used = line.uniform_margin() + words.columns(word)
+      used = line.uniform_margin(is_tight) + words.columns(word)
     } else {
       // Naming the words before and after the change keeps this proof quick.
       spec before = all_words(output)

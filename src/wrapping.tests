@@ -50,3 +50,19 @@ test "a word that would change a line's meaning never starts one" {
 test "a line whose marks fill the width is left whole" {
   expect wrapped(">>>> one two", 5) == ">>>> one two"
 }
+
+fn wrapped_tight(paragraph: Str, width: Int) -> Text {
+  lines = rewrap(parse_all(paragraph), width, is_tight: true)
+  lines.map(line => line.render_tight().utf8_lossy()).join("\n")
+}
+
+test "a tight quote has one more column, and an unquoted line has none" {
+  expect wrapped_tight("> one two three four", 8) == ">one two\n>three\n>four"
+  expect wrapped_tight("> one two three four", 7) == ">one\n>two\n>three\n>four"
+  expect wrapped_tight("one two three four", 9) == "one two\nthree\nfour"
+}
+
+test "a tight line is left whole only if its marks leave no column" {
+  expect wrapped_tight(">>>> one two", 5) == ">>>>one\n>>>>two"
+  expect wrapped_tight(">>>> one two", 4) == ">>>>one two"
+}
