@@ -59,7 +59,7 @@ They all hold whatever lines I name, and with `--tight`.
 - `--tight` drops only the space that follows the marks, and none of a line's own indentation. Whether
   a line would be misread without it goes by this program's reader, which knows fences and patches.
 - With `--tight`, a paragraph whose quoted lines would all be `>From` lines is wrapped with room for
-  the space, and only the first of them keeps it.
+  the space, and at most its first quoted line keeps it.
 - A common marker such as `-`, `1.` or `a)`, before a space, makes a list item. Any other symbol or
   numbering does if two of a speaker's lines in the paragraph begin with it. A list with no markers,
   or with `o` or bare numbers, is rewrapped unless its lines are short.

@@ -209,7 +209,7 @@ fn Reader.is_own_mark(self, mark: u8, depth: Int, spaces: Int) -> Bool {
   @bars.is_text(mark, depth) or @patches.is_context(depth, spaces)
 }
 
-fn is_escaped_from(raw: [u8]) -> Bool {
+pub fn is_escaped_from(raw: [u8]) -> Bool {
   rest = raw.strip_prefix(">From") else return false
   rest.starts_with(" ") or spacing.starts_with_unusual_space(rest)
 }

@@ -7,6 +7,7 @@ import ./report
 import ./rereading
 import ./rulings { Rulings }
 import ./splitting
+import ./tightening
 import ./verbatim
 import ./verdicts
 import ./wrapping
@@ -214,7 +215,10 @@ fn Filter.finish_paragraph(edit self) -> List<Line> {
   var lines = mend_and_report(replace(edit @paragraph, []), edit @rows)
   for at, is_kept in @finder.find(lines) { lines[at].is_verbatim = is_kept }
 
-  output = wrapping.rewrap(lines, @width, @is_tight)
+  var output = wrapping.rewrap(lines, @width, @is_tight)
+
+  // Such a paragraph would keep a space, so it needs the room for one.
+  if @is_tight and tightening.quotes_only_from(output) { output = wrapping.rewrap(lines, @width) }
   prove every line in output {
     if rereading.starts_plainly(line.text) { rereading.reads_back(line) }
   } by {

@@ -1,0 +1,46 @@
+import ./filter { Filter }
+
+fn tight(mail: Str, width: Int = 72) -> Text {
+  var filter = Filter.new(width, is_tight: true), output = List<Line>(), printer = Printer.new()
+  for raw in mail.lines() { output.append(filter.add(raw)) }
+  printer.render(output + filter.finish()).map(raw => raw.utf8_lossy()).join("\n")
+}
+
+test "code loses one space, and keeps its indentation" {
+  code = each("    return 0", "\treturn 0", "   > x", "  | x = 1", "| a | b |", " | a | b |", ":-)")
+  expect tight("> > {code}") == ">>{code}"
+}
+
+test "blank and unquoted lines are printed as ever" {
+  mail = each(">", ">>   ", "> \t", "  ", "  a", ">From Ann")
+  expect tight(mail) == mail
+}
+
+test "a line keeps its space if its text would otherwise read as a mark" {
+  code = each("  > x", "  >>> print(x)", " | A -> 1", " : x", " |")
+  expect tight("> {code}\n> Why?") == "> {code}\n>Why?"
+}
+
+test "a mark that the reader will know for the writer's own needs no space" {
+  bar = each("| A -> 1", " | A -> 1")
+  expect tight("> let f = function\n> {bar}") == ">let f = function\n>{bar}"
+  expect tight("> ```\n> >>> a\n>   > b\n> ```") == ">```\n>>>> a\n>  > b\n>```"
+}
+
+test "a quoted From keeps its space, if nothing else shows it to be a quote" {
+  mail = each("> From Monday on.", "> From\u{a0}Monday on.\nYes.", "Yes.\n> From Monday on.")
+  expect tight("> Why?\n>\n{mail}\n\n> When?") == ">Why?\n>\n{mail}\n\n>When?"
+  expect tight("> From Ann.\n> From Bob.") == "> From Ann.\n>From Bob."
+  expect tight("> ```\n>\n> From Ann.\n```\n> ```") == ">```\n>\n> From Ann.\n```\n>```"
+}
+
+test "any other From loses its space" {
+  mail = each("> From Ann.\n> Why?", "> Why?\n> From Ann.", ">> From Ann.", "> From: Ann", "> From")
+  expect tight(mail) == mail.replace("> ", ">")
+}
+
+test "a From that keeps its space still fits the width" {
+  expect tight("> From Monday on.", 17) == "> From Monday on."
+  expect tight("> From Monday on.", 16) == ">From Monday\n>on."
+  expect tight("> From Monday on. Why?", 16) == ">From Monday on.\n>Why?"
+}
