@@ -58,6 +58,8 @@ They all hold whatever lines I name, and with `--tight`.
   fill the width isn't wrapped.
 - `--tight` drops only the space that follows the marks, and none of a line's own indentation. Whether
   a line would be misread without it goes by this program's reader, which knows fences and patches.
+- With `--tight`, a patch's context line also keeps its space if it would otherwise end the patch for
+  a reader, and a `>` that begins a later context line would then be read as a quote mark.
 - With `--tight`, a paragraph whose quoted lines would all be `>From` lines is wrapped with room for
   the space, and at most its first quoted line keeps it.
 - A common marker such as `-`, `1.` or `a)`, before a space, makes a list item. Any other symbol or

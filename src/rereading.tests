@@ -5,24 +5,51 @@ import ./helpers { rulings_for }
 import ./mailbox
 import ./quotes { Line }
 import ./rulings { Ruling }
+import ./tightening { Printer }
 
 fn spoken(line: Line) -> (Int, List<List<u8>>) {
   (line.depth, line.text.replace("\u{a0}", " ").words().map(word => copy word))
 }
 
 // In this mail, `é` stands for its one byte in Latin-1, which isn't UTF-8.
-fn expect_read_back(mail: [Text], width: Int, named: [Ruling?] = []) {
-  var filter = Filter.new(width, rulings_for(named)), output = List<Line>()
+fn repaired(mail: [Text], width: Int, named: [Ruling?], is_tight: Bool) -> List<Line> {
+  var filter = Filter.new(width, rulings_for(named), is_tight: is_tight), output = List<Line>()
   for raw in mail { output.append(filter.add(raw.bytes.replace("é", [0xe9]))) }
-  output.append(filter.finish())
+  output + filter.finish()
+}
 
+fn read_back(printed: [List<u8>]) -> List<(Int, List<List<u8>>)> {
   var reader = mailbox.Reader.new(), read = List<Line>()
-  for line in output {
-    printed = line.render()
-    read.append(reader.add(printed.strip_suffix("\r") else printed))
-  }
+  for raw in printed { read.append(reader.add(raw.strip_suffix("\r") else raw)) }
+  (read + reader.release()).map(line => spoken(line))
+}
 
-  expect (read + reader.release()).map(line => spoken(line)) == output.map(line => spoken(line))
+fn expect_read_back(mail: [Text], width: Int, named: [Ruling?] = []) {
+  output = repaired(mail, width, named, is_tight: false)
+  expect read_back(output.map(line => line.render())) == output.map(line => spoken(line))
+
+  tight = repaired(mail, width, named, is_tight: true)
+  meant = tight.map(line => spoken(line))
+  var printer = Printer.new()
+  printed = printer.render(tight)
+  expect read_back(printed) == meant
+
+  // The same words have moved.
+  expect speakers(tight) == speakers(output)
+
+  // No line keeps its space, unless the mail would be misread with none, as far as some paragraph's
+  // end. A later paragraph can't be counted on to put that right.
+  spaceless = tight.map(line => {
+    if line.is_blank() { line.render() } else { concat([">".repeat(line.depth), line.text]) }
+  })
+
+  expect printed == spaceless or any end in 1..=tight.size {
+    (end == tight.size or tight[end].is_blank()) and read_back(spaceless[..end]) != meant[..end]
+  }
+}
+
+fn speakers(lines: [Line]) -> List<(Int, List<u8>)> {
+  lines.flat_map(line => line.text.words().map(word => (Int(line.depth), copy word)))
 }
 
 table Marks | text: Str {
@@ -92,6 +119,35 @@ test "mail reads back whatever is named" (lines: List<(Marks, Phrase, Ruling?)>,
   expect_read_back(mail, width, [none, none] + lines.map(line => line.2))
 }
 
+// Each of these is read in another way if it loses a space, or changes how a later one is.
+table Fragile | text: Str {
+  blank       | ""
+  prose       | "Why?"
+  from        | "From Monday on"
+  from_twice  | "From - From -"
+  hunk        | "@@ -1 +1 @@"
+  command     | " diff -u"
+  added       | "+green"
+  context     | " so it was:"
+  padded      | " \u{a0}so it was"
+  quote       | " > so"
+  indented    | "  > so"
+  hidden      | " \u{a0}> so"
+  bar         | " | so"
+  fence       | "```"
+  inner_fence | " ```"
+}
+
+test "tight mail reads back as it was meant" (lines: List<(Marks, Fragile)>, width: Width) {
+  start = each("", "@@ -1 +1 @@", "> @@ -1 +1 @@", "> ```")
+  expect_read_back([start] + lines.map(((marks, line)) => marks.text + line.text), width)
+}
+
+test "a tight patch reads back, whatever cuts into it" (lines: List<(Bool, Fragile)>) {
+  patch = lines.map(((is_comment, line)) => if is_comment { "Why?" } else { "> {line.text}" })
+  expect_read_back(["> @@ -1 +1 @@"] + patch + [">  > so"], 72)
+}
+
 const cut_off = "> The committee met on Tuesday and agreed that the new bridge should be"
 
 test "a bar doesn't become a quote mark when the white space after it goes" {
@@ -122,4 +178,8 @@ test "a stray that looks like the start of a patch protects no later line" {
 test "rewrapping doesn't turn the ends of a line in another encoding into spaces" {
   expect_read_back(["\u{a0}>so it is a café."], 12)
   expect_read_back(["Yes. The café is as Bob wrote:\u{a0}", "| A -> 1"], 12)
+}
+
+test "a fenced From keeps its space, though a later paragraph might show it to be a quote" {
+  expect_read_back(["> ```", ">", "> From Ann.", "```", ">", "```", "> ```"], 72)
 }

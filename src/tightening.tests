@@ -32,6 +32,7 @@ test "a quoted From keeps its space, if nothing else shows it to be a quote" {
   expect tight("> Why?\n>\n{mail}\n\n> When?") == ">Why?\n>\n{mail}\n\n>When?"
   expect tight("> From Ann.\n> From Bob.") == "> From Ann.\n>From Bob."
   expect tight("> ```\n>\n> From Ann.\n```\n> ```") == ">```\n>\n> From Ann.\n```\n>```"
+  expect tight("> ```\n>\n> From Ann.\n> >") == ">```\n>\n> From Ann.\n>>"
 }
 
 test "any other From loses its space" {
@@ -43,4 +44,19 @@ test "a From that keeps its space still fits the width" {
   expect tight("> From Monday on.", 17) == "> From Monday on."
   expect tight("> From Monday on.", 16) == ">From Monday\n>on."
   expect tight("> From Monday on. Why?", 16) == ">From Monday on.\n>Why?"
+}
+
+test "a patch loses its spaces, even where it carries on below a comment" {
+  expect tight("> @@ -1 +1 @@\n>  red\n\nWhy?\n\n>  green\n> +blue")
+    == ">@@ -1 +1 @@\n> red\n\nWhy?\n\n> green\n>+blue"
+}
+
+test "a quote in a patch's context keeps its space, and so does a line that leads back to it" {
+  expect tight("> @@ -1 +1 @@\n>  red\n\nWhy?\n\n>  green\n>  blue\n>  > so\n>\n>  grey")
+    == ">@@ -1 +1 @@\n> red\n\nWhy?\n\n>  green\n> blue\n>  > so\n>\n> grey"
+}
+
+test "an earlier hunk keeps no space for a quote in a later one" {
+  expect tight("> @@ -1 +1 @@\n>\n>  red\n> @@ -9 +9 @@\n>  > so")
+    == ">@@ -1 +1 @@\n>\n> red\n>@@ -9 +9 @@\n>  > so"
 }
