@@ -2,6 +2,7 @@ import ./filter { Filter }
 import ./quotes { Line }
 import ./rulings { Ruling, Rulings }
 import ./selections { Selection }
+import ./tightening { Printer }
 
 pub fn parse_all(mail: Str) -> List<Line> { mail.lines().map(raw => quotes.parse(raw)) }
 
@@ -13,6 +14,12 @@ pub fn filtered(mail: Str, width: Int = 72) -> Text {
   var filter = Filter.new(width), output = List<Line>()
   for raw in mail.lines() { output.append(filter.add(raw)) }
   render_all(output + filter.finish())
+}
+
+pub fn filtered_tight(mail: Str, width: Int = 72) -> Text {
+  var filter = Filter.new(width, is_tight: true), output = List<Line>(), printer = Printer.new()
+  for raw in mail.lines() { output.append(filter.add(raw)) }
+  printer.render(output + filter.finish()).map(raw => raw.utf8_lossy()).join("\n")
 }
 
 // Takes each line's ruling, in order.

@@ -1,6 +1,6 @@
 // Sends generated mail through imitation mail programs, and checks what the filter makes of it.
 // The imitations and the readers here share no code with the filter.
-import ./helpers { filtered }
+import ./helpers { filtered, filtered_tight }
 
 type MailerWidth = Int where 66 <= it <= 80
 type Mailers = List<MailerWidth> where 1 <= it.size <= 4
@@ -46,6 +46,9 @@ test "a mangled paragraph comes back as if it had been quoted properly" (
 
   expected = fold("{">".repeat(mailers.size)} ", text, width, true).join("\n")
   expect filtered("{mail.join("\n")}\n\nno\n\n> so", width) == "{expected}\n\nno\n\n> so"
+
+  tight = fold(">".repeat(mailers.size), text, width, true).join("\n")
+  expect filtered_tight("{mail.join("\n")}\n\nno\n\n> so", width) == "{tight}\n\nno\n\n>so"
 }
 
 // Lines are built from these, which between them reach every kind of line that the filter knows.

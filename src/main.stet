@@ -1,4 +1,4 @@
-// mendquotes [--width N] [--report] [--keep LINES] [--join LINES] [FILE]
+// mendquotes [--width N] [--tight] [--report] [--keep LINES] [--join LINES] [FILE]
 //
 // Reads mail from the named file, or standard input if there's none, and prints it mended.
 import cli
@@ -10,6 +10,7 @@ import ./report
 import ./rereading
 import ./rulings { Rulings }
 import ./selections { Selection }
+import ./tightening
 
 type Width = Int where it >= 1, "has to be at least 1"
 
@@ -17,6 +18,7 @@ type Width = Int where it >= 1, "has to be at least 1"
 data Options {
   file: cli.FileOrDash?,  // the mail to read, in place of standard input
   width: Width = 72,      // the columns to rewrap to, including quote marks
+  tight: Bool,            // put no space between a line's quote marks and its text
   report: Bool,           // list each line that could have moved, in place of the mail
   keep: List<Selection>,  // leave these lines with their speaker, as in 2,7-9
   join: List<Selection>,  // join each of these lines to the one above
@@ -28,12 +30,24 @@ Options is cli.Cli {
   file as "FILE", width as "-w --width", keep as "--keep LINES", join as "--join LINES"
 }
 
-fn print_lines(lines: [Line], ending: Str, print: fn([u8]) fails io.Error) {
+fn print_lines(
+  lines: [Line],
+  edit tight: tightening.Printer?,
+  ending: Str,
+  print: fn([u8]) fails io.Error,
+) {
   proved require every line in lines { rereading.reads_back(line) }
 
-  for line in lines {
-    print(line.render())
-    print(ending)
+  if edit tight is some(printer) {
+    for raw in printer.render(lines) {
+      print(raw)
+      print(ending)
+    }
+  } else {
+    for line in lines {
+      print(line.render())
+      print(ending)
+    }
   }
 }
 
@@ -66,21 +80,27 @@ fn run(options: Options) {
   ending = if first.ends_with("\r") { "\r\n" } else { "\n" }
 
   // A named line can fail however far down it is, and then nothing may have been printed.
-  prints_at_once = rulings.is_empty() and not options.report
-  var filter = Filter.new(options.width, rulings, wants_rows: not prints_at_once)
+  var prints_at_once = rulings.is_empty() and not options.report
+  var filter =
+    Filter.new(options.width, rulings, wants_rows: not prints_at_once, is_tight: options.tight)
+  var tight: tightening.Printer? = if options.tight { tightening.Printer.new() } else { none }
   io.with_stdout(print => {
     var held = List<Line>()
     read_mail(first, edit input, edit filter, lines => {
+      if options.tight and tightening.must_wait(lines) { prints_at_once = false }
       if prints_at_once {
-        print_lines(lines, ending, print)
+        print_lines(lines, edit tight, ending, print)
       } else if not options.report {
         held.extend(lines)
       }
     })
 
-    rows = filter.rows else return
-    rulings.check(rows, filter.line_count)
-    if options.report { print_rows(rows, ending, print) } else { print_lines(held, ending, print) }
+    if filter.rows is some(rows) {
+      rulings.check(rows, filter.line_count)
+      if options.report { print_rows(rows, ending, print) }
+    }
+
+    print_lines(held, edit tight, ending, print)
   })
 }
 

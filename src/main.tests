@@ -71,6 +71,19 @@ test "the command prints just what the filter returns" (
   })
 }
 
+test "--tight changes no row, and only the spaces of lines that fit anyway" (lines: List<Sample>)
+    with scenarios {
+  mail = lines.map(sample => "{sample.text}\n").join("")
+  with_tool(() => {
+    expect run_command("--report --tight", input: mail) == run_command("--report", input: mail)
+
+    spaced = run_command("-w 99999", input: mail).stdout
+    if not lines.has(:fence) {
+      expect run_command("-w 99999 --tight", input: mail).stdout == spaced.replace("> ", ">")
+    }
+  })
+}
+
 fn expect_refusal(input: [u8], reason: Str) {
   outcome = run_command("", input)
   expect outcome.exit_code == 1 and outcome.stdout == ""
@@ -304,5 +317,87 @@ test "wrong LINES, or a line that's in both options, is a wrong option" with sce
   with_tool(() => {
     outcome = run_command(arguments, input: misjudged)
     expect outcome.exit_code == 2 and outcome.stdout == ""
+  })
+}
+
+test "tight mail is mended, and has no space after its marks" with scenarios {
+  mail = """
+    > > The committee met on Tuesday and agreed that the new bridge
+    should
+    > be
+    > > painted green, although several members would have preferred
+    > something
+    > > darker.
+    >
+    | Does that suit you?
+
+    Yes.
+
+    """
+  expect_output("--tight --width 60", mail, """
+    >>The committee met on Tuesday and agreed that the new
+    >>bridge should be painted green, although several members
+    >>would have preferred something darker.
+    >
+    >Does that suit you?
+
+    Yes.
+    """)
+}
+
+test "only a tight quote is wrapped with the column that's saved" with scenarios {
+  quote = "The bridge is green now and the river is low.\n"
+  expect_output(
+    "--tight --width 24",
+    "> {quote}\nThe old bridge is not red any more.\n",
+    ">The bridge is green now\n>and the river is low.\n\nThe old bridge is not\nred any more.",
+  )
+  expect_output("--width 24", ">{quote}", "> The bridge is green\n> now and the river is\n> low.")
+}
+
+test "a tight line whose marks fill the width isn't wrapped" with scenarios {
+  mail = "> > > red or green\n\n> > > > red or green\n"
+  expect_output("--tight --width 4", mail, ">>>red\n>>>or\n>>>green\n\n>>>>red or green")
+}
+
+test "tight lists, code and signatures lose only their space" with scenarios {
+  list = "> - paint the bridge before the spring\n> - strip the rails"
+  mail = "{list}\n>\n> total = width * height;\n>\n> -- \n> Ann Lee\n> Acme Inc."
+  expect_output("--tight --width 20", "{mail}\n", mail.replace("> ", ">"))
+}
+
+test "tight mail keeps its line endings" with scenarios {
+  mail = "| | Is it green?\r\n|\r\n| Not yet.\r\n\r\nIt is now.\r\n"
+  expect_output("--tight", mail, ">>Is it green?\r\n>\r\n>Not yet.\r\n\r\nIt is now.\r")
+}
+
+test "lines of tight mail can be named and reported" with scenarios {
+  mail = misjudged.trim_suffix("\n> Is it green?\nYes.\n")
+  expect_output("--tight --join 2 --keep 5", mail, """
+    >When the figures have been checked, please send the full report on to
+    >Margaret.
+
+    >The build fails on the older machines whenever the cache directory is
+    works for me
+    """)
+  expect_output("--report --tight", mail, """
+    line 2: left at 0, width 71: Margaret.
+    line 5: moved from 0 to 1, width 71: works for me
+    """)
+  expect_failure("--tight --join 4", mail, "line 4 can't be joined")
+}
+
+test "a tight patch waits for its later paragraphs, and comes out in order" with scenarios {
+  expect_output(
+    each("--tight", "--tight --keep 1"),
+    "> Hello.\n\n> @@ -1 +1 @@\n>\n>  red\n\nWhy?\n\n> +green\n>  > so\n\nNo.\n",
+    ">Hello.\n\n>@@ -1 +1 @@\n>\n>  red\n\nWhy?\n\n>+green\n>  > so\n\nNo.",
+  )
+}
+
+test "the help lists --tight, which takes no value" with scenarios {
+  with_tool(() => {
+    expect run_command("--help").stdout.contains("  --tight  ")
+    expect run_command("--tight=yes", input: "> a").exit_code == 2
   })
 }

@@ -1,62 +1,56 @@
-import ./filter { Filter }
-
-fn tight(mail: Str, width: Int = 72) -> Text {
-  var filter = Filter.new(width, is_tight: true), output = List<Line>(), printer = Printer.new()
-  for raw in mail.lines() { output.append(filter.add(raw)) }
-  printer.render(output + filter.finish()).map(raw => raw.utf8_lossy()).join("\n")
-}
+import ./helpers { filtered_tight }
 
 test "code loses one space, and keeps its indentation" {
   code = each("    return 0", "\treturn 0", "   > x", "  | x = 1", "| a | b |", " | a | b |", ":-)")
-  expect tight("> > {code}") == ">>{code}"
+  expect filtered_tight("> > {code}") == ">>{code}"
 }
 
 test "blank and unquoted lines are printed as ever" {
   mail = each(">", ">>   ", "> \t", "  ", "  a", ">From Ann")
-  expect tight(mail) == mail
+  expect filtered_tight(mail) == mail
 }
 
 test "a line keeps its space if its text would otherwise read as a mark" {
   code = each("  > x", "  >>> print(x)", " | A -> 1", " : x", " |")
-  expect tight("> {code}\n> Why?") == "> {code}\n>Why?"
+  expect filtered_tight("> {code}\n> Why?") == "> {code}\n>Why?"
 }
 
 test "a mark that the reader will know for the writer's own needs no space" {
   bar = each("| A -> 1", " | A -> 1")
-  expect tight("> let f = function\n> {bar}") == ">let f = function\n>{bar}"
-  expect tight("> ```\n> >>> a\n>   > b\n> ```") == ">```\n>>>> a\n>  > b\n>```"
+  expect filtered_tight("> let f = function\n> {bar}") == ">let f = function\n>{bar}"
+  expect filtered_tight("> ```\n> >>> a\n>   > b\n> ```") == ">```\n>>>> a\n>  > b\n>```"
 }
 
 test "a quoted From keeps its space, if nothing else shows it to be a quote" {
   mail = each("> From Monday on.", "> From\u{a0}Monday on.\nYes.", "Yes.\n> From Monday on.")
-  expect tight("> Why?\n>\n{mail}\n\n> When?") == ">Why?\n>\n{mail}\n\n>When?"
-  expect tight("> From Ann.\n> From Bob.") == "> From Ann.\n>From Bob."
-  expect tight("> ```\n>\n> From Ann.\n```\n> ```") == ">```\n>\n> From Ann.\n```\n>```"
-  expect tight("> ```\n>\n> From Ann.\n> >") == ">```\n>\n> From Ann.\n>>"
+  expect filtered_tight("> Why?\n>\n{mail}\n\n> When?") == ">Why?\n>\n{mail}\n\n>When?"
+  expect filtered_tight("> From Ann.\n> From Bob.") == "> From Ann.\n>From Bob."
+  expect filtered_tight("> ```\n>\n> From Ann.\n```\n> ```") == ">```\n>\n> From Ann.\n```\n>```"
+  expect filtered_tight("> ```\n>\n> From Ann.\n> >") == ">```\n>\n> From Ann.\n>>"
 }
 
 test "any other From loses its space" {
   mail = each("> From Ann.\n> Why?", "> Why?\n> From Ann.", ">> From Ann.", "> From: Ann", "> From")
-  expect tight(mail) == mail.replace("> ", ">")
+  expect filtered_tight(mail) == mail.replace("> ", ">")
 }
 
 test "a From that keeps its space still fits the width" {
-  expect tight("> From Monday on.", 17) == "> From Monday on."
-  expect tight("> From Monday on.", 16) == ">From Monday\n>on."
-  expect tight("> From Monday on. Why?", 16) == ">From Monday on.\n>Why?"
+  expect filtered_tight("> From Monday on.", 17) == "> From Monday on."
+  expect filtered_tight("> From Monday on.", 16) == ">From Monday\n>on."
+  expect filtered_tight("> From Monday on. Why?", 16) == ">From Monday on.\n>Why?"
 }
 
 test "a patch loses its spaces, even where it carries on below a comment" {
-  expect tight("> @@ -1 +1 @@\n>  red\n\nWhy?\n\n>  green\n> +blue")
+  expect filtered_tight("> @@ -1 +1 @@\n>  red\n\nWhy?\n\n>  green\n> +blue")
     == ">@@ -1 +1 @@\n> red\n\nWhy?\n\n> green\n>+blue"
 }
 
 test "a quote in a patch's context keeps its space, and so does a line that leads back to it" {
-  expect tight("> @@ -1 +1 @@\n>  red\n\nWhy?\n\n>  green\n>  blue\n>  > so\n>\n>  grey")
+  expect filtered_tight("> @@ -1 +1 @@\n>  red\n\nWhy?\n\n>  green\n>  blue\n>  > so\n>\n>  grey")
     == ">@@ -1 +1 @@\n> red\n\nWhy?\n\n>  green\n> blue\n>  > so\n>\n> grey"
 }
 
 test "an earlier hunk keeps no space for a quote in a later one" {
-  expect tight("> @@ -1 +1 @@\n>\n>  red\n> @@ -9 +9 @@\n>  > so")
+  expect filtered_tight("> @@ -1 +1 @@\n>\n>  red\n> @@ -9 +9 @@\n>  > so")
     == ">@@ -1 +1 @@\n>\n> red\n>@@ -9 +9 @@\n>  > so"
 }

@@ -58,3 +58,14 @@ code=0
 test "$code" = 1
 test ! -s output
 grep -q "line 150000 can't be joined" errors
+
+# Tight mail has lost one space on each line, except where a patch's context would be misread.
+for mail in lists mailbox; do
+  "$PROGRAM" --width 9999999 "$mail" | sed 's/^> />/' > expected
+  "$PROGRAM" --width 9999999 --tight "$mail" > output
+  cmp expected output
+done
+
+sed 's/^> \([@+]\)/>\1/' patch > expected
+"$PROGRAM" --tight patch > output
+cmp expected output
