@@ -334,7 +334,18 @@ pub fn Line.render(self) -> List<u8> {
 }
 
 // The same, with no space after the marks. A reader may mistake this for another speaker's line.
-pub fn Line.render_tight(self) -> List<u8> { List.filled(@depth, u8('>')) + @text }
+pub fn Line.render_tight(self) -> List<u8> {
+  claim rereading.is_tight_rendering_of(result, self)
+
+  // A reader that finds the right speaker finds the right words too.
+  claim every read: Line {
+    if is_parse_of(read, result) and read.depth == @depth {
+      read.text.word_list() == @text.word_list()
+    }
+  }
+
+  List.filled(@depth, u8('>')) + @text
+}
 
 pub proof fn joining_within_speakers(lines: [Line], joins_above: [Bool], count: Int) {
   require 0 <= count <= lines.size, joins_above.size == lines.size

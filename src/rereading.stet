@@ -71,6 +71,13 @@ pub spec fn is_rendering_of(raw: [u8], line: Line) -> Bool {
       == if line.depth == 0 or line.text.is_empty() { line.text } else { [' '] + line.text }
 }
 
+// The same, with no space after the marks.
+pub spec fn is_tight_rendering_of(raw: [u8], line: Line) -> Bool {
+  raw.size >= line.depth
+    and (every at in 0..line.depth { raw[at] == '>' })
+    and raw[line.depth..] == line.text
+}
+
 // Whether the raw line was printed for the given one, and a reader has no cause to take more marks
 // from it. In a fence, it stops at the fence's depth.
 pub spec fn is_read_as_printed(raw: [u8], line: Line, max_depth: Int) -> Bool {

@@ -4,8 +4,17 @@ import ./code
 import ./fences
 import ./quotes { Line }
 import ./rereading
+import ./splitting
 
 pub type Printer { reader: fences.Reader }
+
+// Whether the raw line is the usual one, or is a quoted line of words that has lost just its space.
+pub spec fn is_printing_of(raw: [u8], line: Line) -> Bool {
+  rereading.is_rendering_of(raw, line)
+    or (line.depth > 0
+      and not splitting.is_blank(line.text)
+      and rereading.is_tight_rendering_of(raw, line))
+}
 
 pub fn Printer.new() -> Printer { Printer { reader: fences.Reader.new() } }
 
@@ -16,6 +25,8 @@ pub fn must_wait(lines: [Line]) -> Bool { lines.any(line => line.depth > 0 and l
 // Takes the next paragraphs, whole, and returns their lines with no endings.
 pub fn Printer.render(edit self, lines: [Line]) -> List<List<u8>> {
   proved require every line in lines { rereading.reads_back(line) }
+  claim result.size == lines.size
+  claim every at in 0..lines.size { is_printing_of(result[at], lines[at]) }
 
   upholds_patch = find_patch_upholders(lines)
   var output = List<List<u8>>(), has_quote = false
@@ -29,6 +40,7 @@ pub fn Printer.render(edit self, lines: [Line]) -> List<List<u8>> {
 
 fn Printer.render_line(edit self, line: Line, has_quote: Bool, upholds_patch: Bool) -> List<u8> {
   proved require rereading.reads_back(line)
+  claim is_printing_of(result, line)
 
   if line.depth > 0 and not line.is_blank() {
     tight = line.render_tight()
