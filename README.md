@@ -7,7 +7,7 @@ signatures keep their own line breaks.
 
 Build it with `stet build`, which writes tmp/main. Install that as `mendquotes`.
 
-    mendquotes [--width N] [--report] [--keep LINES] [--join LINES] [FILE]
+    mendquotes [--width N] [--tight] [--report] [--keep LINES] [--join LINES] [FILE]
 
 It reads standard input if there's no FILE, and rewraps to 72 columns unless you give a width. Give
 it plain text, already decoded from quoted-printable or base64. It exits with 1 if it can't read the
@@ -34,6 +34,30 @@ END
 
 Yes.
 ```
+
+## Tight quote marks
+`--tight` leaves out the space between a line's marks and its text, and rewrapping uses that column.
+It changes no guess, and no row of a report.
+
+```
+$ mendquotes --tight --width 24 <<'END'
+> > Is it green?
+>
+> The bridge is green now and the river is low.
+END
+>>Is it green?
+>
+>The bridge is green now
+>and the river is low.
+```
+
+A line keeps its space if, without it, words would read back as another speaker's:
+- `> From Monday on.` does if nothing else shows its paragraph to be a quote, since a mailbox's
+  `>From` is the writer's own word.
+- So does a line such as `>   > x`, whose text would pass for one more mark.
+- So does a patch's context line that begins with `>`, and any above it without which a reader would
+  take the patch to have ended. That takes looking ahead, so from a quoted patch onward the output is
+  held in memory until the mail ends.
 
 ## Seeing and overruling its guesses
 `--report` prints a row for each movable line, in place of the mail. `--keep` leaves lines with their
@@ -123,7 +147,7 @@ NOTES.md has the finer rules.
 
 ## What's proved
 The first six hold for whole paragraphs, from the input lines that the filter is given to the lines
-that it returns for printing.
+that it returns for printing, with `--tight` or without.
 - **Every word survives, whole and in order.** Parsing a line removes only leading quote marks and
   spaces, and may make unusual spaces plain. Writing it adds only marks and a space.
 - **Words change speaker only by joining the line above, and only if the first of them wouldn't have
@@ -147,12 +171,17 @@ that it returns for printing.
   the speaker that the line above it ends up with.
 - **A joined line moves, or the run fails.** That's checked on every run. What's proved is that the
   check passes only if each joined line of the mail has a row whose two depths differ.
-- **Each line that's printed reads back with the same speaker and the same words,** by the reader
-  that the command uses, with its step for spaces and its memory of bars. No printed line has a mark
-  hidden behind a no-break space, and reading one back gives the reader no bars to remember. That's
-  proved of one line at a time, without its line ending, for a reader that isn't inside a shallower
-  speaker's fence. A line whose own text begins with a mark, such as fenced code, a patch's context,
-  `| A -> 1` or `>From`, is covered only if the lines around it have told the reader so.
+- **Without `--tight`, each line that's printed reads back with the same speaker and the same
+  words,** by the command's own reader, with its step for spaces and its memory of bars. No printed
+  line has a mark hidden behind a no-break space, and reading one back gives the reader no bars to
+  remember. That's proved of one line at a time, without its line ending, for a reader that isn't
+  inside a shallower speaker's fence. A line whose own text begins with a mark, such as fenced code,
+  a patch's context, `| A -> 1` or `>From`, is covered only if the lines around it have told the
+  reader so.
+- **`--tight` prints each line as usual, or without the one space after its marks,** and always prints
+  blank and unquoted lines as usual. If a tight line is parsed with the right speaker, it has the
+  right words. That the reader will find that speaker isn't proved, but is checked for each line before
+  its space is dropped.
 
 No proof says that any stray is returned: a filter that mended nothing would keep all of these rules.
 
@@ -170,7 +199,9 @@ No proof says that any stray is returned: a filter that mended nothing would kee
 - That a whole output reads back as it was meant, with its line endings. This is the part that isn't
   proved above: that a second reader finds each fence, patch, `>From` paragraph and bar of the
   writer's own where the first did. Generated mail tries all of them.
-- That rewrapped lines fit the width.
+- That rewrapped lines fit the width, and that tight ones use the column that's saved.
+- That a whole tight output reads back as it was meant, that spaces are kept only where it otherwise
+  wouldn't, and that `--tight` moves the same lines and changes no row.
 - Reading LINES, and matching it to the right lines. That every movable line has a row and can be
   joined, and that no other line has a row. A row's width and wording, and which line a failure names.
 - That naming a line changes no sign of damage, and no speaker in another paragraph. That a failure
