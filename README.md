@@ -146,44 +146,47 @@ brings such a CR, or a NUL, up onto the first line, a second run refuses the out
 NOTES.md has the finer rules.
 
 ## What's proved
-The first six hold for whole paragraphs, from the input lines that the filter is given to the lines
-that it returns for printing, with `--tight` or without.
-- **Every word survives, whole and in order.** Parsing a line removes only leading quote marks and
-  spaces, and may make unusual spaces plain. Writing it adds only marks and a space.
+These rules start from each line as it was read: its speaker, its indentation, and whether it's a
+list item, code, a signature, part of a patch or a comment on one. Reading those rightly is only
+tested, and Limits says where it goes wrong. The rules hold with any options, unless they say otherwise.
+
+- **Every word survives, whole and in order.** Reading a line removes only the `>`, `|`, `:` and
+  spaces that begin it, and may make unusual spaces plain. Printing it adds only marks and a space.
+  A word that's mistaken for a mark isn't safe: `>= 5` becomes `> = 5`.
 - **Words change speaker only by joining the line above, and only if the first of them wouldn't have
   fit on it** at the estimated width. That width is at least 30 columns, and at least that of every
-  deeper line of several words. Each depth is mended at most once, shallowest first, and is measured
-  on the lines as the shallower ones left them. Rewrapping changes no word's speaker.
+  deeper line of several words. Each depth is mended at most once, shallowest first, on the lines as
+  they then stand. Rewrapping changes no word's speaker.
 - **In a paragraph with one speaker,** such as an answer set off by blank lines, no word changes
   speaker.
-- **Lists, code and signatures keep their breaks,** if they're recognized from a single line.
-  - Mending never takes a fenced or indented line, or one that carries on a patch. It takes a list
-    item, a header, a sign-off or the start of a signature or a patch only if a deeper line carries
-    on below it in lower case. The same goes for a line of code, unless the line above looks like
-    code too.
-  - A line that was read as a comment never joins a line of a patch, even by way of other strays.
-  - Such lines come out just as mending left them, with any strays that they got back. So do the
-    lines after an unfenced list item, header, sign-off or start of a signature or a patch, until
-    the speaker changes or the paragraph ends.
-- **A kept line keeps its speaker,** and the rules above hold whatever is kept or joined.
-- **The report's depths are true.** Each line whose words change speaker has a row, and each row has
-  its line as it was read and the depth at which that line's words come out. A line that moves gets
-  the speaker that the line above it ends up with.
-- **A joined line moves, or the run fails.** That's checked on every run. What's proved is that the
-  check passes only if each joined line of the mail has a row whose two depths differ.
-- **Without `--tight`, each line that's printed reads back with the same speaker and the same
-  words,** by the command's own reader, with its step for spaces and its memory of bars. No printed
-  line has a mark hidden behind a no-break space, and reading one back gives the reader no bars to
-  remember. That's proved of one line at a time, without its line ending, for a reader that isn't
-  inside a shallower speaker's fence. A line whose own text begins with a mark, such as fenced code,
-  a patch's context, `| A -> 1` or `>From`, is covered only if the lines around it have told the
-  reader so.
-- **`--tight` prints each line as usual, or without the one space after its marks,** and always prints
-  blank and unquoted lines as usual. If a tight line is parsed with the right speaker, it has the
-  right words. That the reader will find that speaker isn't proved, but is checked for each line before
-  its space is dropped.
+- **Lists, code and signatures keep their breaks,** if one line is enough to recognize them.
+  - A fenced or indented line never changes speaker, and nor does one that carries on a patch.
+  - A list item, a header, a sign-off, or the first line of a signature or a patch changes speaker
+    only if a deeper line carries on below it in lower case. So does any other line of code, which
+    can also move if the line above looks like code.
+  - Such a line may get its own strays back. If it stays, and is still recognized with them, it
+    isn't rewrapped.
+  - Nor is the rest of a list, headers, a sign-off, a signature or a patch, until the speaker changes
+    or the paragraph ends.
+- **A comment on a patch never joins a line of the patch,** even by way of other strays.
+- **A line named by `--keep` keeps its speaker.**
+- **A line named by `--join` moves, or the run fails.** That's checked on every run. It's proved that
+  the check passes only if each such line has a row in the report that says it moved.
+- **The report's depths are true.** Each line whose words change speaker gets a row, with the line as
+  it was read and the depth at which its words come out. That's proved of each paragraph's rows as
+  they're made. Gathering and printing them is only tested.
+- **Without `--tight`, a printed line has the same speaker and words if this program reads it again.**
+  That's proved of one line at a time. It assumes that the lines above were read as they were meant,
+  so that a fence or a patch, say, is found where it was before, and that the line isn't inside a
+  shallower speaker's fence.
+- **Printing a line tight drops at most the one space after its marks,** and nothing from a blank or
+  an unquoted line. Before the space is dropped, the line is checked to read back with the same
+  speaker. If it does, it's proved to have the same words. It may not have the same indentation:
+  a second run takes the first space of tight code for the one after the marks, and may then rewrap
+  that code or move it.
 
-No proof says that any stray is returned: a filter that mended nothing would keep all of these rules.
+No proof says that any stray is returned, or any space dropped: a filter that did neither would keep
+all of these rules.
 
 ## What's only tested
 - That strays are returned, and that answers which wouldn't have fit are left alone. Generated mail
@@ -200,8 +203,8 @@ No proof says that any stray is returned: a filter that mended nothing would kee
   proved above: that a second reader finds each fence, patch, `>From` paragraph and bar of the
   writer's own where the first did. Generated mail tries all of them.
 - That rewrapped lines fit the width, and that tight ones use the column that's saved.
-- That a whole tight output reads back as it was meant, that spaces are kept only where it otherwise
-  wouldn't, and that `--tight` moves the same lines and changes no row.
+- That a whole tight output reads back with the same speakers and words, that spaces are kept only
+  where it otherwise wouldn't, and that `--tight` moves the same lines and changes no row.
 - Reading LINES, and matching it to the right lines. That every movable line has a row and can be
   joined, and that no other line has a row. A row's width and wording, and which line a failure names.
 - That naming a line changes no sign of damage, and no speaker in another paragraph. That a failure
