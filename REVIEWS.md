@@ -84,7 +84,7 @@ README.md or NOTES.md allows each of these. I saw each one, and it could hurt a 
    So is the rest of a quoted `--` signature, below a stray that was missed.
 5. **A paragraph of `> [...]` ends a quoted patch,** so its later long lines are rewrapped.
 6. **An unquoted fence that's never closed stops all mending below it,** with no warning. A `~~~`
-   under a heading is meant to open one too.
+   under a heading opens one too.
 7. **With `--tight`, fenced `> >>> a` becomes `>>>> a`,** which other mail programs will show as
    four levels deep. And a line that keeps its space is a column out from the code around it.
 8. **Joining Chinese lines puts a space inside a word,** as in `喜 欢`, where the break was.
