@@ -89,3 +89,133 @@ README.md or NOTES.md allows each of these. I saw each one, and it could hurt a 
    four levels deep. And a line that keeps its space is a column out from the code around it.
 8. **Joining Chinese lines puts a space inside a word,** as in `喜 欢`, where the break was.
 9. **UTF-16 with no byte-order mark, and an empty first line, isn't refused.** It exits with 0.
+
+## 2027-01-07, at 131eb0b
+A second look at the same code, where the review above didn't go. I read it all but the proofs'
+helpers, and ran the built program on:
+- about 50 handwritten mails: strays that look like marks, comments inside fences, shell and SQL,
+  lists in other alphabets, old encodings, and the gaps that weren't listed above;
+- 600 pieces of real Python, each fenced and as a patch, up to three quotes deep. Whole fences came
+  out unchanged, as did patches, with or without a comment in them. A comment inside a fence changed 7
+  (bug 2), and breaking the quoted patches at 72 columns lost a word in one (bug 1);
+- links, pipes, odd file names, a file cut in mid-character, and six more shapes of 2 to 4 MB. None
+  failed or took a second.
+
+### Bugs, worst first
+None of these needs an option, and each exits with 0 and no warning.
+
+**1. A stray that begins with `|` or `:` loses that word.**
+
+    > grep -h "connection refused" /var/log/app/server.log /var/log/app/db.log
+    | sort -u
+
+The `|` should survive, and end up on the line above. SPEC.md says that every word survives, and this
+is the very damage that the program is for. The second line comes out as `> sort -u`, so the pipe is
+gone. It has no row in `--report`, `--keep 2` changes nothing, and `--join 2` is refused. A fence
+doesn't help, and nor does a patch, whose stray `| O_EXCL);` becomes `> O_EXCL);`. French, which puts a
+space before a colon, loses the colon. This comes out as `neuf vert, bleu et gris.`:
+
+    > Le comité s'est réuni mardi et a retenu trois couleurs pour le pont neuf
+    : vert,
+    > bleu et gris.
+
+One such stray, even a table row's last `|`, also turns my own `| A -> 1` into a quote further down
+the mail. README.md admits that my own `|` becomes a quote below one, but not that a quote's words are
+lost.
+
+**2. A comment inside a quoted fence turns the fence inside out.**
+
+    > ```
+    > #!/bin/sh
+
+    Why not bash?
+
+    > echo "The backup has finished. Please check the log before you go home"
+    > exit 0
+    > ```
+    >
+    > > The committee met on Tuesday and agreed that the new bridge should
+    > be
+    > > painted green.
+
+The code should keep its lines and the last paragraph should be mended, as both are without the
+comment. README.md says that a fence protects code, and NOTES.md ends one early only if it "isn't
+closed". The code ends as `> home" exit 0`, and a `> >>> a` there would become `>>>> a`. The last
+paragraph is left as it was, with its `> >` and its stray, and `--join 11` is refused.
+
+**3. Commands and SQL with no sentence in them are run together, if a word ends in `.*` or `...`.**
+
+    rm -rf /var/backups/nightly/production/databases/old
+    cp /var/lib/app/data.* /var/backups/nightly/
+
+It should come out unchanged, as it does with `data.db`. README.md allows rewrapping only of code that
+"has a sentence in it". Quoted or not, it comes out as this, so whoever pastes it never runs the `cp`:
+
+    rm -rf /var/backups/nightly/production/databases/old cp
+    /var/lib/app/data.* /var/backups/nightly/
+
+`go test ./internal/...` is joined to the command above it too. And here the `WHERE` ends up inside the
+comment, though with `o.id` for `o.*` nothing changes:
+
+    SELECT o.* FROM orders o -- only those that are still open
+    WHERE o.closed_at IS NULL AND o.total > 100
+    ORDER BY o.created_at;
+
+**4. My own fence protects nothing, if my answer touches a quote that I cut inside its fence.**
+
+    > ```
+    > make bridge
+    Try this instead:
+    ```
+    >>> paint(bridge)
+    ```
+
+It should come out unchanged, as it does with a blank line above `Try`. My fenced line comes out as
+`> >> paint(bridge)`, which is the other speaker's. Long lines in my fence can be rewrapped too.
+
+**5. An answer is taken on one sign, at a width that needs two.**
+
+    > I could not get the build to pass on the older machines
+    works for me
+
+It should stay mine. NOTES.md says that at an estimated width of 60 or less "it takes two signs that a
+sentence runs on", and no quote carries on below it. It's joined to the quote, and the report says
+`moved from 0 to 1, width 57`. A link below `> Where are the minutes? Send a link:` moves at width 37.
+
+**6. Lists that are numbered `Q1.`, or in another alphabet, are run together.**
+
+    Q1. Should the new bridge be painted green before the spring?
+    Q2. Who is going to pay for the paint?
+
+It should come out unchanged. NOTES.md says that "any other symbol or numbering" makes a list if two
+lines have it. The first line ends as `spring? Q2. Who is`. The same goes for `а)` `б)`, the usual
+Russian style, and for `α)` `β)`, `①` `②` and `١.` `٢.`.
+
+**7. Some emoji and smileys don't end a sentence, so the answer below is taken.**
+
+    > I finally got the build to pass on all of the older machines today ⭐
+    works for me
+
+It should stay mine, as it does below 🎉, since NOTES.md says that "a smiley or an emoji ends a
+sentence". It comes out as `> works for me`. So it does below `:'(` and `today:)`.
+
+### For the owner to decide
+README.md or NOTES.md allows each of these, or says nothing. I saw each one, and the numbers go on from
+the list above.
+
+10. **A patch to a CR LF file loses its CRs in mail that has LF,** so it no longer matches that file.
+11. **A quoted hunk that I've trimmed of its `@@` line isn't protected.** Its long `+` line is wrapped
+    and joined to the context below, and the context line `>  > so it was` becomes `>> so it was`.
+12. **My answer is added to the end of quoted code.** `needs locking` joins a patch's `+` line, and my
+    corrected `rsync` command joins the quoted one, as more of its arguments.
+13. **Indented output can open a fence, which stops all mending below it.** A Python traceback does,
+    with the `~~~^^` under `run()`. So do three backticks in my own patch's context.
+14. **Nothing was mended in Russian mail in KOI8-R or Windows-1251,** though the same mail was in
+    UTF-8. Latin-1 misses a stray that begins with an accent, such as `été.` And in Windows-1252, a line
+    of one no-break space isn't blank, so the paragraphs around it are run together.
+15. **Overflow stops at an abbreviation.** Below a stray that ends in `Mr.`, the rest of the quote's
+    sentence stays as my words. And my `[trimmed]` is taken into the quote, unlike `[snip]`.
+16. **Rows of numbers with single spaces are run together,** if they're over 50 columns or so.
+17. **A merge conflict's long `>>>>>>> a1b2c3d (…)` line takes the code below it,** as
+    `>>>>>>> return x`.
+18. **Rewrapping can start an unquoted line with `From `,** which a mailbox file takes for a new mail.
