@@ -185,6 +185,41 @@ test "a stock answer stays, wherever a damaged quote was trimmed" (exchange: Exc
   Exchange { ..exchange, is_trimmed: true }.expect_answer_survives_damage(answer)
 }
 
+// Between them, these have every kind of wording that makes a line a stray or an answer.
+table Worded | text: Str {
+  lower_case | "painted green"
+  finished   | "painted green."
+  name       | "Margaret"
+  day        | "Tuesday."
+  sentence   | "That is not so."
+  question   | "Why not?"
+  stock      | "yes"
+  cut_note   | "[snip]"
+}
+
+test "a line that begins with a bar moves just if it would without the bar" (
+  worded: Worded,
+  depth: Depth,
+  is_damaged: Bool,
+  is_overflow: Bool,
+  kept: Kept?,
+  resumes: Bool,
+) {
+  var above = "{marks(depth)}{cut_off}\n"
+  if is_damaged { above += "{marks(depth)}both of\n{above}" }
+  if is_overflow { above += "{marks(depth)}all of {cut_off[7..]}\n" }
+
+  var below =
+    kept.map(own => own.text.lines().map(line => "\n{marks(depth)}{line}").join("")) else ""
+  if resumes { below += "\n{marks(depth + 1)}and so on." }
+
+  bar = each("|", ":", " |")
+  with_bar = spoken_words(filtered("{above}{marks(depth)}{bar} {worded.text}{below}"))
+  plain = spoken_words(filtered("{above}{marks(depth)}{worded.text}{below}"))
+  at = spoken_words(above).size
+  expect with_bar == plain[..at] + [(plain[at].0, copy bar.trim())] + plain[at..]
+}
+
 const cut_words: List<Text> = ["snip", "SNIP", "snipped", "...", "…", ". . ."]
 
 table Brackets | open: Str | close: Str {

@@ -37,7 +37,11 @@ table Mark | text: Str {
 table Body | text: Str {
   blank    | ""
   sentence | "So it is."
+  question | "Is it?"
+  cry      | "It is! "
   lead_in  | "Bob wrote:"
+  cut_off  | "and so,"
+  cited    | "(So it is.)"
 }
 
 type Marks = List<Mark> where it.size <= 3
@@ -46,8 +50,11 @@ type Marks = List<Mark> where it.size <= 3
 fn model(lines: [(Marks, Body)]) -> List<(Int, Text)> {
   var read = List<(Int, Text)>(), paragraph = List<(Int, Text)>(), used = List<Mark>()
   for (marks, body) in lines {
+    runs_on = paragraph.last() is some((_, above))
+      and not [".", "?", "!", ":"].any(end => above.trim().ends_with(end))
     var depth = 0
     for mark in marks {
+      if mark != :arrow and runs_on and not used.has(mark) { break }
       is_still_mark = paragraph.is_empty()
         or paragraph[paragraph.size - 1].1.trim().ends_with(":")
         or used.has(mark)

@@ -51,6 +51,24 @@ test "a mangled paragraph comes back as if it had been quoted properly" (
   expect filtered_tight("{mail.join("\n")}\n\nno\n\n> so", width) == "{tight}\n\nno\n\n>so"
 }
 
+test "a bar between two words survives, wherever mail programs break the line" (
+  choices: [u8; 60],
+  mailers: Mailers,
+  width: OutputWidth,
+) {
+  rest = choices.map(choice => {
+    "{["", "| ", ": "][Int(choice) % 3]}{vocabulary[Int(choice) % vocabulary.size]}"
+  })
+
+  text = "Today {rest.join(" ")} met."
+  var mail = fold("", text, 72, false)
+  for mailer in mailers { mail = reply_badly(mail, mailer) }
+
+  output = filtered(mail.join("\n"), width)
+  expect spoken_words(output).map(word => word.1).join(" ") == text
+  expect filtered(output, width).words().filter(word => not word.starts_with(">")).join(" ") == text
+}
+
 // Lines are built from these, which between them reach every kind of line that the filter knows.
 table Piece | text: Str {
   long      | " the committee agreed that the new bridge should be painted green"
