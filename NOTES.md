@@ -6,7 +6,8 @@
   `>   > x` would gain a level. Rule 6 outranks the ticket, so just those lines keep the space.
 
 ## Rules that must always hold
-1. Every word of my mail survives, whole and in its original order.
+1. Every word of my mail survives, whole and in its original order. That includes a `|` or a `:`
+   that's a word by the rule below.
 2. Words move to another speaker only if the first of them wouldn't have fit on the line above, at
    the estimated width.
 3. A short answer that's set off by blank lines stays mine.
@@ -86,6 +87,10 @@ They all hold whatever lines I name, and with `--tight`.
   row or a tree of files. Any line with another `|` in it counts as one of those, unless it begins
   with the marks of the latest line of words that was quoted with a bar. Then a row has to end with
   `|`.
+- A `|` or a `:` that the mail hasn't quoted with is a word if the line above it in its paragraph
+  doesn't end with `.`, `?`, `!` or `:`. Only the last character counts, so `."` isn't such an end.
+  The line's wording is then judged from its next word on, unless it has another `|`. The bar is a
+  sign of code or a list only if another of the speaker's lines straight below begins with it too.
 - The mail has quoted with a `|` or a `:` once an earlier line has had it as a mark, even a blank
   line. A mark further left on the same line doesn't count.
 - In UTF-8, no-break and other unusual spaces before a line's first word or after its last become

@@ -112,11 +112,15 @@ answer that's straight below a full line, with no blank line between, can still 
 Unfenced text that begins with `>`, such as a `>>>` prompt, is read as a quote. Pasted code or a log
 can be rewrapped if it's unindented and has a sentence in it. A fence protects both.
 
-A `|` or `:` that would open a deeper level than any line above it in its paragraph is text, and its
-line keeps its breaks. It's still a mark on a paragraph's first line, below a line that ends with a
-colon, or once the mail has quoted with that character. So your own `| A -> 1` becomes a quote in
-those places, and below a quote in the same paragraph. And if a mail's first quote in bars comes
-straight below an ordinary line, it's left as text.
+A `|` or `:` that begins a line is a word if the line above it in its paragraph doesn't end with `.`,
+`?`, `!` or `:`. So the stray `| sort -u` can return like any other, and a line that stays keeps its
+breaks. Below `.`, `?` or `!`, it's a word only if it would open a deeper level than any line above it
+in its paragraph. It's always a mark on a paragraph's first line, below a line that ends with a colon,
+and once the mail has quoted with that character. So:
+- a stray still loses its bar below a line such as `> find .`, or in mail that quotes with that bar;
+- your own `| A -> 1` becomes a quote wherever a bar is a mark;
+- a mail's first quote in bars is left as text if it's straight below an unfinished line or a
+  shallower one, unless that ends with a colon. Below a full line, it can be taken for a stray.
 
 `>From` and a space, at the very start of a line, is the writer's own word, as a mailbox file escapes
 it. Its line is printed as it is. It's a quote only if another line of its paragraph is quoted in

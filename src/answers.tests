@@ -206,7 +206,9 @@ test "a line that begins with a bar moves just if it would without the bar" (
   resumes: Bool,
 ) {
   var above = "{marks(depth)}{cut_off}\n"
-  if is_damaged { above += "{marks(depth)}both of\n{above}" }
+
+  // This stray is as long as any of the lines below, so that only their wording counts.
+  if is_damaged { above += "{marks(depth)}both of the halls\n{above}" }
   if is_overflow { above += "{marks(depth)}all of {cut_off[7..]}\n" }
 
   var below =
@@ -340,5 +342,9 @@ test ">From is a quote if any line of its paragraph is quoted in another way" (
   quote = each(">So it is.\n", "> From Bob\n", ">>From Bob\n", " >From Bob\n", ">From\n")
   from = escaped([OwnLine.short_from] + above)
   mail = "{each("{from}{quote}", "{quote}{from}")}{escaped(below)}"
-  expect not filtered(mail).contains(">From") and not filtered(mail).contains("|")
+  expect not filtered(mail).contains(">From")
+
+  // Bars are marks in such a paragraph too, if the first comes below a finished line.
+  (before_bar, rest) = mail.cut('|')
+  expect filtered(mail).contains("|") == (rest is not none and not before_bar.ends_with(".\n"))
 }

@@ -1,20 +1,37 @@
-// Tells a `|` or a `:` that marks a quote from one that the writer's own line begins with, as in
-// OCaml's `| A -> 1`.
+// Tells a `|` or a `:` that marks a quote from one that's a word, as in OCaml's `| A -> 1` or the
+// stray `| sort -u`.
 import ./quotes { Line }
+import ./words
+
+// How the line above the next one ends.
+type Ending =
+  | lead_in  // It's blank or ends with a colon, so a quote may well follow.
+  | stop
+  | unfinished
 
 pub type Tracker {
   // The bars that earlier lines of the mail have had among their marks.
   pub readonly quoted_with: List<u8>,
   pub readonly deepest: Size,  // The depth of the paragraph's deepest line so far.
-  expects_quote: Bool,         // Whether the next line begins a paragraph, or follows a colon.
+  above: Ending,
 }
 
-pub fn Tracker.new() -> Tracker { Tracker { quoted_with: [], deepest: 0, expects_quote: true } }
+pub fn Tracker.new() -> Tracker { Tracker { quoted_with: [], deepest: 0, above: :lead_in } }
 
 // Whether this is a bar that's part of the next line's text, if it comes after `depth` marks.
 pub fn Tracker.is_text(self, mark: u8, depth: Int) -> Bool {
-  mark is '|' | ':' and depth >= @deepest and not @expects_quote and not @quoted_with.has(mark)
+  @is_new_bar(mark) and (@above is :unfinished or (@above is :stop and depth >= @deepest))
 }
+
+// Whether the next line's text begins with a bar that carries on the line above. With a second `|`,
+// it's as likely to be a table's row.
+pub fn Tracker.has_lead_bar(self, text: [u8]) -> Bool {
+  if @above is not :unfinished { return false }
+  [mark] | [mark, '>', ..] = words.first(text) else return false
+  @is_new_bar(mark) and not text.trim_start()[1..].has('|')
+}
+
+fn Tracker.is_new_bar(self, mark: u8) -> Bool { mark is '|' | ':' and not @quoted_with.has(mark) }
 
 // Takes note of the line that has just been read, and of the marks that it had.
 pub fn Tracker.record(edit self, line: Line, marks: [u8]) {
@@ -25,5 +42,9 @@ pub fn Tracker.record(edit self, line: Line, marks: [u8]) {
   }
 
   @deepest = if line.is_blank() { 0 } else { max(@deepest, line.depth) }
-  @expects_quote = line.is_blank() or line.text.trim_end().ends_with(":")
+  @above = match line.text.trim_end().last() {
+    none | some(':') => :lead_in
+    some('.' | '?' | '!') => :stop
+    else => :unfinished
+  }
 }

@@ -69,18 +69,18 @@ pub fn Damage.includes(self, lines: [Line], at: Int) -> Bool {
 // when a whole paragraph was sent as one line.
 pub fn continues_fragment(lines: [Line], at: Int) -> Bool {
   fragment = lines[at - 1]
-  line = lines[at]
+  wording = lines[at].wording()
   words.is_unfinished(fragment.text)
-    and could_be_overflow(fragment, line)
-    and (words.has_several(fragment.text) or words.opening(line.text) is :lower_case)
-    and not (is_interruption(lines, at) or is_stock_answer(line.text) or is_question(line.text))
+    and could_be_overflow(fragment, lines[at])
+    and (words.has_several(fragment.text) or words.opening(wording) is :lower_case)
+    and not (is_interruption(lines, at) or is_stock_answer(wording) or is_question(wording))
 }
 
 // Whether a deeper line takes up a sentence, in lower case, straight below this position.
 pub fn is_inside_sentence(lines: [Line], at: Int) -> Bool {
   lines.get(at + 1) is some(below)
     and below.depth > lines[at].depth
-    and words.opening(below.text) is :lower_case
+    and words.opening(below.wording()) is :lower_case
 }
 
 fn reading(lines: [Line], at: Int, width: Int) -> Reading {
@@ -88,30 +88,31 @@ fn reading(lines: [Line], at: Int, width: Int) -> Reading {
   line = lines[at]
   if not could_be_overflow(above, line) or is_interruption(lines, at) { return :answer }
 
-  opening = words.opening(line.text)
+  wording = line.wording()
+  opening = words.opening(wording)
   is_cut_off = words.is_unfinished(above.text)
-  is_unfinished = words.is_unfinished(line.text)
+  is_unfinished = words.is_unfinished(wording)
   resumes = lines.get(at + 1) is some(below) and below.depth > line.depth
 
   // These are the two signs: the quote's sentence runs into the line, and it runs out again.
-  runs_in = (is_cut_off and completes_phrase(above, line)) or introduces_link(above, line)
+  runs_in = (is_cut_off and completes_phrase(above, wording)) or introduces_link(above, line)
   runs_out = is_unfinished and is_inside_sentence(lines, at) and (is_cut_off or opening is :capital)
   signs = Int(runs_in) + Int(runs_out)
 
-  if is_stock_answer(line.text) or words.is_bullet(words.first(line.text)) {
+  if is_stock_answer(wording) or words.is_bullet(words.first(wording)) {
     return if signs == 2 { :fragment(1) } else if signs == 1 { :doubtful } else { :answer }
   }
 
   // Lines that the author wrapped lose only a few words, and lose them all down the paragraph.
   if is_long(line, width) and follows_unbroken_line(lines, at - 1) { return :answer }
   if signs > 0 { return :fragment(signs) }
-  if is_question(line.text) { return :answer }
+  if is_question(wording) { return :answer }
   if is_cut_off or (is_unfinished and resumes) { :doubtful } else { :answer }
 }
 
 // A whole sentence that interrupts the quote's sentence is somebody else's.
 fn is_interruption(lines: [Line], at: Int) -> Bool {
-  words.opening(lines[at].text) is :capital
+  words.opening(lines[at].wording()) is :capital
     and words.ends_sentence(lines[at].text)
     and is_inside_sentence(lines, at)
 }
@@ -133,7 +134,7 @@ pub fn is_hard_break(above: Line, line: Line) -> Bool {
 // Overflow has itself been wrapped by the program that made it.
 fn could_be_overflow(above: Line, line: Line) -> Bool {
   not is_hard_break(above, line)
-    and not is_cut_note(line.text)
+    and not is_cut_note(line.wording())
     and (line.columns() <= above.columns_with(line) or not words.has_several(line.text))
 }
 
@@ -148,13 +149,13 @@ fn is_cut_note(text: [u8]) -> Bool {
 
 // A capital usually begins a new sentence, but not in a date or when everything is in capitals.
 // People leave out the full stop after a link, so there may be no phrase to complete.
-fn completes_phrase(above: Line, line: Line) -> Bool {
+fn completes_phrase(above: Line, wording: [u8]) -> Bool {
   last = words.last(above.text)
   if words.is_web_link(last) { return false }
-  if words.opening(line.text) is :lower_case { return true }
-  if is_in_capitals(above.text) and is_in_capitals(line.text) { return true }
+  if words.opening(wording) is :lower_case { return true }
+  if is_in_capitals(above.text) and is_in_capitals(wording) { return true }
 
-  bare = line.text.trim().trim_end_chars(ascii_set(".,?!"))
+  bare = wording.trim().trim_end_chars(ascii_set(".,?!"))
   days_and_months.any(name => bare == name.bytes) and leading_words.any(word => last == word.bytes)
 }
 

@@ -116,6 +116,7 @@ fn Reader.parse(edit self, raw: [u8], is_quoted_below: Bool = false) -> Line {
   var line = @split(raw, is_quoted_below)
   marks = raw[..line.margin].trim_end()
   if marks.any(byte => byte is '|' | ':') and not line.is_blank() { @bar_marks = marks }
+  line.has_lead_bar = @bars.has_lead_bar(line.text)
   @bars.record(line, marks)
   line.is_in_patch = @patches.record(line)
   line.has_remark = @patches.could_be_remark(line)

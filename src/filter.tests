@@ -252,3 +252,30 @@ test "a comment on a patch isn't a sign that the next answer is a stray" {
   mail = "> @@ -1 +1 @@\n{added}\nthis needs a lock\n{added}\nSame here"
   expect filtered(mail) == mail
 }
+
+test "the writer's own bars keep their lines below a full line of a quote" {
+  own = each("| a -> 1\n| b -> 2", "| a ->\n    1\n| b -> 2", "| red | green |", "| red | green")
+  expect filtered("{unfinished}\n{own}") == "{unfinished}\n{own}"
+}
+
+test "a bar stays a word where it would have fit, alone, and in a fence or a patch" {
+  mail = each(
+    "> ls\n| sort -u",
+    "{unfinished}\n{each("|", ":")}",
+    "> ```\n> ls\n| sort -u\n> ```",
+    "> @@ -1 +1 @@\n> +open(path, O_CREAT\n| O_EXCL);",
+  )
+
+  expect filtered(mail) == mail
+}
+
+test "a line with a second bar is judged with its first" {
+  command = "> grep -h \"connection refused\" /var/log/app/server.log /var/log/app/db.log"
+  stray = each("| sort -u | wc -l", "| sort -u|wc -l", "| | sort")
+  expect filtered("{command}\n{stray}") == "{command}\n{stray}"
+  expect filtered("{command}\n|> sort") == "{command} |> sort"
+}
+
+test "a quote's sentence may carry on with a bar" {
+  expect filtered(">{unfinished}\nOxford\n> : vert") == ">{unfinished}\n>> Oxford : vert"
+}

@@ -27,7 +27,7 @@ pub spec fn is_plainly_own(lines: [Line], at: Int) -> Bool {
   if line.is_fenced or line.is_in_patch or words.is_indented(line.text) { return true }
   if lines.get(at + 1) is some(below)
       and below.depth > line.depth
-      and words.opening(below.text) is :lower_case {
+      and words.opening(below.wording()) is :lower_case {
     return false
   }
 

@@ -14,6 +14,7 @@ pub data Line {
   is_fenced: Bool = false,     // Whether it's a fence or inside one, where no more marks are read.
   is_verbatim: Bool = false,   // Whether it keeps its own line breaks and spacing.
   has_own_mark: Bool = false,  // Whether the text begins with what would be a mark elsewhere.
+  has_lead_bar: Bool = false,  // Whether it carries on the line above with a `|` or a `:`.
   is_in_patch: Bool = false,   // Whether it carries on a patch that its speaker began above.
   has_remark: Bool = false,    // Whether it, or a line joined to it, may comment on a patch.
   number: Int = 0,             // Its place in the input, from 1, once the filter has counted it.
@@ -78,6 +79,7 @@ pub spec data Draft {
   is_fenced: Bool,
   is_verbatim: Bool,
   has_own_mark: Bool,
+  has_lead_bar: Bool,
   is_in_patch: Bool,
   has_remark: Bool,
   number: Int,
@@ -92,6 +94,7 @@ pub spec fn draft_of(line: Line) -> Draft {
     is_fenced: line.is_fenced,
     is_verbatim: line.is_verbatim,
     has_own_mark: line.has_own_mark,
+    has_lead_bar: line.has_lead_bar,
     is_in_patch: line.is_in_patch,
     has_remark: line.has_remark,
     number: line.number,
@@ -221,6 +224,11 @@ fn has_distant_bar(raw: [u8]) -> Bool {
 pub fn resembles_mark(word: [u8]) -> Bool { word.first() is some('>' | '|' | ':') }
 
 pub fn Line.is_blank(self) -> Bool { @text.trim().is_empty() }
+
+// The part of the text that shows whether the line is a stray or an answer.
+pub fn Line.wording(self) -> [u8] {
+  if @has_lead_bar { @text.trim_start()[words.first(@text).size..].trim_start() } else { @text }
+}
 
 // The column at which the line's last word ended in the input.
 pub fn Line.columns(self) -> Int { @margin + words.columns(@text.trim_end()) }

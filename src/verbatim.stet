@@ -146,8 +146,15 @@ fn begins_with_kept_lines(lines: [Line]) -> Bool {
   count = lines.find_where(line => line.depth != lines[0].depth) else lines.size
   if count < 2 { return false }
 
+  // A leading bar is a sign of code or a list only if another line begins with it too.
+  var turn = copy lines[..count]
+  bar = words.first(lines[0].text)
+  if lines[0].has_lead_bar and not lines[1..count].any(line => words.first(line.text) == bar) {
+    turn[0].text = lines[0].wording()
+  }
+
   var finder = Finder.new()
-  is_kept = finder.find(lines[..count])
+  is_kept = finder.find(turn)
   is_kept[0] and is_kept[1]
 }
 
