@@ -279,3 +279,31 @@ test "a line with a second bar is judged with its first" {
 test "a quote's sentence may carry on with a bar" {
   expect filtered(">{unfinished}\nOxford\n> : vert") == ">{unfinished}\n>> Oxford : vert"
 }
+
+test "commands and queries keep their lines, though a word ends in .* or /..." {
+  mail = each(
+    """
+      rm -rf /var/backups/nightly/production/databases/old
+      cp /var/lib/app/data.* /var/backups/nightly/
+      """,
+    """
+      > cd /home/build/projects/bridge-painter/services/api-gateway
+      > go test ./internal/...
+      """,
+    """
+      SELECT o.* FROM orders o -- only those that are still open
+      WHERE o.closed_at IS NULL AND o.total > 100
+      ORDER BY o.created_at;
+      """,
+    "make clean all install check\nrm build.*",
+  )
+
+  expect filtered(mail) == mail
+}
+
+test "a full stop inside stars still ends a sentence of prose" {
+  start = "> The committee met on Tuesday and agreed on one thing: *paint it"
+  expect filtered("{start} green.*\nworks for me") == "{start}\n> green.*\nworks for me"
+  expect filtered("We agreed on one thing\nwhich was to *paint it green.*")
+    == "We agreed on one thing which was to *paint it green.*"
+}
