@@ -218,3 +218,37 @@ test "the writer's own bars keep their lines, even if the mail quotes with anoth
   expect filtered("{each(">", bar.other)} Which?\n\n{lead}\n{own}", width)
     == "> Which?\n\n{filtered(lead, width)}\n{own}"
 }
+
+// In these, X stands for a name.
+table Command | text: Str {
+  remove      | "rm -rf /var/backups/nightly/production/databases/old"
+  duplicate   | "cp X /var/backups/nightly/"
+  plain       | "make clean all install check"
+  short       | "rm X"
+  tested      | "go test X"
+  query       | "SELECT X FROM orders o -- only those that are still open"
+  ordering    | "ORDER BY o.created_at;"
+}
+
+// Each pattern has a twin that's as long and as technical, and that no sentence could end with.
+table Pattern | text: Str      | twin: Str {
+  path        | "/lib/data.*"  | "/lib/data.a"
+  columns     | "o.*"          | "o,*"
+  packages    | "./..."        | "./all"
+  cited       | "'src/data.*'" | "'src/data.a'"
+  counted     | "count(o.*)"   | "count(o.a)"
+}
+
+type Commands = List<Command> where 1 <= it.size <= 4
+
+test "code that keeps its lines with a plain name in it keeps them with a pattern" (
+  commands: Commands,
+  pattern: Pattern,
+  depth: Depth,
+  width: OutputWidth,
+) {
+  script = quoted(commands.map(command => command.text), depth)
+  twin = script.replace("X", pattern.twin)
+  mail = script.replace("X", pattern.text)
+  if filtered(twin, width) == twin { expect filtered(mail, width) == mail }
+}
