@@ -83,6 +83,9 @@ They all hold whatever lines I name, and with `--tight`.
 - A line that begins with three backticks or tildes is never rewrapped, and gets no strays back.
 - Any line that's indented by two spaces or a tab counts as code. So do lines with no full stop, if
   most of them begin with the same word as another.
+- In telling code from prose, a word that ends in `.*` or `/...` ends no sentence, even inside
+  quotation marks or brackets. For all else it does. So short lines that end `*paint it green.*` are
+  still joined, though short commands that end `rm build.*` aren't.
 - `|` and `:` are quote marks only before a space, `>` or the end of the line, and not in a table
   row or a tree of files. Any line with another `|` in it counts as one of those, unless it begins
   with the marks of the latest line of words that was quoted with a bar. Then a row has to end with

@@ -46,7 +46,10 @@ pub fn is_code_run(run: [Line], touches_code: Bool = false) -> Bool {
   var technical = 0, total = 0
   for line in run {
     for word in line.text.words() {
-      if words.ends_sentence(word) and not words.is_only_symbols(word) { return false }
+      if words.ends_sentence(word) and not words.is_only_symbols(word) and not is_pattern(word) {
+        return false
+      }
+
       weight = min(word.size, max_word_weight)
       total += weight
       if is_technical(word) { technical += weight }
@@ -57,6 +60,12 @@ pub fn is_code_run(run: [Line], touches_code: Bool = false) -> Bool {
   repeats_keywords(run)
     or 4 * technical >= total
     or run[run.size - 1].text.trim_end().ends_with(";")
+}
+
+// Whether the word ends as `data.*` and `./...` do, perhaps inside quotation marks or brackets.
+pub fn is_pattern(word: [u8]) -> Bool {
+  bare = word.trim_end_chars(ascii_set("\"')]"))
+  bare.ends_with(".*") or bare.ends_with("/...")
 }
 
 // Whether most of the lines begin with the same word as another, as statements do.

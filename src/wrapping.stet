@@ -1,4 +1,5 @@
 // Rewraps prose to a width, and keeps the line breaks that its author meant.
+import ./code
 import ./quotes { Line, all_words, said_by, speech, verbatim_lines }
 import ./rereading
 import ./spacing
@@ -59,7 +60,7 @@ fn find_continuations(lines: [Line]) -> List<Bool> {
 
   shape = Shape {
     widest: min(lines.map(line => line.columns()).max() else 0, widest_wrapped_line),
-    has_sentences: lines.any(line => line.text.words().any(word => words.ends_sentence(word))),
+    has_sentences: has_sentences(lines),
   }
 
   var continues = List.filled(lines.size, false)
@@ -73,6 +74,20 @@ fn find_continuations(lines: [Line]) -> List<Bool> {
   }
 
   continues
+}
+
+// Whether a full stop shows that short lines are prose, and not commands. A pattern has none, but
+// `*paint it green.*` does.
+fn has_sentences(lines: [Line]) -> Bool {
+  var has_emphasis = false
+  for line in lines {
+    for word in line.text.words() {
+      if word.starts_with("*") and words.opening(word) is not :other { has_emphasis = true }
+      if words.ends_sentence(word) and (has_emphasis or not code.is_pattern(word)) { return true }
+    }
+  }
+
+  false
 }
 
 // Whether the break between two lines was made by a program, and not by the author. It takes a
