@@ -439,3 +439,40 @@ test "a stray that begins with a bar has a row, and can be kept" with scenarios 
     line 5: moved from 0 to 1, width 74: : vert,
     """)
 }
+
+const indented = """
+  > > The committee met on Tuesday and agreed that the new bridge should be
+  > > painted green, and to build it they want us to run the usual command
+  >   make bridge
+
+  > ```
+  > server:
+  >   port: 80
+  > \tdebug
+  > ```
+
+  > @@ -1,2 +1,2 @@
+  >  - apples
+  > -- pears
+  > +- plums
+  """
+
+test "tight code keeps its indentation, however often it's read again" with scenarios {
+  tight = """
+    >>The committee met on Tuesday and agreed that the new bridge should be
+    >>painted green, and to build it they want us to run the usual command
+    >   make bridge
+
+    >```
+    >server:
+    >   port: 80
+    >\tdebug
+    >```
+
+    >@@ -1,2 +1,2 @@
+    >  - apples
+    >-- pears
+    >+- plums
+    """
+  expect_output("--tight", "{each(indented, tight)}\n", tight)
+}
