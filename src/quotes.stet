@@ -345,11 +345,9 @@ pub fn Line.render(self) -> List<u8> {
 pub fn Line.render_tight(self) -> List<u8> {
   claim rereading.is_tight_rendering_of(result, self)
 
-  // A reader that finds the right speaker finds the right words too.
+  // A reader that finds the right speaker finds the right text too, with all its indentation.
   claim every read: Line {
-    if is_parse_of(read, result) and read.depth == @depth {
-      read.text.word_list() == @text.word_list()
-    }
+    if is_parse_of(read, result) and read.depth == @depth { read.text == @text }
   }
 
   List.filled(@depth, u8('>')) + @text

@@ -1,5 +1,5 @@
 // Reads what the filter prints as the next reader would, with its fences, and checks that each line
-// has the speaker and the words that it was printed for.
+// has the speaker, the indentation and the words that it was printed for.
 import ./filter { Filter }
 import ./helpers { rulings_for }
 import ./mailbox
@@ -7,8 +7,15 @@ import ./quotes { Line }
 import ./rulings { Ruling }
 import ./tightening { Printer }
 
-fn spoken(line: Line) -> (Int, List<List<u8>>) {
-  (line.depth, line.text.replace("\u{a0}", " ").words().map(word => copy word))
+data Spoken { depth: Int, indentation: List<u8>, words: List<List<u8>> }
+
+fn spoken(line: Line) -> Spoken {
+  text = line.text.replace("\u{a0}", " ").trim_end()
+  Spoken {
+    depth: line.depth,
+    indentation: text[..text.size - text.trim_start().size],
+    words: text.words().map(word => copy word),
+  }
 }
 
 // In this mail, `é` stands for its one byte in Latin-1, which isn't UTF-8.
@@ -18,7 +25,7 @@ fn repaired(mail: [Text], width: Int, named: [Ruling?], is_tight: Bool) -> List<
   output + filter.finish()
 }
 
-fn read_back(printed: [List<u8>]) -> List<(Int, List<List<u8>>)> {
+fn read_back(printed: [List<u8>]) -> List<Spoken> {
   var reader = mailbox.Reader.new(), read = List<Line>()
   for raw in printed { read.append(reader.add(raw.strip_suffix("\r") else raw)) }
   (read + reader.release()).map(line => spoken(line))
@@ -37,10 +44,14 @@ fn expect_read_back(mail: [Text], width: Int, named: [Ruling?] = []) {
   // The same words have moved.
   expect speakers(tight) == speakers(output)
 
-  // No line keeps its space, unless the mail would be misread with none, as far as some paragraph's
-  // end. A later paragraph can't be counted on to put that right.
+  // No line keeps its space, unless it's indented or the mail would be misread with none, as far as
+  // some paragraph's end. A later paragraph can't be counted on to put that right.
   spaceless = tight.map(line => {
-    if line.is_blank() { line.render() } else { concat([">".repeat(line.depth), line.text]) }
+    if line.is_blank() or line.text.starts_with(" ") {
+      line.render()
+    } else {
+      concat([">".repeat(line.depth), line.text])
+    }
   })
 
   expect printed == spaceless or any end in 1..=tight.size {
