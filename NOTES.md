@@ -1,9 +1,7 @@
 # Notes
 
 ## Open questions about the spec
-- **What does `--tight` print if a line would be misread without its space?** `> From Monday on.`
-  alone in its paragraph would become a mailbox's `>From`, and so my own words, and code such as
-  `>   > x` would gain a level. Rule 6 outranks the ticket, so just those lines keep the space.
+None.
 
 ## Rules that must always hold
 1. Every word of my mail survives, whole and in its original order. That includes a `|` or a `:`
@@ -13,7 +11,8 @@
 3. A short answer that's set off by blank lines stays mine.
 4. Rewrapping never hands a word to another speaker.
 5. Lists, pasted code and signatures keep their own line breaks.
-6. A printed line, read back as mail, has the speaker and the words that it was printed for.
+6. A printed line, read back as mail, has the speaker, the words and the indentation that it was
+   printed for.
 7. The report says `moved` of exactly the lines whose words change speaker in the mail that the same
    options print, and gives their true depths.
 8. A kept line keeps its speaker. A joined line gets the speaker of the line above, or nothing is
@@ -57,10 +56,9 @@ They all hold whatever lines I name, and with `--tight`.
 - A word that would read as a quote mark, a list marker or a fence, or that begins with a no-break
   space, stays on the line of the word before it, even past the width. A line whose quote marks alone
   fill the width isn't wrapped.
-- `--tight` drops only the space that follows the marks, and none of a line's own indentation. Whether
-  a line would be misread without it goes by this program's reader, which knows fences and patches.
-- With `--tight`, a patch's context line also keeps its space if it would otherwise end the patch for
-  a reader, and a `>` that begins a later context line would then be read as a quote mark.
+- `--tight` drops only the space that follows the marks. A line keeps it if its own text begins with a
+  space, or if this program's reader would give it to another speaker without it. Prose that's
+  rewrapped begins with no space.
 - With `--tight`, a paragraph whose quoted lines would all be `>From` lines is wrapped with room for
   the space, and at most its first quoted line keeps it.
 - A common marker such as `-`, `1.` or `a)`, before a space, makes a list item. Any other symbol or

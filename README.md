@@ -51,13 +51,12 @@ END
 >and the river is low.
 ```
 
-A line keeps its space if, without it, words would read back as another speaker's:
+A line keeps its space if it would be misread without it:
+- One whose own text begins with a space does, as indented code and a patch's context do. The first
+  space after the marks is never read as indentation, so this is what lets the output be read again.
+  Such a line is a column further out than the lines around it.
 - `> From Monday on.` does if nothing else shows its paragraph to be a quote, since a mailbox's
   `>From` is the writer's own word.
-- So does a line such as `>   > x`, whose text would pass for one more mark.
-- So does a patch's context line that begins with `>`, and any above it without which a reader would
-  take the patch to have ended. That takes looking ahead, so from a quoted patch onward the output is
-  held in memory until the mail ends.
 
 ## Seeing and overruling its guesses
 `--report` prints a row for each movable line, in place of the mail. `--keep` leaves lines with their
@@ -111,6 +110,10 @@ answer that's straight below a full line, with no blank line between, can still 
 
 Unfenced text that begins with `>`, such as a `>>>` prompt, is read as a quote. Pasted code or a log
 can be rewrapped if it's unindented and has a sentence in it. A fence protects both.
+
+The first space after the marks is never indentation, even in tight quotes. So code that another
+program quoted with a bare `>` loses one space of its indentation. If that leaves less than two, and
+it has no fence, it can be rewrapped or taken for a stray.
 
 A `|` or `:` that begins a line is a word if the line above it in its paragraph doesn't end with `.`,
 `?`, `!` or `:`. So the stray `| sort -u` can return like any other, and a line that stays keeps its
@@ -184,10 +187,9 @@ tested, and Limits says where it goes wrong. The rules hold with any options, un
   so that a fence or a patch, say, is found where it was before, and that the line isn't inside a
   shallower speaker's fence.
 - **Printing a line tight drops at most the one space after its marks,** and nothing from a blank or
-  an unquoted line. Before the space is dropped, the line is checked to read back with the same
-  speaker. If it does, it's proved to have the same words. It may not have the same indentation:
-  a second run takes the first space of tight code for the one after the marks, and may then rewrap
-  that code or move it.
+  an unquoted line, or from one whose text begins with a space. Before the space is dropped, the line
+  is checked to read back with the same speaker. If it does, it's proved to have the same words and
+  indentation.
 
 No proof says that any stray is returned, or any space dropped: a filter that did neither would keep
 all of these rules.
@@ -207,8 +209,9 @@ all of these rules.
   proved above: that a second reader finds each fence, patch, `>From` paragraph and bar of the
   writer's own where the first did. Generated mail tries all of them.
 - That rewrapped lines fit the width, and that tight ones use the column that's saved.
-- That a whole tight output reads back with the same speakers and words, that spaces are kept only
-  where it otherwise wouldn't, and that `--tight` moves the same lines and changes no row.
+- That a whole tight output reads back with the same speakers, words and indentation, that other
+  spaces are kept only where it otherwise wouldn't, and that `--tight` moves the same lines and
+  changes no row.
 - Reading LINES, and matching it to the right lines. That every movable line has a row and can be
   joined, and that no other line has a row. A row's width and wording, and which line a failure names.
 - That naming a line changes no sign of damage, and no speaker in another paragraph. That a failure

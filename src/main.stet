@@ -80,14 +80,13 @@ fn run(options: Options) {
   ending = if first.ends_with("\r") { "\r\n" } else { "\n" }
 
   // A named line can fail however far down it is, and then nothing may have been printed.
-  var prints_at_once = rulings.is_empty() and not options.report
+  prints_at_once = rulings.is_empty() and not options.report
   var filter =
     Filter.new(options.width, rulings, wants_rows: not prints_at_once, is_tight: options.tight)
   var tight: tightening.Printer? = if options.tight { tightening.Printer.new() } else { none }
   io.with_stdout(print => {
     var held = List<Line>()
     read_mail(first, edit input, edit filter, lines => {
-      if options.tight and tightening.must_wait(lines) { prints_at_once = false }
       if prints_at_once {
         print_lines(lines, edit tight, ending, print)
       } else if not options.report {

@@ -387,7 +387,7 @@ test "lines of tight mail can be named and reported" with scenarios {
   expect_failure("--tight --join 4", mail, "line 4 can't be joined")
 }
 
-test "a tight patch waits for its later paragraphs, and comes out in order" with scenarios {
+test "a tight patch of several paragraphs comes out in order" with scenarios {
   expect_output(
     each("--tight", "--tight --keep 1"),
     "> Hello.\n\n> @@ -1 +1 @@\n>\n>  red\n\nWhy?\n\n> +green\n>  > so\n\nNo.\n",

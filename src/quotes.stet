@@ -343,6 +343,7 @@ pub fn Line.render(self) -> List<u8> {
 
 // The same, with no space after the marks. A reader may mistake this for another speaker's line.
 pub fn Line.render_tight(self) -> List<u8> {
+  proved require @text.first() != ' '
   claim rereading.is_tight_rendering_of(result, self)
 
   // A reader that finds the right speaker finds the right text too, with all its indentation.

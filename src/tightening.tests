@@ -1,8 +1,15 @@
 import ./helpers { filtered_tight }
 
-test "code loses one space, and keeps its indentation" {
-  code = each("    return 0", "\treturn 0", "   > x", "  | x = 1", "| a | b |", " | a | b |", ":-)")
+test "code loses its space, unless it begins with another" {
+  code = each("\treturn 0", "| a | b |", ":-)")
   expect filtered_tight("> > {code}") == ">>{code}"
+
+  indented = each("    return 0", "   > x", "  | x = 1", " | a | b |")
+  expect filtered_tight("> > {indented}") == ">> {indented}"
+}
+
+test "the first space after the marks isn't indentation, even in another's tight quote" {
+  expect filtered_tight(">```\n>a:\n> b:\n>  c:\n>```") == ">```\n>a:\n>b:\n>  c:\n>```"
 }
 
 test "blank and unquoted lines are printed as ever" {
@@ -15,10 +22,10 @@ test "a line keeps its space if its text would otherwise read as a mark" {
   expect filtered_tight("> {code}\n> Why?") == "> {code}\n>Why?"
 }
 
-test "a mark that the reader will know for the writer's own needs no space" {
-  bar = each("| A -> 1", " | A -> 1")
-  expect filtered_tight("> let f = function\n> {bar}") == ">let f = function\n>{bar}"
-  expect filtered_tight("> ```\n> >>> a\n>   > b\n> ```") == ">```\n>>>> a\n>  > b\n>```"
+test "a mark that the reader will know for the writer's own needs a space only if indented" {
+  (bar, printed) = each(("| A -> 1", ">| A -> 1"), (" | A -> 1", ">  | A -> 1"))
+  expect filtered_tight("> let f = function\n> {bar}") == ">let f = function\n{printed}"
+  expect filtered_tight("> ```\n> >>> a\n>   > b\n> ```") == ">```\n>>>> a\n>   > b\n>```"
 }
 
 test "a quoted From keeps its space, if nothing else shows it to be a quote" {
@@ -40,17 +47,17 @@ test "a From that keeps its space still fits the width" {
   expect filtered_tight("> From Monday on. Why?", 16) == ">From Monday on.\n>Why?"
 }
 
-test "a patch loses its spaces, even where it carries on below a comment" {
+test "a patch keeps only its context's spaces, even where it carries on below a comment" {
   expect filtered_tight("> @@ -1 +1 @@\n>  red\n\nWhy?\n\n>  green\n> +blue")
-    == ">@@ -1 +1 @@\n> red\n\nWhy?\n\n> green\n>+blue"
+    == ">@@ -1 +1 @@\n>  red\n\nWhy?\n\n>  green\n>+blue"
 }
 
-test "a quote in a patch's context keeps its space, and so does a line that leads back to it" {
+test "a quote in a patch's context keeps its space, as the lines around it do" {
   expect filtered_tight("> @@ -1 +1 @@\n>  red\n\nWhy?\n\n>  green\n>  blue\n>  > so\n>\n>  grey")
-    == ">@@ -1 +1 @@\n> red\n\nWhy?\n\n>  green\n> blue\n>  > so\n>\n> grey"
+    == ">@@ -1 +1 @@\n>  red\n\nWhy?\n\n>  green\n>  blue\n>  > so\n>\n>  grey"
 }
 
-test "an earlier hunk keeps no space for a quote in a later one" {
+test "each hunk's first line loses its space" {
   expect filtered_tight("> @@ -1 +1 @@\n>\n>  red\n> @@ -9 +9 @@\n>  > so")
-    == ">@@ -1 +1 @@\n>\n> red\n>@@ -9 +9 @@\n>  > so"
+    == ">@@ -1 +1 @@\n>\n>  red\n>@@ -9 +9 @@\n>  > so"
 }

@@ -59,7 +59,7 @@ test "$code" = 1
 test ! -s output
 grep -q "line 150000 can't be joined" errors
 
-# Tight mail has lost one space on each line, except where a patch's context would be misread.
+# Tight mail has lost one space on each line, except in a patch's context.
 for mail in lists mailbox; do
   "$PROGRAM" --width 9999999 "$mail" | sed 's/^> />/' > expected
   "$PROGRAM" --width 9999999 --tight "$mail" > output
