@@ -307,3 +307,24 @@ test "a full stop inside stars still ends a sentence of prose" {
   expect filtered("We agreed on one thing\nwhich was to *paint it green.*")
     == "We agreed on one thing which was to *paint it green.*"
 }
+
+test "a list that's numbered Q1. keeps its breaks, and gets its strays back" {
+  first = "> Q1. Should the new bridge be painted green before the river rises in"
+  second = "> Q2. Who is going to pay for the paint?"
+  expect filtered("{first}\nspring?\n{second}") == "{first} spring?\n{second}"
+}
+
+test "a list in another alphabet, or with circled numbers, keeps its breaks" {
+  mail = each(
+    "а) Нужно ли покрасить новый мост в зелёный цвет до весны или позже?\nб) Кто заплатит за краску?",
+    "① Should the new bridge be painted green before the spring?\n② Who is going to pay for the paint?",
+  )
+
+  expect filtered(mail) == mail
+}
+
+test "one line that begins Q1. makes no list" {
+  start = "The committee agreed that the new bridge should be painted green in"
+  expect filtered("{start}\nQ1. Work begins once the river is low.")
+    == "{start} Q1.\nWork begins once the river is low."
+}
