@@ -77,6 +77,56 @@ test "a list keeps its lines, whatever marks its items" (
   expect filtered(quoted(lines, depth), width) == quoted(lines, depth)
 }
 
+// Each of these numbers a list from its first character on, through the next four in Unicode.
+table Numbering | before: Str | first: Char | after: Str {
+  question      | "Q"         | '1'         | "."
+  answer        | "a"         | '1'         | ")"
+  cyrillic_code | "В1"        | '0'         | "."
+  cyrillic      | ""          | 'а'         | ")"
+  capitals      | ""          | 'А'         | "."
+  greek         | ""          | 'α'         | ")"
+  hebrew        | ""          | 'א'         | "."
+  arabic        | ""          | '١'         | "."
+  devanagari    | "१"         | '०'         | ")"
+  full_width    | ""          | '１'        | "."
+  circled       | ""          | '①'         | ""
+  circled_late  | ""          | '㉑'        | ""
+  filled        | ""          | '❶'         | ""
+}
+
+fn Numbering.label(self, at: Int) -> Text {
+  character = Char.of(u32(Int(@first) + at)) else panic("it's in the same block")
+  "{@before}{character}{@after}"
+}
+
+const full_quote = "> Could you tell me which of the following things we still have to order for"
+
+test "a numbered list keeps its speaker and its lines, in any script and whoever cuts into it" (
+  numbering: Numbering,
+  items: Items,
+  depth: Depth,
+  is_long: Bool,
+) {
+  space = each(" ", "\u{a0}")
+  var lines = List<Text>()
+  for at, (sentence, is_below_quote) in items {
+    if is_below_quote { lines.push("{">".repeat(depth)}{full_quote}") }
+    text = if is_long { "{sentence.text()} {sentence.text()}" } else { sentence.text() }
+    lines.push(quoted(["{numbering.label(at)}{space}{text}"], depth))
+  }
+
+  // The quote's lines fit this width, and long items don't.
+  expect filtered(lines.join("\n"), 80) == lines.join("\n")
+}
+
+test "a numbered line makes no list alone, or with another speaker's" (
+  numbering: Numbering,
+  sentence: Sentence,
+) {
+  line = "{numbering.label(0)} {Sentence { ..sentence, has_full_stop: true }.text()}"
+  expect filtered("{line}\n> {numbering.label(1)} So.", 30).lines()[0] != line
+}
+
 table Change | sign: Str {
   context    | " "
   added      | "+"
