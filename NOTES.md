@@ -61,9 +61,14 @@ They all hold whatever lines I name, and with `--tight`.
   rewrapped begins with no space.
 - With `--tight`, a paragraph whose quoted lines would all be `>From` lines is wrapped with room for
   the space, and at most its first quoted line keeps it.
-- A common marker such as `-`, `1.` or `a)`, before a space, makes a list item. Any other symbol or
-  numbering does if two of a speaker's lines in the paragraph begin with it. A list with no markers,
-  or with `o` or bare numbers, is rewrapped unless its lines are short.
+- A common marker such as `-`, `1.` or `a)`, before a space, makes a list item. Another symbol, or
+  numbering such as `1.2` or `II.`, does if two of a speaker's lines begin with it, with nobody else's
+  line between. A list with no markers, or with `o` or bare numbers, is rewrapped unless its lines are
+  short.
+- Each of three more styles, before a space and a word, makes list items if two of a speaker's lines
+  anywhere in the paragraph begin with it. The first is a letter and then digits, and the second a
+  letter or digits, both in any script and followed by `.` or `)`. The third is a circled number. A
+  byte that isn't UTF-8 counts as a letter.
 - A list, or a sign-off such as "Regards" or "cheers,", keeps its breaks to the end of its
   paragraph. A `--` signature keeps them until the speaker changes. Kept lines still get their
   strays back, and may then be wider than the width.

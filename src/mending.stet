@@ -5,6 +5,7 @@
 // shallowest are the most recent. Mending undoes the programs one at a time, latest first.
 import ./clues
 import ./moves
+import ./numbering
 import ./patches
 import ./quotes { Line, all_words, joined_speech, speech }
 import ./rereading
@@ -169,7 +170,8 @@ fn judge(lines: [Line], depth: Size, width: Int) -> List<Verdict> {
   if width < clues.narrowest_width { return judged }
 
   // Finding how a line looks can mean reading a whole answer, so it's only done once.
-  var looks_kept = List<Bool?>.filled(lines.size, none)
+  var looks_kept: List<Bool?> =
+    numbering.find_items(lines).map(is_item => if is_item { true } else { none })
   var suspects = List<Int>()
   for at in 1..lines.size {
     invariant every each in 1..lines.size {
@@ -180,7 +182,7 @@ fn judge(lines: [Line], depth: Size, width: Int) -> List<Verdict> {
 
     // A comment on a patch is no evidence of damage, and nor is a list, code or a signature.
     if lines[at].has_remark and patches.is_patch_line(lines[at - 1]) { continue }
-    looks_kept[at] = verbatim.looks_kept(lines, at)
+    looks_kept[at] = looks_kept[at] else verbatim.looks_kept(lines, at)
     if looks_kept[at] == false { suspects.push(at) }
   }
 

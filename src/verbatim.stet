@@ -3,6 +3,7 @@
 // about the lines that it could take.
 import ./code
 import ./moves
+import ./numbering
 import ./quotes { Line }
 import ./rereading
 import ./spacing
@@ -73,6 +74,7 @@ pub fn Finder.find(edit self, paragraph: [Line]) -> List<Bool> {
   if is_ended { @section = none }
 
   is_item = paragraph.chunks_by(line => line.depth).flat_map(turn => find_items(turn))
+  is_numbered = numbering.find_items(paragraph)
   var is_kept = List<Bool>()
   for at, line in paragraph {
     invariant is_kept.size == at
@@ -88,7 +90,7 @@ pub fn Finder.find(edit self, paragraph: [Line]) -> List<Bool> {
 
     @depth = line.depth
     if @section is none | some(:block) and not line.is_fenced {
-      if is_item[at] { @section = :block }
+      if is_item[at] or is_numbered[at] { @section = :block }
       @section = section_begun_by(line.text) else @section
     }
 
