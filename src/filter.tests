@@ -328,3 +328,39 @@ test "one line that begins Q1. makes no list" {
   expect filtered("{start}\nQ1. Work begins once the river is low.")
     == "{start} Q1.\nWork begins once the river is low."
 }
+
+const broken_quote = """
+  > > The committee met on Tuesday and agreed that the new bridge should
+  > be
+  > > painted green.
+  """
+
+const mended_quote = """
+  >> The committee met on Tuesday and agreed that the new bridge should be
+  >> painted green.
+  """
+
+test "a quoted fence goes on below comments on it" {
+  commented = """
+    > ```
+    > #!/bin/sh
+
+    Why not bash?
+
+    > echo "The backup has finished. Please check the log before you go home"
+
+    That is too long.
+
+    > >>> a
+    > exit 0
+    > ```
+    >
+    """
+  expect filtered("{commented}\n{broken_quote}") == "{commented}\n{mended_quote}"
+}
+
+test "a quoted fence ends at a comment, if its speaker's next one has code below it" {
+  trimmed = "> ```\n> make bridge\n\nWhy make?\n"
+  next = ">\n> ```\n> >>> paint(bridge)\n> ```"
+  expect filtered("{trimmed}\n{broken_quote}\n{next}") == "{trimmed}\n{mended_quote}\n{next}"
+}
