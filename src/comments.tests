@@ -1,0 +1,108 @@
+// Generates quoted fences with comments in them, and compares what the filter makes of the quote
+// with what it makes of the same quote alone.
+import ./helpers { filtered, filtered_tight }
+
+type Depth = Int where 1 <= it <= 3
+
+fn quoted(text: Str, depth: Int) -> Text {
+  "{text}\n".lines().map(line => "{"> ".repeat(depth)}{line}\n").join("")
+}
+
+// Each of these would change if it weren't fenced.
+table Code | text: Str {
+  sentence | "echo \"The backup has finished. Please check the log before you go home\""
+  prompt   | ">>> a"
+  bar      | "| a"
+  spaced   | "a.  b."
+  blank    | ""
+}
+
+table Comment | text: Str {
+  question    | "Why?"
+  paragraphs  | "Why?\n\nI mean, why not?"
+  escaped     | ">From what I see, no."
+  long        | "That is a good deal longer than it has any need to be, and I would cut it in two."
+  own_fence   | "Try:\n```\n>>> b\n\n> ```\n```"
+  own_patch   | "@@ -1 +1 @@\n > ```\n\nSo."
+}
+
+// Only the replier's own `>From` has been through a mailbox.
+fn Comment.at(self, depth: Int) -> Text {
+  quoted(if depth > 0 { @text.trim_prefix(">") } else { @text }, depth)
+}
+
+table Fence | open: Str | close: Str {
+  backticks | "```"     | "```"
+  named     | "```sh"   | "````"
+  tildes    | "~~~"     | "~~~~~"
+}
+
+const broken = """
+  > The committee met on Tuesday and agreed that the new bridge should
+  be
+  > painted green.
+  """
+
+// A comment goes above each line of the fence that has one, and the last is its closing line.
+data Listing { fence: Fence, lines: List<(Comment?, Code)>, last: Comment? }
+
+type Listings = List<Listing> where it.size <= 3
+
+test "a quote comes out as it would without the comments in its fences, and so do they" (
+  listings: Listings,
+  depth: Depth,
+  replier: u8,
+  is_tight: Bool,
+) {
+  // Each part is expected to come out as it does alone, and a fence's lines as they do together.
+  var mail = "", expected = ""
+  for listing in listings {
+    code = [listing.fence.open] + listing.lines.map(line => line.1.text) + [listing.fence.close]
+    comments = [none] + listing.lines.map(line => line.0) + [listing.last]
+    alone = printed(quoted(code.join("\n"), depth), is_tight).lines()
+    for at, line in code {
+      if comments[at] is some(comment) {
+        own = "\n{comment.at(Int(replier) % depth)}\n"
+        mail += own
+        expected += printed(own, is_tight)
+      }
+
+      mail += quoted(line, depth)
+      expected += "{alone[at]}\n"
+    }
+
+    rest = quoted("\n{broken}\n", depth)
+    mail += rest
+    expected += printed(rest, is_tight)
+  }
+
+  expect printed(mail, is_tight) == expected
+}
+
+fn printed(mail: Str, is_tight: Bool) -> Text {
+  if mail.is_empty() { return "" }
+  "{if is_tight { filtered_tight(mail) } else { filtered(mail) }}\n"
+}
+
+// What comes further down, where a trimmed fence's closing line might have been.
+table Sequel | text: Str {
+  nothing    | ""
+  bare       | "```\nmake"
+  prompt     | "```\n>>> a"
+  named      | "```sh\n\nmake\n```"
+  tildes     | "~~~\n\n```\n\n~~~"
+  deeper     | "> ```\n>\n> ```"
+}
+
+test "what's below a trimmed fence and a comment comes out as it would alone" (
+  code: List<Code>,
+  comment: Comment,
+  sequel: Sequel,
+  depth: Depth,
+  replier: u8,
+  is_tight: Bool,
+) {
+  trimmed = quoted((["```"] + code.map(line => line.text)).join("\n"), depth)
+  rest = "\n{comment.at(Int(replier) % depth)}\n{quoted("{broken}\n\n{sequel.text}", depth)}"
+  expect printed(trimmed + rest, is_tight) == printed(trimmed, is_tight) + printed(rest, is_tight)
+}
