@@ -24,8 +24,8 @@ They all hold whatever lines I name, and with `--tight`.
 ## Other rules
 - The rules below that go by a line's wording, or by signs of damage, are guesses, which `--keep` and
   `--join` overrule. Those that spare a list, code, a signature, a patch or a comment on one aren't.
-- A line is never movable if it begins with three backticks or tildes, even where that opens no fence,
-  or if it's `--`, even in the middle of a quote's sentence.
+- A line is never movable if it begins with three backticks or tildes, even behind a bar or where that
+  opens no fence, or if it's `--`, even in the middle of a quote's sentence.
 - A line of symbols alone, such as `...` or `[...]`, is movable only where a line of code would be.
 - If `--keep` or `--join` is given twice, its lines add up.
 - Naming a line neither adds nor removes a sign of damage at its depth, and changes no speaker in
@@ -80,9 +80,13 @@ They all hold whatever lines I name, and with `--tight`.
 - A comment that may not join a patch is no sign of damage. If it has been taken by a stray of the
   patch, that stray doesn't return. Letters of any script count, with their accents, as does `’`.
   It takes three plain words to make a comment, so a line of one or two is judged as any stray is.
-- A quoted fence that isn't closed ends when a shallower speaker takes over after a blank line. An
-  unquoted one, even a `~~~` under a heading, lasts to the end of the mail, and nothing below it is
-  mended.
+- A comment in a quoted fence is a shallower line that's blank or follows a blank one. The fence goes
+  on below its comments if its speaker's next fence line could close it, and has no words of theirs
+  straight below. Otherwise it ends at the first. Comments aren't fenced, but may have their own fences.
+- A fence line is one that could open a fence or close this one. In looking for it, and at the line
+  below it, all that could be a quote mark counts as one, and deeper marks count as the speaker's words.
+- An unquoted fence that isn't closed, even a `~~~` under a heading, lasts to the end of the mail, and
+  nothing below it is mended.
 - A line that begins with three backticks or tildes is never rewrapped, and gets no strays back.
 - Any line that's indented by two spaces or a tab counts as code. So do lines with no full stop, if
   most of them begin with the same word as another.

@@ -111,6 +111,17 @@ answer that's straight below a full line, with no blank line between, can still 
 Unfenced text that begins with `>`, such as a `>>>` prompt, is read as a quote. Pasted code or a log
 can be rewrapped if it's unindented and has a sentence in it. A fence protects both.
 
+A quoted fence goes on below your comments if its speaker's next fence line could close it, and has no
+words of theirs straight below. Otherwise the quote is taken to have been trimmed, and the fence ends
+at the first comment that's set off by a blank line. So:
+- code below a comment isn't protected if its closing line was trimmed, or has prose or a deeper quote
+  straight below it. A line of your own that begins with `|` or `:` counts as a quote there;
+- if a fence was trimmed, and its speaker's next one opens with a bare fence line above a blank line,
+  all that they say between the two is taken for code, and the code below it for prose.
+
+That takes looking ahead, so mail is held in memory from a quoted fence to its speaker's next fence
+line, or to the end if there's none.
+
 The first space after the marks is never indentation, even in tight quotes. So code that another
 program quoted with a bare `>` loses one space of its indentation. If that leaves less than two, and
 it has no fence, it can be rewrapped or taken for a stray.

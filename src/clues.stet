@@ -123,11 +123,11 @@ fn is_question(text: [u8]) -> Bool {
 }
 
 // Whether the break between these lines has to stay, whatever they say. Overflow isn't indented. A
-// fence has none, and would stop being a fence if it were given some.
+// fence has none, and would stop being a fence if it were given some. It may be behind a bar.
 pub fn is_hard_break(above: Line, line: Line) -> Bool {
   words.is_indented(line.text)
-    or words.is_fence(words.first(above.text))
-    or words.is_fence(words.first(line.text))
+    or words.is_fence(words.first(quotes.without_marks(above.text)))
+    or words.is_fence(words.first(quotes.without_marks(line.text)))
     or line.text.trim() == "--".bytes
 }
 

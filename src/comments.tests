@@ -23,7 +23,7 @@ table Comment | text: Str {
   escaped     | ">From what I see, no."
   long        | "That is a good deal longer than it has any need to be, and I would cut it in two."
   own_fence   | "Try:\n```\n>>> b\n\n> ```\n```"
-  own_patch   | "@@ -1 +1 @@\n > ```\n\nSo."
+  own_patch   | "@@ -1 +1 @@\n > b\n\nSo."
 }
 
 // Only the replier's own `>From` has been through a mailbox.
@@ -105,4 +105,50 @@ test "what's below a trimmed fence and a comment comes out as it would alone" (
   trimmed = quoted((["```"] + code.map(line => line.text)).join("\n"), depth)
   rest = "\n{comment.at(Int(replier) % depth)}\n{quoted("{broken}\n\n{sequel.text}", depth)}"
   expect printed(trimmed + rest, is_tight) == printed(trimmed, is_tight) + printed(rest, is_tight)
+}
+
+test "a comment's own fence goes on below comments on it, or ends if it was trimmed" {
+  rest = each("> >>> b\n> ```\n\n", "")
+  mail = ">> ```\n>> a\n>\n> ```\n> b\n\nWhy?\n\n{rest}>> >>> a\n>> ```"
+  expect filtered(mail) == mail
+}
+
+test "a later comment has a fence of its own, even if it touches the quote" {
+  mail = "> ```\n\nWhy?\n\n> >>> a\nTry:\n```\n>>> b\n```\n> >>> c\n> ```"
+  expect filtered(mail) == mail
+}
+
+test "a longer fence goes on only below a comment that no shorter one follows" {
+  above = "> ````\n> ```\n> a\n> ```\n\nWhy?\n\n> >>> a\n> ````"
+  expect filtered(above) == above
+  expect filtered("> ````\n\nWhy?\n\n> > a\n> ```\n>\n> ````").contains("\n>> a\n")
+}
+
+test "a closing line may have a comment or a blank line straight below it" {
+  below = each("So.", ":-)", ">", "", "```\n> b\n```")
+  mail = "> ```\n\nWhy?\n\n> >>> a\n> ```\n{below}\n\nSo."
+  expect filtered(mail) == mail
+}
+
+test "whatever could be the speaker's words, straight below it, ends the fence at the comment" {
+  below = each("> So.", ">> So.", ">>", "| a | b |")
+  expect filtered("> ```\n\nWhy?\n\n> > a\n> ```\n{below}").contains("\n>> a\n")
+}
+
+test "a fence that's quoted with bars goes on too" {
+  expect filtered("| ```\n\nWhy?\n\n| ls | wc\n| | a\n| ```")
+    == "> ```\n\nWhy?\n\n> ls | wc\n> | a\n> ```"
+}
+
+test "a stray returns to fenced code below a comment" {
+  command = "> grep -h \"connection refused\" /var/log/app/server.log /var/log/app/db.log"
+  expect filtered("> ```\n\nWhy?\n\n{command}\n| sort -u\n> ```")
+    == "> ```\n\nWhy?\n\n{command} | sort -u\n> ```"
+}
+
+test "lines are held only until the fence's end is known" {
+  var reader = Reader.new()
+  for raw in ["> ```", "", "Why?", "", "> ```"] { expect reader.add(raw).is_empty() }
+  expect reader.add(each("", ">", "So.")).size == 6
+  for raw in ["So.", "```", "a"] { expect reader.add(raw).size == 1 }
 }

@@ -6,10 +6,16 @@ import ./quotes { Line }
 import ./rereading
 import ./spacing
 
-type Fence { depth: Size, marker: List<u8> }
+type Fence {
+  depth: Size,
+  marker: List<u8>,
+  is_lasting: Bool = false,   // Whether it goes on below comments.
+  has_comment: Bool = false,  // Whether one has come, so that shallower fences can open.
+}
 
 pub type Reader {
   open: Fence?,
+  outer: List<Fence>,  // Deeper fences that go on once the open one, in a comment, has ended.
   follows_blank: Bool,
   bar_marks: List<u8>,  // The marks of the latest line of words that had a `|` or a `:` among them.
   bars: bars.Tracker,
@@ -52,11 +58,17 @@ pub fn Reader.new() -> Reader {
 
   Reader {
     open: none,
+    outer: [],
     follows_blank: false,
     bar_marks: [],
     bars: bars.Tracker.new(),
     patches: patches.Tracker.new(),
   }
+}
+
+// Lets the fence that the last line opened go on below comments.
+pub fn Reader.extend_fence(edit self) {
+  if edit @open is some(fence) { fence.is_lasting = true }
 }
 
 // Makes the next line's spaces plain, and parses it. A `>From` is a quote if a line above it in its
@@ -123,16 +135,20 @@ fn Reader.parse(edit self, raw: [u8], is_quoted_below: Bool = false) -> Line {
 
   // A quote may be trimmed before its closing fence. A shallower line that touches the code isn't
   // enough to show that, since it could be a stray.
-  if @open is some(fence) and line.depth < fence.depth and (line.is_blank() or @follows_blank) {
-    @open = none
+  if edit @open is some(fence)
+      and line.depth < fence.depth
+      and (line.is_blank() or @follows_blank) {
+    if fence.is_lasting { fence.has_comment = true } else { @open = @outer.pop() }
   }
 
   @follows_blank = line.is_blank()
-  if @open is some(fence) {
+  if @open is some(fence) and (line.depth == fence.depth or not fence.has_comment) {
     line.is_fenced = line.depth == fence.depth
-    if line.is_fenced and closes(line.text.trim(), fence.marker) { @open = none }
+    if line.is_fenced and closes(line.text.trim(), fence.marker) { @open = @outer.pop() }
   } else if opening_marker(line.text.trim()) is some(marker) {
     line.is_fenced = true
+    line.opens_fence = true
+    if @open.take() is some(fence) { @outer.push(fence) }
     @open = Fence { depth: line.depth, marker }
   }
 
@@ -232,7 +248,7 @@ fn completes_drawing(rest: [u8]) -> Bool {
   is_row or (rest.starts_with("  ") and ["|--", "`--", "+--"].any(branch => rest.contains(branch)))
 }
 
-fn opening_marker(text: [u8]) -> [u8]? {
+pub fn opening_marker(text: [u8]) -> [u8]? {
   backticks = text.skip(0, "`")
   if backticks >= 3 and not text[backticks..].has('`') { return text[..backticks] }
 
@@ -240,7 +256,7 @@ fn opening_marker(text: [u8]) -> [u8]? {
   if text.starts_with("~~~") and not text[3..].has('~') { text[..3] } else { none }
 }
 
-fn closes(text: [u8], marker: [u8]) -> Bool {
+pub fn closes(text: [u8], marker: [u8]) -> Bool {
   text.starts_with(marker) and text.all(byte => byte == marker[0])
 }
 

@@ -1,4 +1,5 @@
 // Gathers lines into paragraphs, and repairs each one as soon as it's complete.
+import ./comments
 import ./mailbox
 import ./mending
 import ./moves
@@ -16,7 +17,7 @@ pub type Filter {
   width: Int,
   is_tight: Bool,  // Whether to rewrap for marks that have no space after them.
   rulings: Rulings,
-  reader: mailbox.Reader,
+  reader: comments.Reader,
   finder: verbatim.Finder,
   paragraph: List<Line>,
   pub readonly line_count: Size,
@@ -101,7 +102,7 @@ pub fn Filter.new(
     width,
     is_tight,
     rulings,
-    reader: mailbox.Reader.new(),
+    reader: comments.Reader.new(),
     finder: verbatim.Finder.new(),
     paragraph: [],
     line_count: 0,
@@ -112,7 +113,11 @@ pub fn Filter.new(
 // Takes the next line of input, without its LF, and returns the lines that are now ready to print.
 pub fn Filter.add(edit self, raw: [u8]) -> List<Line> {
   claim any lines: List<Line> {
-    mailbox.are_read_from(lines, old @reader.held + [raw.strip_suffix("\r") else raw], @reader.held)
+    mailbox.are_read_from(
+      lines,
+      (old @reader).held() + [raw.strip_suffix("\r") else raw],
+      @reader.held(),
+    )
       and are_steps(old @paragraph, lines, @paragraph, result)
       and all_words(result) + all_words(@paragraph) == all_words(old @paragraph + lines)
   }
@@ -126,7 +131,7 @@ pub fn Filter.add(edit self, raw: [u8]) -> List<Line> {
 // Returns all the lines that are left. Call this at the end of the input.
 pub fn Filter.finish(edit self) -> List<Line> {
   claim any lines: List<Line> {
-    mailbox.are_read_from(lines, old @reader.held, [])
+    mailbox.are_read_from(lines, (old @reader).held(), [])
       and all_words(result) == all_words(old @paragraph + lines)
       and are_last_steps(old @paragraph, lines, result)
   }

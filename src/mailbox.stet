@@ -35,6 +35,9 @@ pub fn Reader.add(edit self, raw: [u8]) -> List<Line> {
   if line.is_blank() { @release() } else if line.depth > 0 { @release(is_quote: true) } else { [] }
 }
 
+// Lets the fence that the last returned line opened go on below comments.
+pub fn Reader.extend_fence(edit self) { @settled.extend_fence() }
+
 // A zero-width space in front of the `>` is dropped before the line is parsed.
 fn could_be_escaped(raw: [u8]) -> Bool {
   raw.starts_with(">From") or (spacing.starts_with_unusual_space(raw) and raw.contains(">From"))

@@ -12,6 +12,8 @@ pub data Line {
   margin: Size,                // The columns that the marks took up in the input.
   text: List<u8>,              // What follows the marks, including its indentation.
   is_fenced: Bool = false,     // Whether it's a fence or inside one, where no more marks are read.
+  opens_fence: Bool = false,   // Whether it's a fence's first line.
+  is_lasting: Bool = false,    // Whether the fence that it opens goes on below comments.
   is_verbatim: Bool = false,   // Whether it keeps its own line breaks and spacing.
   has_own_mark: Bool = false,  // Whether the text begins with what would be a mark elsewhere.
   has_lead_bar: Bool = false,  // Whether it carries on the line above with a `|` or a `:`.
@@ -77,6 +79,8 @@ pub spec data Draft {
   margin: Int,
   text: List<u8>,
   is_fenced: Bool,
+  opens_fence: Bool,
+  is_lasting: Bool,
   is_verbatim: Bool,
   has_own_mark: Bool,
   has_lead_bar: Bool,
@@ -92,6 +96,8 @@ pub spec fn draft_of(line: Line) -> Draft {
     margin: line.margin,
     text: line.text,
     is_fenced: line.is_fenced,
+    opens_fence: line.opens_fence,
+    is_lasting: line.is_lasting,
     is_verbatim: line.is_verbatim,
     has_own_mark: line.has_own_mark,
     has_lead_bar: line.has_lead_bar,
@@ -205,9 +211,12 @@ fn can_follow_bar(rest: [u8]) -> Bool {
 fn is_drawing(raw: [u8]) -> Bool {
   claim result == rereading.is_drawn(raw)
 
-  text = raw[raw.skip(0, marks_and_spaces)..]
+  text = without_marks(raw)
   text.has('|') or text.starts_with("`--") or text.starts_with("+--") or has_distant_bar(raw)
 }
+
+// Returns what comes after all that could be taken for quote marks.
+pub fn without_marks(text: [u8]) -> [u8] { text[text.skip(0, marks_and_spaces)..] }
 
 // Whether a bar has two spaces in front of it, as it has after an empty cell but not in a quote.
 fn has_distant_bar(raw: [u8]) -> Bool {

@@ -1,8 +1,8 @@
 // Reads what the filter prints as the next reader would, with its fences, and checks that each line
 // has the speaker, the indentation and the words that it was printed for.
+import ./comments
 import ./filter { Filter }
 import ./helpers { rulings_for }
-import ./mailbox
 import ./quotes { Line }
 import ./rulings { Ruling }
 import ./tightening { Printer }
@@ -26,7 +26,7 @@ fn repaired(mail: [Text], width: Int, named: [Ruling?], is_tight: Bool) -> List<
 }
 
 fn read_back(printed: [List<u8>]) -> List<Spoken> {
-  var reader = mailbox.Reader.new(), read = List<Line>()
+  var reader = comments.Reader.new(), read = List<Line>()
   for raw in printed { read.append(reader.add(raw.strip_suffix("\r") else raw)) }
   (read + reader.release()).map(line => spoken(line))
 }
@@ -159,6 +159,40 @@ test "a tight patch reads back, whatever cuts into it" (lines: List<(Bool, Fragi
   expect_read_back(["> @@ -1 +1 @@"] + patch + [">  > so"], 72)
 }
 
+// Whether a fence goes on below a comment depends on these, however far down they come.
+table Fenced | text: Str {
+  blank      | ""
+  prose      | "so"
+  sentence   | "Why?"
+  cut_off    | "The committee met on Tuesday and agreed that the new bridge should be"
+  prompt     | ">>> a"
+  bar        | "| a"
+  from       | "From Monday on"
+  fence      | "```"
+  named      | "```sh"
+  underline  | "~~~~"
+  tildes     | "~~~"
+}
+
+test "a second reader ends each fence where the first did" (
+  lines: List<(Marks, Bool, Fenced, Ruling?)>,
+  width: Width,
+) {
+  var mail: List<Text> = [each("> ```", "> > ```", "| ~~~"), ""]
+  var named: List<Ruling?> = [none, none]
+  for (marks, is_set_off, line, ruling) in lines {
+    if is_set_off {
+      mail.push("")
+      named.push(none)
+    }
+
+    mail.push(marks.text + line.text)
+    named.push(ruling)
+  }
+
+  expect_read_back(mail, width, named)
+}
+
 const cut_off = "> The committee met on Tuesday and agreed that the new bridge should be"
 
 test "a bar doesn't become a quote mark when the white space after it goes" {
@@ -189,6 +223,33 @@ test "a stray that looks like the start of a patch protects no later line" {
 test "rewrapping doesn't turn the ends of a line in another encoding into spaces" {
   expect_read_back(["\u{a0}>so it is a café."], 12)
   expect_read_back(["Yes. The café is as Bob wrote:\u{a0}", "| A -> 1"], 12)
+}
+
+// In each of these, some line's speaker depends on whether the fence above it goes on.
+test "a second reader ends a fence where the first did, though its lines could be read two ways" {
+  mail = each(
+    "| So.\n> ```\n\n> > : a\n| ~~~|a\n> ```",
+    "| So.\n> ```\n\n> > : a\n> ```\n| ls | wc",
+    "| So.\n> ```\n>\n>From Ann\n> |\n> ```",
+    "| So.\n> ```\n\n> > ```\n>|\n```\n```\n| ```",
+    "| ~~~\n\n> > ~~~\n~~~\n| ~~~",
+    "|>```\n|\n>|>\n| ~~~|a\n>~~~\n>>```",
+    "> ```\n\n>>\n|\n> ```\n|\rso",
+    "> ```\n\n> >\nSo.\n| ```\n> ```\n> >",
+    "> ```\n\n|\n> so\n>|>```\n> ```\n> >",
+    "> ```\n\n>>\n{cut_off}\n> ```\n> \r>\n{Piece.long_word.text}",
+    "> ```\n>\n> From Ann.\n> >\n> ```",
+    "> > ```\n\n| ```sh\n\n> > ```\n> | a\n> ```\n\n> Why?\n> > ```\n```\n> > So.",
+    "> > ```\n> >\n| @@ -1 +1 @@\n| so\n> > | a\n| | ls | wc\n> > ```\n|  > so it was",
+    "> @@ -1 +1 @@\n> as Bob wrote:\n> > ```\n>\n> > |\n>: so\n> > ```\n>  > so it was",
+  )
+
+  expect_read_back(mail.lines().map(raw => copy raw), 72)
+}
+
+test "mending doesn't change a line that a fence's end was decided by" {
+  mail: List<Text> = ["> ```", "", "> > ```", cut_off, each("| ```sh", "| ```|"), "> so", "> ```"]
+  expect_read_back(mail, 72, [none, none, none, none, :join])
 }
 
 test "a fenced From keeps its space, though a later paragraph might show it to be a quote" {

@@ -30,6 +30,7 @@ pub fn Printer.render(edit self, lines: [Line]) -> List<List<u8>> {
   for at, line in lines {
     if at == 0 or lines[at - 1].is_blank() { has_quote = @finds_quote(lines[at..]) }
     output.push(@render_line(line, has_quote))
+    if line.is_lasting { @reader.extend_fence() }
   }
 
   output

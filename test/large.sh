@@ -42,6 +42,22 @@ awk -v line="$line" 'BEGIN {
 "$PROGRAM" patch > output
 cmp patch output
 
+# Each fence has a comment in it. The first, deeper one is never closed, so the whole mail is held.
+awk -v line="$line" 'BEGIN {
+  print ">> ```\n"
+  while (n++ < 50000) print "> ```\n\nWhy?\n\n> >>> " line "\n> ```\n"
+}' > fences
+"$PROGRAM" fences > output
+cmp fences output
+
+# Each item is straight below a full line, and only the others show that it's one.
+awk -v line="$line" 'BEGIN { while (n++ < 50000) print "> " line "\nq" n ". the kitchen" }' > numbered
+"$PROGRAM" numbered > output
+cmp numbered output
+
+awk -v line="$line" 'BEGIN { while (n++ < 50000) print "> " line " be\n: vert." }' > colons
+check colons '>'
+
 # Every other stray is named by itself, up to the size that one argument can have.
 named=$(awk 'BEGIN { for (n = 2; n < 60000; n += 4) printf "%d,", n; print 2 }')
 "$PROGRAM" --report --keep "$named" one_paragraph > output
