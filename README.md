@@ -180,8 +180,8 @@ tested, and Limits says where it goes wrong. The rules hold with any options, un
 - **Lists, code and signatures keep their breaks,** if one line is enough to recognize them.
   - A fenced or indented line never changes speaker, and nor does one that carries on a patch.
   - A list item, a header, a sign-off, or the first line of a signature or a patch changes speaker
-    only if a deeper line carries on below it in lower case. So does any other line of code, which
-    can also move if the line above looks like code.
+    only if a deeper line carries on below it in lower case, perhaps after a `|` or a `:`. So does
+    any other line of code, which can also move if the line above looks like code.
   - Such a line may get its own strays back. If it stays, and is still recognized with them, it
     isn't rewrapped.
   - Nor is the rest of a list, headers, a sign-off, a signature or a patch, until the speaker changes
@@ -211,11 +211,13 @@ all of these rules.
 - How columns are counted, which characters are quote marks, and what counts as a fence, a list item,
   a header, a sign-off, a line of code or lower case. The proofs take the code's word for those.
 - That a line of no-break spaces is blank.
-- When a `|`, a `:` or a `>From` is the writer's own, which lines belong to a patch, that its context
-  comes out byte for byte, and what reads as a comment. The proofs take the code's word for those too.
+- When a `|`, a `:` or a `>From` is a word, which lines belong to a patch, that its context comes out
+  byte for byte, and what reads as a comment. The proofs take the code's word for those too.
+- Whether a fence goes on below a comment, and that the quote then comes out as it would without it.
 - That UTF-16 and lone CRs are refused, and nothing else is.
-- Recognizing a list, code or a signature from several lines together, a signature or a patch that
-  goes on past a blank line or a comment, and deliberate breaks in prose.
+- Recognizing a list, code or a signature from several lines together, as a list that's numbered
+  `Q1.` or `①` is, a signature or a patch that goes on past a blank line or a comment, and deliberate
+  breaks in prose.
 - That a whole output reads back as it was meant, with its line endings. This is the part that isn't
   proved above: that a second reader finds each fence, patch, `>From` paragraph and bar of the
   writer's own where the first did. Generated mail tries all of them.

@@ -1,4 +1,6 @@
 # Reviews
+Each review describes the code at its commit. Bug 1 of the first has since been fixed for the
+program's own output, and so have bugs 1, 2, 3 and 6 of the second. README.md gives their limits.
 
 ## 2027-01-07, at 182bc5f
 I read all the code, and ran the built program on:
