@@ -37,12 +37,16 @@ They all hold whatever lines I name, and with `--tight`.
 - Initials, as in `JD> text`, are words and not a quoting prefix.
 - A no-break space counts as a space, also after `>From` and between a comment's first three words.
 - A paragraph's estimated width is that of its widest deeper line, leaving out lines of one word.
-  Nothing is mended below 30 columns, and at 60 or less it takes two signs that a sentence runs on.
+  Nothing is mended below 30 columns.
+- It takes two signs that a sentence runs on to show that a paragraph is damaged. One is enough if the
+  line above, with the next word on it, would be wider than 60 columns.
 - A line that wouldn't have fit still stays if it reads as an answer: a new sentence after a finished
   one, an interruption, a question that begins with a capital, or an English stock reply such as
   "yes" or "thanks".
-- A smiley or an emoji ends a sentence, as a full stop does. A web link may, so a line below one moves
-  only if other lines show the damage, or the quote's sentence carries on below it.
+- A smiley ends a sentence if it's a word of its own: `:` or `;`, perhaps `-`, and one of `()DPp/`. So
+  does a last word with an emoji in U+2600 to U+27BF or U+1F300 to U+1FAFF. `⭐`, `:'(` and `today:)`
+  don't. A web link may, so a line below one moves only if other lines show the damage, or the
+  quote's sentence carries on below it.
 - A note that the quote was cut moves only if I join it. That's a line such as `[snip]` or `...`, or
   several words in square brackets.
 - A line that begins with a capital moves only if other lines show the damage, the quote's sentence
