@@ -1,7 +1,6 @@
 // Generates mail with answers straight below full lines of a quote, and checks that the filter
 // leaves each answer with its speaker.
-import ./helpers { filtered }
-import ./mailers { fold, spoken_words }
+import ./helpers { filtered, fold, marks, quoted, spoken_words }
 
 type Depth = Int where 0 <= it <= 2
 type QuoteWidth = Int where 30 <= it <= 90
@@ -16,12 +15,9 @@ const vocabulary: List<Text> = [
 // The answer goes below one of the quote's lines, and the rest of the quote may be trimmed.
 data Exchange { depth: Depth, choices: [u8; 40], width: QuoteWidth, cut: u8, is_trimmed: Bool }
 
-fn marks(depth: Int) -> Text {
-  if depth == 0 { "" } else { "{">".repeat(depth)} " }
-}
-
-fn Exchange.quoted(self, answer: Str) -> Text {
-  answer.lines().map(line => "{marks(@depth)}{line}\n").join("")
+// The replier's own lines, each with its ending.
+fn Exchange.reply(self, answer: Str) -> Text {
+  if answer.is_empty() { "" } else { "{quoted(answer, @depth)}\n" }
 }
 
 fn Exchange.text(self) -> Text {
@@ -32,7 +28,7 @@ fn Exchange.mail(self, answer: Str) -> Text {
   quote = fold(marks(@depth + 1), @text(), @width, true).map(line => "{line}\n")
   cut = 1 + Int(@cut) % quote.size
   rest = if @is_trimmed { "" } else { quote[cut..].join("") }
-  "{quote[..cut].join("")}{@quoted(answer)}{rest}"
+  "{quote[..cut].join("")}{@reply(answer)}{rest}"
 }
 
 table Kept     | text: Str {
@@ -65,7 +61,7 @@ test "a reply's list, code or signature keeps its speaker and its lines" (
   mail = exchange.mail(kept.text)
   output = filtered(mail, width) + "\n"
   expect spoken_words(output) == spoken_words(mail)
-  expect output.contains("\n{exchange.quoted(kept.text)}")
+  expect output.contains("\n{exchange.reply(kept.text)}")
 }
 
 const cut_off = "> Could you tell me which of the following things we still have to order for"
@@ -133,7 +129,7 @@ test "an answer in lower case stays below a finished sentence" (
   wording: Wording,
 ) {
   whole = exchange.mail("").trim_end_chars(ascii_set(",.\n")) + each(Ending.all).text
-  answer = exchange.quoted(wording.text().lower_ascii())
+  answer = exchange.reply(wording.text().lower_ascii())
   expect_same_speakers("{whole}\n{answer}{each("", exchange.mail(""))}")
 }
 
@@ -154,13 +150,13 @@ fn Exchange.expect_answer_survives_damage(self, answer: Str) {
   author_width = each(Int(@width) + 4, 999)
   quote = fold("", @text(), author_width, false)
     .flat_map(line => fold("> ", line, @width, false))
-    .map(line => @quoted(line))
+    .map(line => @reply(line))
   above = quote[..1 + Int(@cut) % quote.size].join("")
-  below = if @is_trimmed { "" } else { @quoted("> and so on.") }
+  below = if @is_trimmed { "" } else { @reply("> and so on.") }
 
   from = spoken_words(above).size
-  expected = spoken_words(@quoted(answer))
-  spoken = spoken_words(filtered("{above}{@quoted(answer)}{below}"))
+  expected = spoken_words(@reply(answer))
+  spoken = spoken_words(filtered("{above}{@reply(answer)}{below}"))
   expect spoken[from..from + expected.size] == expected
 }
 
@@ -211,8 +207,7 @@ test "a line that begins with a bar moves just if it would without the bar" (
   if is_damaged { above += "{marks(depth)}both of the halls\n{above}" }
   if is_overflow { above += "{marks(depth)}all of {cut_off[7..]}\n" }
 
-  var below =
-    kept.map(own => own.text.lines().map(line => "\n{marks(depth)}{line}").join("")) else ""
+  var below = kept.map(own => "\n{quoted(own.text, depth)}") else ""
   if resumes { below += "\n{marks(depth + 1)}and so on." }
 
   bar = each("|", ":", " |")

@@ -1,12 +1,10 @@
 // Generates quoted fences with comments in them, and compares what the filter makes of the quote
 // with what it makes of the same quote alone.
-import ./helpers { filtered, filtered_tight }
+import ./helpers { filtered, quoted }
 
 type Depth = Int where 1 <= it <= 3
 
-fn quoted(text: Str, depth: Int) -> Text {
-  "{text}\n".lines().map(line => "{"> ".repeat(depth)}{line}\n").join("")
-}
+fn spaced(text: Str, depth: Int) -> Text { "{quoted(text, depth, is_spaced: true)}\n" }
 
 // Each of these would change if it weren't fenced.
 table Code | text: Str {
@@ -28,7 +26,7 @@ table Comment | text: Str {
 
 // Only the replier's own `>From` has been through a mailbox.
 fn Comment.at(self, depth: Int) -> Text {
-  quoted(if depth > 0 { @text.trim_prefix(">") } else { @text }, depth)
+  spaced(if depth > 0 { @text.trim_prefix(">") } else { @text }, depth)
 }
 
 table Fence | open: Str | close: Str {
@@ -59,7 +57,7 @@ test "a quote comes out as it would without the comments in its fences, and so d
   for listing in listings {
     code = [listing.fence.open] + listing.lines.map(line => line.1.text) + [listing.fence.close]
     comments = [none] + listing.lines.map(line => line.0) + [listing.last]
-    alone = printed(quoted(code.join("\n"), depth), is_tight).lines()
+    alone = printed(spaced(code.join("\n"), depth), is_tight).lines()
     for at, line in code {
       if comments[at] is some(comment) {
         own = "\n{comment.at(Int(replier) % depth)}\n"
@@ -67,11 +65,11 @@ test "a quote comes out as it would without the comments in its fences, and so d
         expected += printed(own, is_tight)
       }
 
-      mail += quoted(line, depth)
+      mail += spaced(line, depth)
       expected += "{alone[at]}\n"
     }
 
-    rest = quoted("\n{broken}\n", depth)
+    rest = spaced("\n{broken}\n", depth)
     mail += rest
     expected += printed(rest, is_tight)
   }
@@ -81,7 +79,7 @@ test "a quote comes out as it would without the comments in its fences, and so d
 
 fn printed(mail: Str, is_tight: Bool) -> Text {
   if mail.is_empty() { return "" }
-  "{if is_tight { filtered_tight(mail) } else { filtered(mail) }}\n"
+  "{filtered(mail, is_tight: is_tight)}\n"
 }
 
 // What comes further down, where a trimmed fence's closing line might have been.
@@ -102,8 +100,8 @@ test "what's below a trimmed fence and a comment comes out as it would alone" (
   replier: u8,
   is_tight: Bool,
 ) {
-  trimmed = quoted((["```"] + code.map(line => line.text)).join("\n"), depth)
-  rest = "\n{comment.at(Int(replier) % depth)}\n{quoted("{broken}\n\n{sequel.text}", depth)}"
+  trimmed = spaced((["```"] + code.map(line => line.text)).join("\n"), depth)
+  rest = "\n{comment.at(Int(replier) % depth)}\n{spaced("{broken}\n\n{sequel.text}", depth)}"
   expect printed(trimmed + rest, is_tight) == printed(trimmed, is_tight) + printed(rest, is_tight)
 }
 

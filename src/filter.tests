@@ -1,4 +1,4 @@
-import ./helpers { filtered, render_all }
+import ./helpers { filtered, render_all, run_filter }
 
 const unfinished = "> The committee met on Tuesday and agreed that the new bridge should be"
 
@@ -40,9 +40,7 @@ test "fenced code is not rewrapped" {
 }
 
 test "any bytes at all keep their letters, in order" (lines: List<List<u8>>, width: u8) {
-  var filter = Filter.new(Int(width) + 1), output = List<Line>()
-  for raw in lines { output.append(filter.add(raw)) }
-  output.append(filter.finish())
+  output = run_filter(Filter.new(Int(width) + 1), lines).lines
   expect output.flat_map(line => letters(line.render())) == lines.flat_map(raw => letters(raw))
 }
 

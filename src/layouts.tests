@@ -1,6 +1,6 @@
 // Generates text whose author chose its line breaks, in sentences that would pass for prose, and
 // checks that the filter keeps every break.
-import ./helpers { filtered }
+import ./helpers { filtered, quoted }
 
 type Depth = Int where 0 <= it <= 2
 type OutputWidth = Int where 20 <= it <= 100
@@ -13,11 +13,6 @@ data Sentence { choices: [u8; 9], has_full_stop: Bool }
 fn Sentence.text(self) -> Text {
   rest = @choices.map(choice => vocabulary[Int(choice) % vocabulary.size]).join(" ")
   "Remember {rest} today{if @has_full_stop { "." } else { "" }}"
-}
-
-fn quoted(lines: [Text], depth: Int) -> Text {
-  marks = if depth == 0 { "" } else { "{">".repeat(depth)} " }
-  lines.map(line => "{marks}{line}").join("\n")
 }
 
 // In these, N stands for the item's number, and R for the same in Roman numerals.
@@ -74,7 +69,8 @@ test "a list keeps its lines, whatever marks its items" (
     if goes_on { lines.push("and tomorrow.") }
   }
 
-  expect filtered(quoted(lines, depth), width) == quoted(lines, depth)
+  mail = quoted(lines.join("\n"), depth)
+  expect filtered(mail, width) == mail
 }
 
 // Each of these numbers a list from its first character on, through the next four in Unicode.
@@ -112,7 +108,7 @@ test "a numbered list keeps its speaker and its lines, in any script and whoever
   for at, (sentence, is_below_quote) in items {
     if is_below_quote { lines.push("{">".repeat(depth)}{full_quote}") }
     text = if is_long { "{sentence.text()} {sentence.text()}" } else { sentence.text() }
-    lines.push(quoted(["{numbering.label(at)}{space}{text}"], depth))
+    lines.push(quoted("{numbering.label(at)}{space}{text}", depth))
   }
 
   // The quote's lines fit this width, and long items don't.
@@ -174,7 +170,7 @@ fn Interruption.lines(self, depth: Int) -> List<Text> {
     :blank => [">".repeat(depth)]
     :comment => if depth > 0 { ["Why?"] } else { [] }
     :set_off => if depth > 0 { ["", "Why?", ""] } else { [] }
-    :other_patch => ["", quoted(["@@ -1 +1 @@", " > mine"], (depth + 2) % 3), ""]
+    :other_patch => ["", quoted("@@ -1 +1 @@\n > mine", (depth + 2) % 3), ""]
     :deeper => ["{">".repeat(depth)}{full}"]
   }
 }
@@ -183,9 +179,9 @@ test "a patch comes out as it went in, whatever its context holds and whoever cu
   lines: List<(Interruption, Content)>,
   depth: Depth,
 ) {
-  var mail: List<Text> = [quoted([each("@@ -1,9 +1,9 @@", "diff -u a b"), "-old"], depth)]
+  var mail: List<Text> = [quoted("{each("@@ -1,9 +1,9 @@", "diff -u a b")}\n-old", depth)]
   for (interruption, content) in lines {
-    mail += interruption.lines(depth) + [quoted([" {content.text}"], depth)]
+    mail += interruption.lines(depth) + [quoted(" {content.text}", depth)]
   }
 
   expect filtered(mail.join("\n"), 80) == mail.join("\n")
@@ -195,10 +191,10 @@ test "an indented quote is a quote again, once the patch's speaker has gone back
   interruption: Interruption,
   depth: Depth,
 ) {
-  patch = quoted(["@@ -1 +1 @@", "-old"], depth)
-  above = [patch] + interruption.lines(depth) + ["", quoted(["That's all."], depth)]
-  expect filtered("{above.join("\n")}\n{quoted([" > Is it?"], depth)}", 80)
-    .ends_with("\n{quoted(["Is it?"], depth + 1)}")
+  patch = quoted("@@ -1 +1 @@\n-old", depth)
+  above = [patch] + interruption.lines(depth) + ["", quoted("That's all.", depth)]
+  expect filtered("{above.join("\n")}\n{quoted(" > Is it?", depth)}", 80)
+    .ends_with("\n{quoted("Is it?", depth + 1)}")
 }
 
 table Signature | text: Str {
@@ -223,8 +219,8 @@ test "a signature keeps its lines, straight below the last sentence" (
 ) {
   body =
     earlier.map(sentence => sentence.text()) + [Sentence { ..last, has_full_stop: true }.text()]
-  signed = quoted(signature.text.lines().map(line => copy line), depth)
-  expect filtered("{quoted(body, depth)}\n{signed}", width).ends_with("\n{signed}")
+  signed = quoted(signature.text, depth)
+  expect filtered("{quoted(body.join("\n"), depth)}\n{signed}", width).ends_with("\n{signed}")
 }
 
 // Each statement begins with one of its language's few keywords, and has no punctuation.
@@ -248,7 +244,8 @@ test "statements keep their lines, even if they're all plain words" (
     "{if is_first { language.first } else { language.second }} {names}"
   })
 
-  expect filtered(quoted(lines, depth), width) == quoted(lines, depth)
+  mail = quoted(lines.join("\n"), depth)
+  expect filtered(mail, width) == mail
 }
 
 table Bar | text: Str | other: Str {
@@ -263,8 +260,8 @@ test "the writer's own bars keep their lines, even if the mail quotes with anoth
   depth: Depth,
   width: OutputWidth,
 ) {
-  lead = quoted([first.text()], depth)
-  own = quoted(["{bar.text} {first.text()}"] + rest.map(line => "{bar.text} {line.text()}"), depth)
+  lead = quoted(first.text(), depth)
+  own = quoted(([first] + rest).map(line => "{bar.text} {line.text()}").join("\n"), depth)
   expect filtered("{each(">", bar.other)} Which?\n\n{lead}\n{own}", width)
     == "> Which?\n\n{filtered(lead, width)}\n{own}"
 }
@@ -297,7 +294,7 @@ test "code that keeps its lines with a plain name in it keeps them with a patter
   depth: Depth,
   width: OutputWidth,
 ) {
-  script = quoted(commands.map(command => command.text), depth)
+  script = quoted(commands.map(command => command.text).join("\n"), depth)
   twin = script.replace("X", pattern.twin)
   mail = script.replace("X", pattern.text)
   if filtered(twin, width) == twin { expect filtered(mail, width) == mail }

@@ -1,6 +1,6 @@
 // Sends generated mail through imitation mail programs, and checks what the filter makes of it.
-// The imitations and the readers here share no code with the filter.
-import ./helpers { filtered, filtered_tight }
+// The imitations share no code with the filter.
+import ./helpers { filtered, fold, marks, spoken_words }
 
 type MailerWidth = Int where 66 <= it <= 80
 type Mailers = List<MailerWidth> where 1 <= it.size <= 4
@@ -9,23 +9,6 @@ type OutputWidth = Int where 20 <= it <= 100
 const vocabulary: List<Text> = [
   "a", "we", "the", "that", "paint", "bridge", "members,", "committee",
 ]
-
-// Fills lines with words, after a margin that only the first line gets unless `repeats` is set.
-pub fn fold(margin: Str, text: Str, width: Int, repeats: Bool) -> List<Text> {
-  var lines = List<Text>(), line: Text = margin, separator = ""
-  for word in text.words() {
-    if separator == " " and line.size + 1 + word.size > width {
-      lines.push(line)
-      line = if repeats { margin } else { "" }
-      separator = ""
-    }
-
-    line += "{separator}{word}"
-    separator = " "
-  }
-
-  lines + [line]
-}
 
 // Quotes the mail, and then breaks its long lines without quoting the overflow.
 fn reply_badly(lines: [Text], width: Int) -> List<Text> {
@@ -44,11 +27,12 @@ test "a mangled paragraph comes back as if it had been quoted properly" (
   var mail = fold("", text, 72, false)
   for mailer in mailers { mail = reply_badly(mail, mailer) }
 
-  expected = fold("{">".repeat(mailers.size)} ", text, width, true).join("\n")
+  expected = fold(marks(mailers.size), text, width, true).join("\n")
   expect filtered("{mail.join("\n")}\n\nno\n\n> so", width) == "{expected}\n\nno\n\n> so"
 
   tight = fold(">".repeat(mailers.size), text, width, true).join("\n")
-  expect filtered_tight("{mail.join("\n")}\n\nno\n\n> so", width) == "{tight}\n\nno\n\n>so"
+  expect filtered("{mail.join("\n")}\n\nno\n\n> so", width, is_tight: true)
+    == "{tight}\n\nno\n\n>so"
 }
 
 test "a bar between two words survives, wherever mail programs break the line" (
@@ -91,21 +75,9 @@ fn mail_of(lines: [(Depth, List<Piece>)], start: Str) -> Text {
   lines
     .map(((depth, pieces)) => {
       text = pieces.map(piece => piece.text).join("")
-      "{"> ".repeat(depth)}{if text.is_empty() { "" } else { start }}{text}\n"
+      "{marks(depth, is_spaced: true)}{if text.is_empty() { "" } else { start }}{text}\n"
     })
     .join("")
-}
-
-// Returns each word with the number of `>` marks in front of its line.
-pub fn spoken_words(mail: Str) -> List<(Int, Text)> {
-  var spoken = List<(Int, Text)>()
-  for line in mail.lines() {
-    text = line.trim_start_chars(ascii_set("> "))
-    depth = line[..line.size - text.size].count(">")
-    for word in text.words() { spoken.push((depth, word)) }
-  }
-
-  spoken
 }
 
 test "every word survives in order, and none gets shallower" (

@@ -2,7 +2,7 @@
 // has the speaker, the indentation and the words that it was printed for.
 import ./comments
 import ./filter { Filter }
-import ./helpers { rulings_for }
+import ./helpers { rulings_for, run_filter }
 import ./quotes { Line }
 import ./rulings { Ruling }
 import ./tightening { Printer }
@@ -18,24 +18,19 @@ fn spoken(line: Line) -> Spoken {
   }
 }
 
-// In this mail, `é` stands for its one byte in Latin-1, which isn't UTF-8.
-fn repaired(mail: [Text], width: Int, named: [Ruling?], is_tight: Bool) -> List<Line> {
-  var filter = Filter.new(width, rulings_for(named), is_tight: is_tight), output = List<Line>()
-  for raw in mail { output.append(filter.add(raw.bytes.replace("é", [0xe9]))) }
-  output + filter.finish()
-}
-
 fn read_back(printed: [List<u8>]) -> List<Spoken> {
   var reader = comments.Reader.new(), read = List<Line>()
   for raw in printed { read.append(reader.add(raw.strip_suffix("\r") else raw)) }
   (read + reader.release()).map(line => spoken(line))
 }
 
+// In this mail, `é` stands for its one byte in Latin-1, which isn't UTF-8.
 fn expect_read_back(mail: [Text], width: Int, named: [Ruling?] = []) {
-  output = repaired(mail, width, named, is_tight: false)
+  raws = mail.map(raw => raw.bytes.replace("é", [0xe9]))
+  output = run_filter(Filter.new(width, rulings_for(named)), raws).lines
   expect read_back(output.map(line => line.render())) == output.map(line => spoken(line))
 
-  tight = repaired(mail, width, named, is_tight: true)
+  tight = run_filter(Filter.new(width, rulings_for(named), is_tight: true), raws).lines
   meant = tight.map(line => spoken(line))
   var printer = Printer.new()
   printed = printer.render(tight)

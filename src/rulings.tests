@@ -1,9 +1,7 @@
 // Names lines of generated mail, and checks the mail and the report against each other, and against
 // a model that shares no code with the filter.
 import ./filter { Filter }
-import ./helpers { render_all, rulings_for }
-import ./mailers { spoken_words }
-import ./quotes { Line }
+import ./helpers { quoted, render_all, rulings_for, run_filter, spoken_words }
 
 type Depth = Int where 0 <= it <= 3
 type Width = Int where 20 <= it <= 100
@@ -19,12 +17,9 @@ data Outcome {
 // Also expects every word to survive in order, and each line's words to share a speaker.
 fn outcome_of(mail: [Written], width: Int) -> Outcome {
   named = rulings_for(mail.map(line => line.ruling))
-  var filter = Filter.new(width, named, wants_rows: true), output = List<Line>()
-  for line in mail {
-    output.append(filter.add("{"> ".repeat(line.depth)}{line.text}"))
-  }
-
-  spoken = spoken_words(render_all(output + filter.finish()))
+  raws = mail.map(line => copy quoted(line.text, line.depth, is_spaced: true).bytes)
+  run = run_filter(Filter.new(width, named, wants_rows: true), raws)
+  spoken = spoken_words(render_all(run.lines))
 
   var depths = List<Int?>(), expected = List<(Int, Text)>()
   for line in mail {
@@ -35,9 +30,9 @@ fn outcome_of(mail: [Written], width: Int) -> Outcome {
 
   expect spoken == expected
 
-  rows = filter.rows else panic("rows were asked for")
+  rows = run.rows else panic("rows were asked for")
   var refusal: Refusal? = none
-  named.check(rows, filter.line_count) catch e { refusal = e }
+  named.check(rows, run.line_count) catch e { refusal = e }
   Outcome { depths, rows: rows.map(row => row.render().utf8_lossy()), refusal }
 }
 

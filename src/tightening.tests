@@ -1,4 +1,6 @@
-import ./helpers { filtered_tight }
+import ./helpers { filtered }
+
+fn filtered_tight(mail: Str, width: Int = 72) -> Text { filtered(mail, width, is_tight: true) }
 
 test "code loses its space, unless it begins with another" {
   code = each("\treturn 0", "| a | b |", ":-)")
