@@ -1,6 +1,6 @@
 // Generates mail with answers straight below full lines of a quote, and checks that the filter
 // leaves each answer with its speaker.
-import ./helpers { filtered, fold, marks, quoted, spoken_words }
+import ./helpers { cut_off_question, filtered, fold, marks, quoted, spoken_words }
 
 type Depth = Int where 0 <= it <= 2
 type QuoteWidth = Int where 30 <= it <= 90
@@ -64,17 +64,17 @@ test "a reply's list, code or signature keeps its speaker and its lines" (
   expect output.contains("\n{exchange.reply(kept.text)}")
 }
 
-const cut_off = "> Could you tell me which of the following things we still have to order for"
-
 test "each list, code and signature stays below a quote that stops in mid-sentence" {
   kept = each(Kept.all)
   after = each("", "\n> the hall, and when?")
-  expect filtered("{cut_off}\n{kept.text}{after}", 80) == "{cut_off}\n{kept.text}{after}"
+  expect filtered("{cut_off_question}\n{kept.text}{after}", 80)
+    == "{cut_off_question}\n{kept.text}{after}"
 }
 
 test "each list, code and signature stays in a damaged paragraph" {
   kept = each(Kept.all)
-  expect filtered("{cut_off}\nboth of\n{cut_off}\n{kept.text}", 76).ends_with(" for\n{kept.text}")
+  expect filtered("{cut_off_question}\nboth of\n{cut_off_question}\n{kept.text}", 76)
+    .ends_with(" for\n{kept.text}")
 }
 
 // Answers are built from these, so that most of them are a word or two.
@@ -201,11 +201,11 @@ test "a line that begins with a bar moves just if it would without the bar" (
   kept: Kept?,
   resumes: Bool,
 ) {
-  var above = "{marks(depth)}{cut_off}\n"
+  var above = "{marks(depth)}{cut_off_question}\n"
 
   // This stray is as long as any of the lines below, so that only their wording counts.
   if is_damaged { above += "{marks(depth)}both of the halls\n{above}" }
-  if is_overflow { above += "{marks(depth)}all of {cut_off[7..]}\n" }
+  if is_overflow { above += "{marks(depth)}all of {cut_off_question[7..]}\n" }
 
   var below = kept.map(own => "\n{quoted(own.text, depth)}") else ""
   if resumes { below += "\n{marks(depth + 1)}and so on." }
@@ -293,7 +293,7 @@ test "a comment doesn't reach a patch on the end of an earlier program's stray" 
 }
 
 test "plain words return to a line that's no part of a patch" {
-  above = "> @@ -1 +1 @@\n> -red\n{each("", ">\n", "Why?\n")}{cut_off}"
+  above = "> @@ -1 +1 @@\n> -red\n{each("", ">\n", "Why?\n")}{cut_off_question}"
   expect spoken_words(filtered("{above}\nall the work")).last() == (1, "work")
 }
 

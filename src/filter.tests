@@ -1,10 +1,8 @@
-import ./helpers { filtered, render_all, run_filter }
-
-const unfinished = "> The committee met on Tuesday and agreed that the new bridge should be"
+import ./helpers { committee, cut_off, filtered, render_all, run_filter }
 
 test "a short answer that's set off by blank lines stays with its speaker" {
   blank = each("", ">", ">>", "  ")
-  mail = "{unfinished}\n{blank}\ngreen\n{blank}\n{unfinished}"
+  mail = "{cut_off}\n{blank}\ngreen\n{blank}\n{cut_off}"
   expect filtered(mail) == mail
 }
 
@@ -30,8 +28,8 @@ test "a list gets its strays back, and keeps its own line breaks" {
 }
 
 test "a stray doesn't end a signature" {
-  expect filtered("> -- \n{unfinished}\npainted\n> green, as the motto says\n> and so it was")
-    == "> -- \n{unfinished} painted\n> green, as the motto says\n> and so it was"
+  expect filtered("> -- \n{cut_off}\npainted\n> green, as the motto says\n> and so it was")
+    == "> -- \n{cut_off} painted\n> green, as the motto says\n> and so it was"
 }
 
 test "fenced code is not rewrapped" {
@@ -82,7 +80,7 @@ test "narrow prose is widened" {
 
 // Mail that began as HTML has no-break spaces wherever two spaces, or an empty line, were meant.
 test "a line of no-break spaces is blank" {
-  expect filtered("{unfinished}\n\u{a0}\n> painted") == "{unfinished}\n \n> painted"
+  expect filtered("{cut_off}\n\u{a0}\n> painted") == "{cut_off}\n \n> painted"
 }
 
 test "a no-break space doesn't hide a quote mark" {
@@ -110,7 +108,7 @@ table Style | marks: Str | uniform: Str {
 }
 
 table Quoted | text: Str {
-  cut_off    | " The committee met on Tuesday and agreed that the new bridge should be"
+  cut_off    | " {committee}"
   pipeline   | " ls | wc -l"
   either     | " painted red|green"
   condition  | " if (red || green) \{"
@@ -253,13 +251,13 @@ test "a comment on a patch isn't a sign that the next answer is a stray" {
 
 test "the writer's own bars keep their lines below a full line of a quote" {
   own = each("| a -> 1\n| b -> 2", "| a ->\n    1\n| b -> 2", "| red | green |", "| red | green")
-  expect filtered("{unfinished}\n{own}") == "{unfinished}\n{own}"
+  expect filtered("{cut_off}\n{own}") == "{cut_off}\n{own}"
 }
 
 test "a bar stays a word where it would have fit, alone, and in a fence or a patch" {
   mail = each(
     "> ls\n| sort -u",
-    "{unfinished}\n{each("|", ":")}",
+    "{cut_off}\n{each("|", ":")}",
     "> ```\n> ls\n| sort -u\n> ```",
     "> @@ -1 +1 @@\n> +open(path, O_CREAT\n| O_EXCL);",
   )
@@ -275,7 +273,7 @@ test "a line with a second bar is judged with its first" {
 }
 
 test "a quote's sentence may carry on with a bar" {
-  expect filtered(">{unfinished}\nOxford\n> : vert") == ">{unfinished}\n>> Oxford : vert"
+  expect filtered(">{cut_off}\nOxford\n> : vert") == ">{cut_off}\n>> Oxford : vert"
 }
 
 test "commands and queries keep their lines, though a word ends in .* or /..." {

@@ -6,6 +6,13 @@ import ./rulings { Ruling, Rulings }
 import ./selections { Selection }
 import ./tightening { Printer }
 
+// Each of these fills a line and stops in mid-sentence, so whatever comes next could be a stray.
+pub const committee = "The committee met on Tuesday and agreed that the new bridge should be"
+pub const cut_off = "> {committee}"
+
+pub const cut_off_question =
+  "> Could you tell me which of the following things we still have to order for"
+
 // `> > ` if they're spaced, as most mail programs write them, or else `>> `, as the filter does.
 pub fn marks(depth: Int, is_spaced: Bool = false) -> Text {
   if is_spaced or depth == 0 { "> ".repeat(depth) } else { "{">".repeat(depth)} " }

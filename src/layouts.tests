@@ -1,6 +1,6 @@
 // Generates text whose author chose its line breaks, in sentences that would pass for prose, and
 // checks that the filter keeps every break.
-import ./helpers { filtered, quoted }
+import ./helpers { cut_off, cut_off_question, filtered, quoted }
 
 type Depth = Int where 0 <= it <= 2
 type OutputWidth = Int where 20 <= it <= 100
@@ -95,8 +95,6 @@ fn Numbering.label(self, at: Int) -> Text {
   "{@before}{character}{@after}"
 }
 
-const full_quote = "> Could you tell me which of the following things we still have to order for"
-
 test "a numbered list keeps its speaker and its lines, in any script and whoever cuts into it" (
   numbering: Numbering,
   items: Items,
@@ -106,7 +104,7 @@ test "a numbered list keeps its speaker and its lines, in any script and whoever
   space = each(" ", "\u{a0}")
   var lines = List<Text>()
   for at, (sentence, is_below_quote) in items {
-    if is_below_quote { lines.push("{">".repeat(depth)}{full_quote}") }
+    if is_below_quote { lines.push("{">".repeat(depth)}{cut_off_question}") }
     text = if is_long { "{sentence.text()} {sentence.text()}" } else { sentence.text() }
     lines.push(quoted("{numbering.label(at)}{space}{text}", depth))
   }
@@ -164,14 +162,13 @@ table Content | text: Str {
 type Interruption = nothing | blank | comment | set_off | other_patch | deeper
 
 fn Interruption.lines(self, depth: Int) -> List<Text> {
-  full = "> the committee met on Tuesday and agreed that the new bridge should be"
   match self {
     :nothing => []
     :blank => [">".repeat(depth)]
     :comment => if depth > 0 { ["Why?"] } else { [] }
     :set_off => if depth > 0 { ["", "Why?", ""] } else { [] }
     :other_patch => ["", quoted("@@ -1 +1 @@\n > mine", (depth + 2) % 3), ""]
-    :deeper => ["{">".repeat(depth)}{full}"]
+    :deeper => ["{">".repeat(depth)}{cut_off.replace("The", "the")}"]
   }
 }
 

@@ -1,6 +1,6 @@
 // These tests run the real main on a simulated machine.
 import server/scenarios { CommandResult, run_command, start_command }
-import ./helpers { filtered }
+import ./helpers { committee, cut_off, filtered }
 
 fn with_tool(scene: fn()) {
   scenarios.run(main, autostart: false, files: [("mail", "> > a\n\nb\n")], scene)
@@ -46,7 +46,7 @@ test "a reader that goes away ends the tool with 141" with scenarios {
 
 // Between them, these make strays, answers, kept lines and every kind of paragraph's end.
 table Sample | text: Str {
-  cut_off    | "> > The committee met on Tuesday and agreed that the new bridge should be"
+  cut_off    | "> > {committee}"
   stray      | "> painted"
   resumed    | ">> green, although several members would have preferred blue."
   answer     | "Why not?"
@@ -156,8 +156,6 @@ const misjudged = """
 
   """
 
-const cut_off = "> The committee met on Tuesday and agreed that the new bridge should be"
-
 fn expect_output(arguments: Str, input: Str, lines: Str) {
   with_tool(() => {
     expect run_command(arguments, input) == CommandResult { stdout: "{lines}\n" }
@@ -192,7 +190,7 @@ test "rows end as the mail's lines would, with no spaces around their text" with
 }
 
 test "lines that are held back for a >From keep their numbers" with scenarios {
-  mail = ">From Ann\n\n>From {cut_off[2..]}\npainted\n> green."
+  mail = ">From Ann\n\n>From {committee}\npainted\n> green."
   expect_output("--report", mail, "line 4: moved from 0 to 1, width 75: painted")
 }
 
@@ -225,7 +223,7 @@ test "a joined line takes its strays along, and its overflow follows" with scena
 }
 
 const overflowing = """
-  > The committee met on Tuesday and agreed that the new bridge should be
+  > {committee}
   painted green, although several members wanted something a lot darker.
   Work will begin in the spring, once the river has gone down and the old
   paint has been stripped.
@@ -291,7 +289,7 @@ test "a kept line's overflow, a set-off answer and a comment can't be joined" wi
   (arguments, mail) = each(
     ("--join 3 --keep 2", "{overflowing}"),
     ("--join 3", "{cut_off}\n\ngreen"),
-    ("--join 3", "> @@ -1 +1 @@\n> +{cut_off[2..]}\nthis needs a lock"),
+    ("--join 3", "> @@ -1 +1 @@\n> +{committee}\nthis needs a lock"),
   )
   expect_failure(arguments, mail, "line 3 can't be joined")
 }
@@ -441,7 +439,7 @@ test "a stray that begins with a bar has a row, and can be kept" with scenarios 
 }
 
 const indented = """
-  > > The committee met on Tuesday and agreed that the new bridge should be
+  > > {committee}
   > > painted green, and to build it they want us to run the usual command
   >   make bridge
 
@@ -459,7 +457,7 @@ const indented = """
 
 test "tight code keeps its indentation, however often it's read again" with scenarios {
   tight = """
-    >>The committee met on Tuesday and agreed that the new bridge should be
+    >>{committee}
     >>painted green, and to build it they want us to run the usual command
     >   make bridge
 

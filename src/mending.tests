@@ -1,4 +1,4 @@
-import ./helpers { parse_all, render_all }
+import ./helpers { cut_off, parse_all, render_all }
 
 fn mended(paragraph: Str) -> Text { render_all(mend(parse_all(paragraph)).lines) }
 
@@ -35,10 +35,9 @@ test "a line that was broken twice is put back together" {
 }
 
 test "a word stays if it would have fit, even exactly" {
-  widest = "> The committee met on Tuesday and agreed that the new bridge should be"
   above = "> painted green, although several members would have preferred the"
-  expect is_left_alone("{widest}\n{above}\nblue")
-  expect mended("{widest}\n{above}\nblack") == "{widest}\n{above} black"
+  expect is_left_alone("{cut_off}\n{above}\nblue")
+  expect mended("{cut_off}\n{above}\nblack") == "{cut_off}\n{above} black"
 }
 
 test "a long link doesn't widen the estimate" {
@@ -53,7 +52,6 @@ test "a deeper line never joins a shallower one" {
   )
 }
 
-const cut_off = "> The committee met on Tuesday and agreed that the new bridge should be"
 const question = "> Did the committee agree on Tuesday that the bridge should be green?"
 
 test "an answer straight after a full line stays with its speaker" {

@@ -2,7 +2,7 @@
 // has the speaker, the indentation and the words that it was printed for.
 import ./comments
 import ./filter { Filter }
-import ./helpers { rulings_for, run_filter }
+import ./helpers { committee, cut_off, rulings_for, run_filter }
 import ./quotes { Line }
 import ./rulings { Ruling }
 import ./tightening { Printer }
@@ -96,7 +96,7 @@ test "printed lines read back as they were meant" (lines: List<(Marks, Pieces)>,
 // How each of these is read depends on the lines around it, which mending and rewrapping change.
 table Phrase | text: Str {
   blank      | ""
-  cut_off    | "The committee met on Tuesday and agreed that the new bridge should be"
+  cut_off    | committee
   stray      | "painted"
   lead_in    | "as Bob wrote:"
   bar        | "| A -> 1"
@@ -159,7 +159,7 @@ table Fenced | text: Str {
   blank      | ""
   prose      | "so"
   sentence   | "Why?"
-  cut_off    | "The committee met on Tuesday and agreed that the new bridge should be"
+  cut_off    | committee
   prompt     | ">>> a"
   bar        | "| a"
   from       | "From Monday on"
@@ -187,8 +187,6 @@ test "a second reader ends each fence where the first did" (
 
   expect_read_back(mail, width, named)
 }
-
-const cut_off = "> The committee met on Tuesday and agreed that the new bridge should be"
 
 test "a bar doesn't become a quote mark when the white space after it goes" {
   bar = each(":", "|")

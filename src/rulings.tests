@@ -1,7 +1,7 @@
 // Names lines of generated mail, and checks the mail and the report against each other, and against
 // a model that shares no code with the filter.
 import ./filter { Filter }
-import ./helpers { quoted, render_all, rulings_for, run_filter, spoken_words }
+import ./helpers { committee, quoted, render_all, rulings_for, run_filter, spoken_words }
 
 type Depth = Int where 0 <= it <= 3
 type Width = Int where 20 <= it <= 100
@@ -37,7 +37,7 @@ fn outcome_of(mail: [Written], width: Int) -> Outcome {
 }
 
 table Phrase | text: Str {
-  cut_off    | "The committee met on Tuesday and agreed that the new bridge should be"
+  cut_off    | committee
   overflow   | "painted green, although several members would have preferred it to be"
   stray      | "blue"
   name       | "Margaret."

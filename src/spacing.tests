@@ -1,6 +1,6 @@
 // Generates mail with every kind of space around its words, and compares what the filter makes of
 // it with the same mail in plain spaces.
-import ./helpers { filtered }
+import ./helpers { committee, filtered }
 
 table Space   | text: Str  | plain: Str {
   ordinary    | " "        | " "
@@ -18,7 +18,7 @@ type Margin = List<MarginPart> where it.size <= 4
 
 table Body  | text: Str {
   blank     | ""
-  cut_off   | "The committee met on Tuesday and agreed that the new bridge should be"
+  cut_off   | committee
   stray     | "painted"
   finished  | "The committee met on Tuesday and agreed that the bridge is now green."
   item      | "- the\u{a0}kitchen"
