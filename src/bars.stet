@@ -1,6 +1,6 @@
 // Tells a `|` or a `:` that marks a quote from one that's a word, as in OCaml's `| A -> 1` or the
 // stray `| sort -u`.
-import ./quotes { Line }
+import ./lines { Line }
 import ./words
 
 // How the line above the next one ends.

@@ -3,7 +3,8 @@
 // It takes all that could be a quote mark for one, whatever the lines above say. Printing a line
 // changes none of that, so a reader of the output finds the same fences.
 import ./fences
-import ./quotes { Line }
+import ./lines { Line }
+import ./quotes
 import ./spacing
 
 type Fence {

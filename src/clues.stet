@@ -1,6 +1,7 @@
 // Judges from its wording whether a line is a fragment of the quote above it, or an answer to it.
 // The width can't tell them apart, since no answer would have fit after a full line either.
-import ./quotes { Line }
+import ./lines { Line }
+import ./quotes
 import ./words
 
 // Mail programs usually wrap at 60 columns or more, and none is believed to wrap below 30.

@@ -1,5 +1,5 @@
 // Recognizes code, tables and other pasted text that has no fence around it.
-import ./quotes { Line }
+import ./lines { Line }
 import ./words
 
 const prompts: List<Text> = ["$", "#", "%"]

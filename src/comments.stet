@@ -1,8 +1,8 @@
 // A comment below a quoted fence's first line may be inside the fence, or the quote may have been
 // trimmed there. So the lines from a quoted fence on are held back until its end is known.
 import ./closings
+import ./lines { Line }
 import ./mailbox
-import ./quotes { Line }
 import ./rereading
 
 pub type Reader {

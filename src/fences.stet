@@ -1,8 +1,9 @@
 // Parses each line in the light of those before it. A `>` inside a fence or a patch isn't a quote
 // mark, and a `|` that could begin a table row is one if the mail has been quoting with it.
 import ./bars
+import ./lines { Line }
 import ./patches
-import ./quotes { Line }
+import ./quotes
 import ./rereading
 import ./spacing
 

@@ -1,12 +1,13 @@
 // Gathers lines into paragraphs, and repairs each one as soon as it's complete.
 import ./comments
+import ./lines { Line, verbatim_lines }
 import ./mailbox
 import ./mending
 import ./moves
-import ./quotes { Line, all_words, speech, verbatim_lines }
 import ./report
 import ./rereading
 import ./rulings { Rulings }
+import ./speakers { all_words, speech }
 import ./splitting
 import ./tightening
 import ./verbatim

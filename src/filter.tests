@@ -1,4 +1,5 @@
 import ./helpers { committee, cut_off, filtered, render_all, run_filter }
+import ./quotes
 
 test "a short answer that's set off by blank lines stays with its speaker" {
   blank = each("", ">", ">>", "  ")
@@ -39,7 +40,8 @@ test "fenced code is not rewrapped" {
 
 test "any bytes at all keep their letters, in order" (lines: List<List<u8>>, width: u8) {
   output = run_filter(Filter.new(Int(width) + 1), lines).lines
-  expect output.flat_map(line => letters(line.render())) == lines.flat_map(raw => letters(raw))
+  expect output.flat_map(line => letters(quotes.render(line)))
+    == lines.flat_map(raw => letters(raw))
 }
 
 fn letters(text: [u8]) -> List<u8> {

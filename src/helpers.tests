@@ -1,6 +1,7 @@
 // What the tests share: ways to write mail, to put it through the filter, and to read the result.
 import ./filter { Filter }
-import ./quotes { Line }
+import ./lines { Line }
+import ./quotes
 import ./report
 import ./rulings { Ruling, Rulings }
 import ./selections { Selection }
@@ -79,7 +80,7 @@ fn lines_with(lines: [Ruling?], wanted: Ruling) -> Selection {
 pub fn parse_all(mail: Str) -> List<Line> { mail.lines().map(raw => quotes.parse(raw)) }
 
 pub fn render_all(lines: [Line]) -> Text {
-  lines.map(line => line.render().utf8_lossy()).join("\n")
+  lines.map(line => quotes.render(line).utf8_lossy()).join("\n")
 }
 
 // Returns each word with the number of `>` marks in front of its line. Like `fold`, it shares no

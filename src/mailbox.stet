@@ -1,7 +1,7 @@
 // A mailbox file writes `>From` for a line's first word `From`. That looks like a quote, and it is
 // one if its paragraph has other quoted lines. So such a line is held back until that's known.
 import ./fences
-import ./quotes { Line }
+import ./lines { Line }
 import ./rereading
 import ./spacing
 

@@ -5,7 +5,8 @@ import cli
 import io
 import ./encodings
 import ./filter { Filter }
-import ./quotes { Line }
+import ./lines { Line }
+import ./quotes
 import ./report
 import ./rereading
 import ./rulings { Rulings }
@@ -45,7 +46,7 @@ fn print_lines(
     }
   } else {
     for line in lines {
-      print(line.render())
+      print(quotes.render(line))
       print(ending)
     }
   }

@@ -4,13 +4,15 @@
 // reply adds one. So all the fragments at one depth come from one program and one width, and the
 // shallowest are the most recent. Mending undoes the programs one at a time, latest first.
 import ./clues
+import ./joining
+import ./lines { Line }
 import ./moves
 import ./numbering
 import ./patches
-import ./quotes { Line, all_words, joined_speech, speech }
 import ./rereading
-import ./verbatim
+import ./speakers { all_words, joined_speech, speech }
 import ./tracing { gathered, is_fair, traces }
+import ./verbatim
 import ./verdicts { Verdict, moved, strays }
 import ./words
 
@@ -76,7 +78,7 @@ fn undo_breaks(lines: [Line], depth: Size) -> Mending {
   judged = judge(lines, depth, estimate_width(lines, depth))
   proof tracing.strays_get_deeper(lines, moved(judged), depth, lines.size)
   proof tracing.in_terms_of_lines(lines, moved(judged), lines.size)
-  Mending { lines: quotes.rejoin(lines, strays(judged)), verdicts: judged }
+  Mending { lines: joining.rejoin(lines, strays(judged)), verdicts: judged }
 }
 
 // Returns the depths at which there could be fragments, from shallowest to deepest.

@@ -1,7 +1,9 @@
 // Says when mending may move words to another speaker. Only claims use these definitions.
 import ./code
+import ./joining { draft_of, rejoined }
+import ./lines { Line }
 import ./patches
-import ./quotes { Line, draft_of, joined_speech, rejoined, speech }
+import ./speakers { joined_speech, speech }
 import ./verbatim
 import ./words
 

@@ -1,7 +1,7 @@
 // Finds lists that are numbered `Q1.`, or in any script. One such line shows nothing, since a
 // sentence can end with `Q1.` too.
 import unicode
-import ./quotes { Line }
+import ./lines { Line }
 
 type Style =
   | lettered_number  // `Q1.`

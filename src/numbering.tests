@@ -1,3 +1,5 @@
+import ./quotes
+
 test "a label needs a space and a word after it" {
   expect style_of(each("Q1. a", "q12) a", "В١.\u{a0}a")) == :lettered_number
   expect style_of(each("а) a", "α. a", "b) a", "١٢. a", "2019) a")) == :simple

@@ -1,7 +1,7 @@
 // Follows each speaker's patch as the mail is read, since a patch's lines have to be parsed and
 // mended in their own way.
 import ./code
-import ./quotes { Line }
+import ./lines { Line }
 import ./words
 
 type Stage =

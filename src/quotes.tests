@@ -1,4 +1,4 @@
-fn unified(raw: Str) -> Text { parse(raw).render().utf8_lossy() }
+fn unified(raw: Str) -> Text { render(parse(raw)).utf8_lossy() }
 
 test "every style of quoting is written the same way" {
   expect unified(each(">a", "> a", " > a", "| a", ": a")) == "> a"

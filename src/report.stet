@@ -1,5 +1,6 @@
 // Shows what mending made of each movable line.
-import ./quotes { Line, joined_depth }
+import ./lines { Line }
+import ./speakers { joined_depth }
 import ./verdicts { Verdict, moved }
 
 pub data Row {

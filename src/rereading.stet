@@ -1,6 +1,6 @@
 // Says when a printed line reads back as the line that it was printed for. Only claims use these
 // definitions.
-import ./quotes { Line }
+import ./lines { Line }
 import ./spacing
 import ./splitting
 
@@ -34,7 +34,7 @@ pub spec fn is_drawn(text: [u8]) -> Bool {
   }
 }
 
-// Whether a reader will give the line to the right speaker. `Line.render` claims that it will.
+// Whether a reader will give the line to the right speaker. `quotes.render` claims that it will.
 pub spec fn reads_back(line: Line) -> Bool { has_no_loose_mark(line) and hides_no_mark(line) }
 
 // Whether the line's text begins with no mark, unless it was found where a mark is text.

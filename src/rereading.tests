@@ -3,7 +3,8 @@
 import ./comments
 import ./filter { Filter }
 import ./helpers { committee, cut_off, rulings_for, run_filter }
-import ./quotes { Line }
+import ./lines { Line }
+import ./quotes
 import ./rulings { Ruling }
 import ./tightening { Printer }
 
@@ -28,7 +29,7 @@ fn read_back(printed: [List<u8>]) -> List<Spoken> {
 fn expect_read_back(mail: [Text], width: Int, named: [Ruling?] = []) {
   raws = mail.map(raw => raw.bytes.replace("é", [0xe9]))
   output = run_filter(Filter.new(width, rulings_for(named)), raws).lines
-  expect read_back(output.map(line => line.render())) == output.map(line => spoken(line))
+  expect read_back(output.map(line => quotes.render(line))) == output.map(line => spoken(line))
 
   tight = run_filter(Filter.new(width, rulings_for(named), is_tight: true), raws).lines
   meant = tight.map(line => spoken(line))
@@ -43,7 +44,7 @@ fn expect_read_back(mail: [Text], width: Int, named: [Ruling?] = []) {
   // some paragraph's end. A later paragraph can't be counted on to put that right.
   spaceless = tight.map(line => {
     if line.is_blank() or line.text.starts_with(" ") {
-      line.render()
+      quotes.render(line)
     } else {
       concat([">".repeat(line.depth), line.text])
     }

@@ -2,7 +2,8 @@
 // their indentation or give their words to another speaker. To find the latter, it reads all that
 // it prints, as that reader will.
 import ./fences
-import ./quotes { Line }
+import ./lines { Line }
+import ./quotes
 import ./rereading
 import ./splitting
 
@@ -41,7 +42,7 @@ fn Printer.render_line(edit self, line: Line, has_quote: Bool) -> List<u8> {
   claim is_printing_of(result, line)
 
   if may_be_tight(line) {
-    tight = line.render_tight()
+    tight = quotes.render_tight(line)
     var trial = @reader
     if trial.read(tight, has_quote).depth == line.depth {
       @reader = trial
@@ -49,7 +50,7 @@ fn Printer.render_line(edit self, line: Line, has_quote: Bool) -> List<u8> {
     }
   }
 
-  spaced = line.render()
+  spaced = quotes.render(line)
   _ = @reader.read(spaced, has_quote)
   spaced
 }
@@ -66,7 +67,8 @@ fn Printer.finds_quote(self, lines: [Line]) -> Bool {
   var scout = @reader
   for line in lines {
     // Once it has taken a `>From` for the end of a fence, the scout may see blank lines elsewhere.
-    read = scout.read(if may_be_tight(line) { line.render_tight() } else { line.render() })
+    read =
+      scout.read(if may_be_tight(line) { quotes.render_tight(line) } else { quotes.render(line) })
     if line.is_blank() or read.is_blank() { break }
     if read.depth > 0 { return true }
   }
@@ -77,6 +79,6 @@ fn Printer.finds_quote(self, lines: [Line]) -> Bool {
 // Whether the paragraph has quoted lines, and each would pass for a mailbox's `>From` if tight.
 pub fn quotes_only_from(paragraph: [Line]) -> Bool {
   paragraph.any(line => line.depth > 0) and paragraph.all(line => {
-    line.depth == 0 or (may_be_tight(line) and fences.is_escaped_from(line.render_tight()))
+    line.depth == 0 or (may_be_tight(line) and fences.is_escaped_from(quotes.render_tight(line)))
   })
 }

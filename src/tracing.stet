@@ -1,7 +1,8 @@
 // Follows each input line through the rounds of mending, to show that they add up to one joining of
 // the lines as they were read. Only proofs use these definitions.
-import ./quotes { Line, joined_depth, joined_speech, speech }
+import ./lines { Line }
 import ./rulings { Ruling }
+import ./speakers { joined_depth, joined_speech, speech }
 
 // All that's needed of a line to say who speaks its words.
 pub spec data Trace { depth: Int, ruling: Ruling?, words: List<List<u8>> }

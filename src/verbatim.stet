@@ -2,9 +2,10 @@
 // the middle of a list or a signature doesn't look like a change of speaker. Mending only asks
 // about the lines that it could take.
 import ./code
+import ./lines { Line }
 import ./moves
 import ./numbering
-import ./quotes { Line }
+import ./quotes
 import ./rereading
 import ./spacing
 import ./words

@@ -1,5 +1,6 @@
 // What mending decides about each line of a paragraph.
-import ./quotes { Line, joined_depth, joined_speech, speech }
+import ./lines { Line }
+import ./speakers { joined_depth, joined_speech, speech }
 import ./tracing
 
 // A movable line's verdict holds the width that was estimated at its turn.

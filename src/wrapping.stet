@@ -1,8 +1,11 @@
 // Rewraps prose to a width, and keeps the line breaks that its author meant.
 import ./code
-import ./quotes { Line, all_words, said_by, speech, verbatim_lines }
+import ./joining
+import ./lines { Line, verbatim_lines }
+import ./quotes
 import ./rereading
 import ./spacing
+import ./speakers { all_words, said_by, speech }
 import ./splitting
 import ./words
 
@@ -23,8 +26,8 @@ pub fn rewrap(lines: [Line], width: Int, is_tight: Bool = false) -> List<Line> {
   claim if rereading.is_prose_plain(lines) { rereading.is_prose_plain(result) }
 
   continues = find_continuations(lines)
-  joined = quotes.rejoin(lines, continues)
-  proof quotes.joining_within_speakers(lines, continues, lines.size)
+  joined = joining.rejoin(lines, continues)
+  proof speakers.joining_within_speakers(lines, continues, lines.size)
   var output = List<Line>()
   for at, line in joined {
     invariant all_words(output) == all_words(joined[..at])
@@ -33,7 +36,7 @@ pub fn rewrap(lines: [Line], width: Int, is_tight: Bool = false) -> List<Line> {
     invariant if rereading.is_prose_plain(lines) { rereading.is_prose_plain(output) }
 
     // If the marks alone fill the width, then no wrapping could make the line fit.
-    if line.is_verbatim or line.uniform_margin(is_tight) >= width {
+    if line.is_verbatim or quotes.uniform_margin(line, is_tight) >= width {
       output.push(line)
     } else {
       output.append(fill(line, width, is_tight))
@@ -129,17 +132,17 @@ fn fill(line: Line, width: Int, is_tight: Bool) -> List<Line> {
     proof splitting.word_is_one_word(word)
     if at == 0 or (can_start_line(word) and used + 1 + unbreakable_columns(all[at..]) > width) {
       output.push(Line { depth: line.depth, margin: line.margin, text: word })
-      used = line.uniform_margin(is_tight) + words.columns(word)
+      used = quotes.uniform_margin(line, is_tight) + words.columns(word)
     } else {
       // Naming the words before and after the change keeps this proof quick.
       spec before = all_words(output)
-      output[output.size - 1].append(word)
+      joining.append(edit output[output.size - 1], word)
       prove all_words(output) == before + [word]
       used += 1 + words.columns(word)
     }
   }
 
-  proof quotes.speech_of_one_speaker(output, line.depth)
+  proof speakers.speech_of_one_speaker(output, line.depth)
   output
 }
 

@@ -53,7 +53,7 @@ test "a line whose marks fill the width is left whole" {
 
 fn wrapped_tight(paragraph: Str, width: Int) -> Text {
   lines = rewrap(parse_all(paragraph), width, is_tight: true)
-  lines.map(line => line.render_tight().utf8_lossy()).join("\n")
+  lines.map(line => quotes.render_tight(line).utf8_lossy()).join("\n")
 }
 
 test "a tight quote has one more column, and an unquoted line has none" {
