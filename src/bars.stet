@@ -1,5 +1,5 @@
-// Tells a `|` or a `:` that marks a quote from one that's a word, as in OCaml's `| A -> 1` or the
-// stray `| sort -u`.
+// Tells a `|` or a `:` that marks a quote from one that's a word, as in OCaml's `| A -> 1`, the
+// stray `| sort -u` or a table's row.
 import ./lines { Line }
 import ./words
 
@@ -12,11 +12,15 @@ type Ending =
 pub type Tracker {
   // The bars that earlier lines of the mail have had among their marks.
   pub readonly quoted_with: List<u8>,
+  // The marks of the latest line of words that had a bar among them.
+  pub readonly latest_marks: List<u8>,
   pub readonly deepest: Size,  // The depth of the paragraph's deepest line so far.
   above: Ending,
 }
 
-pub fn Tracker.new() -> Tracker { Tracker { quoted_with: [], deepest: 0, above: :lead_in } }
+pub fn Tracker.new() -> Tracker {
+  Tracker { quoted_with: [], latest_marks: [], deepest: 0, above: :lead_in }
+}
 
 // Whether this is a bar that's part of the next line's text, if it comes after `depth` marks.
 pub fn Tracker.is_text(self, mark: u8, depth: Int) -> Bool {
@@ -33,10 +37,31 @@ pub fn Tracker.has_lead_bar(self, text: [u8]) -> Bool {
 
 fn Tracker.is_new_bar(self, mark: u8) -> Bool { mark is '|' | ':' and not @quoted_with.has(mark) }
 
+// Returns how much of the line repeats the latest marks, whose bars are then marks again even if
+// the line has another. That's none of it if they're plainly the side of a drawing.
+pub fn Tracker.known_margin(self, raw: [u8]) -> Size {
+  claim result <= @latest_marks.size
+
+  var size: Size = 0
+  while size < @latest_marks.size and raw.get(size) == @latest_marks[size] { size += 1 }
+
+  if raw[..size].trim_end().ends_with("|") and completes_drawing(raw[size..]) { 0 } else { size }
+}
+
+// Whether this is the rest of a table row or of a tree's branch, after its first bar.
+fn completes_drawing(rest: [u8]) -> Bool {
+  is_row =
+    rest.trim_end().ends_with("|") and not rest.starts_with("|") and not rest.starts_with(" |")
+  is_row or (rest.starts_with("  ") and ["|--", "`--", "+--"].any(branch => rest.contains(branch)))
+}
+
 // Takes note of the line that has just been read, and of the marks that it had.
 pub fn Tracker.record(edit self, line: Line, marks: [u8]) {
-  claim if not marks.has('|') and not marks.has(':') { @quoted_with == old @quoted_with }
+  claim if not marks.has('|') and not marks.has(':') {
+    @quoted_with == old @quoted_with and @latest_marks == old @latest_marks
+  }
 
+  if marks.any(mark => mark is '|' | ':') and not line.is_blank() { @latest_marks = marks }
   for mark in marks {
     if mark is '|' | ':' { @quoted_with.push_unique(mark) }
   }

@@ -7,17 +7,14 @@ import ./lines { Line }
 import ./quotes
 import ./spacing
 
-type Fence {
-  at: Size,  // The position of its first line.
-  depth: Size,
-  marker: List<u8>,
-}
+// A fence, and the position of its first line.
+type Opening { at: Size, fence: fences.Fence }
 
 pub type Scout {
-  count: Size = 0,                     // How many lines it has read.
-  unclosed: Map<Size, Fence> = Map(),  // By depth, the fences that may yet be closed.
-  open: Size? = none,                  // The depth of the one that no comment has cut off.
-  closed: Fence? = none,               // The one that the last line could have closed.
+  count: Size = 0,                       // How many lines it has read.
+  unclosed: Map<Size, Opening> = Map(),  // By depth, the fences that may yet be closed.
+  open: Size? = none,                    // The depth of the one that no comment has cut off.
+  closed: Opening? = none,               // The one that the last line could have closed.
   follows_blank: Bool = false,
   lasting: Set<Size> = Set(),  // The positions of those that go on.
 }
@@ -40,19 +37,17 @@ pub fn Scout.read(edit self, raw: [u8]) {
   }
 
   // With its speaker's words straight below it, a closing line is as likely to have opened a fence.
-  if @closed is some(fence) {
-    below = parse(raw, fence.depth)
-    if below.depth < fence.depth or below.is_blank() { @accept_close() } else { @closed = none }
+  if @closed is some(opening) {
+    depth = opening.fence.depth
+    below = parse(raw, depth)
+    if below.depth < depth or below.is_blank() { @accept_close() } else { @closed = none }
   }
 
   line = parse(raw, @open else raw.size)
-  if @open is some(depth) and line.depth < depth and (line.is_blank() or @follows_blank) {
-    @open = none
-  }
+  if @open is some(depth) and fences.is_comment(line, depth, @follows_blank) { @open = none }
 
   @follows_blank = line.is_blank()
-  text = line.text.trim()
-  if @unclosed.get(line.depth) is some(fence) and fences.closes(text, fence.marker) {
+  if @unclosed.get(line.depth) is some(opening) and opening.fence.is_closed_by(line) {
     @closed = @unclosed.swap_remove(line.depth)
     if @open == line.depth {
       @open = none
@@ -61,8 +56,8 @@ pub fn Scout.read(edit self, raw: [u8]) {
   }
 
   // Below a comment, a closing line also opens a fence, until the next line shows which it does.
-  if @open != line.depth and fences.opening_marker(text) is some(marker) {
-    @unclosed[line.depth] = Fence { at, depth: line.depth, marker }
+  if @open != line.depth and fences.opened_by(line) is some(fence) {
+    @unclosed[line.depth] = Opening { at, fence }
     @open = line.depth
   }
 }
@@ -70,9 +65,9 @@ pub fn Scout.read(edit self, raw: [u8]) {
 // Takes it that the last line closed its fence, if it could have. Any fence that has opened since
 // that one was code, or a comment's. Call this at the end of the input too.
 pub fn Scout.accept_close(edit self) {
-  fence = @closed.take() else return
-  @lasting.add(fence.at)
-  @unclosed.retain((_, other) => other.at < fence.at)
+  opening = @closed.take() else return
+  @lasting.add(opening.at)
+  @unclosed.retain((_, other) => other.at < opening.at)
   @open = none
 }
 

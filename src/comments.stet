@@ -46,20 +46,7 @@ fn Reader.settle(edit self) -> List<Line> {
 
   lasting = @scout.take_lasting(@waiting.size)
   var lines = List<Line>()
-  for at, raw in @waiting { lines.append(read(edit @settled, raw, lasting[at])) }
+  for at, raw in @waiting { lines.append(@settled.add(raw, lasting[at])) }
   @waiting.clear()
-  lines
-}
-
-fn read(edit reader: mailbox.Reader, raw: [u8], is_lasting: Bool) -> List<Line> {
-  claim mailbox.are_read_from(result, old reader.held + [raw], reader.held)
-  claim every line in result { rereading.reads_back(line) }
-
-  var lines = reader.add(raw)
-  if is_lasting and lines.last()?.opens_fence == true {
-    lines[lines.size - 1].is_lasting = true
-    reader.extend_fence()
-  }
-
   lines
 }

@@ -1,8 +1,10 @@
+import ./parsing { Parser }
+
 // Returns each line's depth, with a K after it if it's kept.
 fn verdicts(mail: Str) -> Text {
-  var reader = Reader.new(), results = List<Text>()
+  var parser = Parser.new(), results = List<Text>()
   for raw in mail.lines() {
-    line = reader.parse(raw)
+    line = parser.read(raw)
     results.push("{line.depth}{if line.is_fenced { "K" } else { "" }}")
   }
 
@@ -77,9 +79,9 @@ fn written(marks: [Mark], body: Body) -> Text {
 }
 
 test "bars are marks or text, as a plain model says" (lines: List<(Marks, Body)>) {
-  var reader = Reader.new()
+  var parser = Parser.new()
   for at, (depth, text) in model(lines) {
-    line = reader.parse(written(lines[at].0, lines[at].1))
+    line = parser.read(written(lines[at].0, lines[at].1))
     expect line.depth == depth and line.text == text.bytes
   }
 }

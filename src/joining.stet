@@ -27,7 +27,6 @@ pub spec data Draft {
   margin: Int,
   text: List<u8>,
   is_fenced: Bool,
-  opens_fence: Bool,
   is_lasting: Bool,
   is_verbatim: Bool,
   has_own_mark: Bool,
@@ -44,7 +43,6 @@ pub spec fn draft_of(line: Line) -> Draft {
     margin: line.margin,
     text: line.text,
     is_fenced: line.is_fenced,
-    opens_fence: line.opens_fence,
     is_lasting: line.is_lasting,
     is_verbatim: line.is_verbatim,
     has_own_mark: line.has_own_mark,

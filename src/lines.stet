@@ -8,8 +8,7 @@ pub data Line {
   margin: Size,                // The columns that the marks took up in the input.
   text: List<u8>,              // What follows the marks, including its indentation.
   is_fenced: Bool = false,     // Whether it's a fence or inside one, where no more marks are read.
-  opens_fence: Bool = false,   // Whether it's a fence's first line.
-  is_lasting: Bool = false,    // Whether the fence that it opens goes on below comments.
+  is_lasting: Bool = false,    // Whether it opens a fence that goes on below comments.
   is_verbatim: Bool = false,   // Whether it keeps its own line breaks and spacing.
   has_own_mark: Bool = false,  // Whether the text begins with what would be a mark elsewhere.
   has_lead_bar: Bool = false,  // Whether it carries on the line above with a `|` or a `:`.

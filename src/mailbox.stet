@@ -1,13 +1,13 @@
 // A mailbox file writes `>From` for a line's first word `From`. That looks like a quote, and it is
 // one if its paragraph has other quoted lines. So such a line is held back until that's known.
-import ./fences
 import ./lines { Line }
+import ./parsing
 import ./rereading
 import ./spacing
 
 pub type Reader {
-  settled: fences.Reader,  // It has read the lines that have been returned.
-  scout: fences.Reader?,   // It has read the held ones too, as their writer's own.
+  settled: parsing.Parser,  // It has read the lines that have been returned.
+  scout: parsing.Parser?,   // It has read the held ones too, as their writer's own.
   pub readonly held: List<List<u8>>,
 }
   claim @scout is not none or @held.is_empty()
@@ -16,27 +16,35 @@ pub type Reader {
 pub spec fn are_read_from(lines: [Line], raws: [List<u8>], held: [List<u8>]) -> Bool {
   lines.size <= raws.size
     and held == raws[lines.size..]
-    and every at in 0..lines.size { fences.is_read_from(lines[at], raws[at]) }
+    and every at in 0..lines.size { parsing.is_read_from(lines[at], raws[at]) }
 }
 
 pub fn Reader.new() -> Reader {
-  Reader { settled: fences.Reader.new(), scout: none, held: [] }
+  Reader { settled: parsing.Parser.new(), scout: none, held: [] }
 }
 
 // Takes the next line, without its ending, and returns the lines whose speakers are now known.
-pub fn Reader.add(edit self, raw: [u8]) -> List<Line> {
+pub fn Reader.add(edit self, raw: [u8], is_lasting: Bool = false) -> List<Line> {
   claim are_read_from(result, old @held + [raw], @held)
   claim every line in result { rereading.reads_back(line) }
 
   if @scout is none and could_be_escaped(raw) { @scout = @settled }
-  edit scout = @scout else return [@settled.read(raw)]
+  edit scout = @scout else return [@settled.read(raw, is_lasting: is_lasting)]
   line = scout.read(raw)
-  @held.push(raw)
-  if line.is_blank() { @release() } else if line.depth > 0 { @release(is_quote: true) } else { [] }
+  if not line.is_blank() and line.depth == 0 {
+    @held.push(raw)
+    return []
+  }
+
+  is_quote = not line.is_blank()
+  lines = @release(is_quote)
+  lines + [@settled.read(raw, is_quote, is_lasting)]
 }
 
-// Lets the fence that the last returned line opened go on below comments.
-pub fn Reader.extend_fence(edit self) { @settled.extend_fence() }
+pub fn is_escaped_from(raw: [u8]) -> Bool {
+  rest = raw.strip_prefix(">From") else return false
+  rest.starts_with(" ") or spacing.starts_with_unusual_space(rest)
+}
 
 // A zero-width space in front of the `>` is dropped before the line is parsed.
 fn could_be_escaped(raw: [u8]) -> Bool {

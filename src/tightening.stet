@@ -1,13 +1,14 @@
 // Prints quoted lines with no space after their marks, except where the next reader would then lose
 // their indentation or give their words to another speaker. To find the latter, it reads all that
 // it prints, as that reader will.
-import ./fences
 import ./lines { Line }
+import ./mailbox
+import ./parsing
 import ./quotes
 import ./rereading
 import ./splitting
 
-pub type Printer { reader: fences.Reader }
+pub type Printer { parser: parsing.Parser }
 
 // Whether the raw line is the usual one, or is a quoted line of words that has lost just its space.
 // One whose text begins with a space never has.
@@ -19,7 +20,7 @@ pub spec fn is_printing_of(raw: [u8], line: Line) -> Bool {
       and rereading.is_tight_rendering_of(raw, line))
 }
 
-pub fn Printer.new() -> Printer { Printer { reader: fences.Reader.new() } }
+pub fn Printer.new() -> Printer { Printer { parser: parsing.Parser.new() } }
 
 // Takes the next paragraphs, whole, and returns their lines with no endings.
 pub fn Printer.render(edit self, lines: [Line]) -> List<List<u8>> {
@@ -31,7 +32,6 @@ pub fn Printer.render(edit self, lines: [Line]) -> List<List<u8>> {
   for at, line in lines {
     if at == 0 or lines[at - 1].is_blank() { has_quote = @finds_quote(lines[at..]) }
     output.push(@render_line(line, has_quote))
-    if line.is_lasting { @reader.extend_fence() }
   }
 
   output
@@ -43,15 +43,15 @@ fn Printer.render_line(edit self, line: Line, has_quote: Bool) -> List<u8> {
 
   if may_be_tight(line) {
     tight = quotes.render_tight(line)
-    var trial = @reader
-    if trial.read(tight, has_quote).depth == line.depth {
-      @reader = trial
+    var trial = @parser
+    if trial.read(tight, has_quote, line.is_lasting).depth == line.depth {
+      @parser = trial
       return tight
     }
   }
 
   spaced = quotes.render(line)
-  _ = @reader.read(spaced, has_quote)
+  _ = @parser.read(spaced, has_quote, line.is_lasting)
   spaced
 }
 
@@ -64,7 +64,7 @@ fn may_be_tight(line: Line) -> Bool {
 fn Printer.finds_quote(self, lines: [Line]) -> Bool {
   proved require every line in lines { rereading.reads_back(line) }
 
-  var scout = @reader
+  var scout = @parser
   for line in lines {
     // Once it has taken a `>From` for the end of a fence, the scout may see blank lines elsewhere.
     read =
@@ -79,6 +79,6 @@ fn Printer.finds_quote(self, lines: [Line]) -> Bool {
 // Whether the paragraph has quoted lines, and each would pass for a mailbox's `>From` if tight.
 pub fn quotes_only_from(paragraph: [Line]) -> Bool {
   paragraph.any(line => line.depth > 0) and paragraph.all(line => {
-    line.depth == 0 or (may_be_tight(line) and fences.is_escaped_from(quotes.render_tight(line)))
+    line.depth == 0 or (may_be_tight(line) and mailbox.is_escaped_from(quotes.render_tight(line)))
   })
 }
