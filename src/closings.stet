@@ -10,7 +10,7 @@ import ./spacing
 // A fence, and the position of its first line.
 type Opening { at: Size, fence: fences.Fence }
 
-pub type Scout {
+pub type Lookahead {
   count: Size = 0,                       // How many lines it has read.
   unclosed: Map<Size, Opening> = Map(),  // By depth, the fences that may yet be closed.
   open: Size? = none,                    // The depth of the one that no comment has cut off.
@@ -19,12 +19,15 @@ pub type Scout {
   lasting: Set<Size> = Set(),  // The positions of those that go on.
 }
 
-pub fn Scout.new() -> Scout { Scout {} }
+pub fn Lookahead.new() -> Lookahead { Lookahead {} }
 
 // Whether it knows where each quoted fence so far ends. An unquoted one has no comments.
-pub fn Scout.is_sure(self) -> Bool { @closed is none and @unclosed.size == Int(@unclosed.has(0)) }
+pub fn Lookahead.is_sure(self) -> Bool {
+  has_quoted_fence = @unclosed.any((depth, _) => depth > 0)
+  @closed is none and not has_quoted_fence
+}
 
-pub fn Scout.read(edit self, raw: [u8]) {
+pub fn Lookahead.read(edit self, raw: [u8]) {
   at = @count
   @count += 1
 
@@ -64,7 +67,7 @@ pub fn Scout.read(edit self, raw: [u8]) {
 
 // Takes it that the last line closed its fence, if it could have. Any fence that has opened since
 // that one was code, or a comment's. Call this at the end of the input too.
-pub fn Scout.accept_close(edit self) {
+pub fn Lookahead.accept_close(edit self) {
   opening = @closed.take() else return
   @lasting.add(opening.at)
   @unclosed.retain((_, other) => other.at < opening.at)
@@ -72,7 +75,7 @@ pub fn Scout.accept_close(edit self) {
 }
 
 // Says which of the last so many lines open a fence that goes on, and forgets the answers.
-pub fn Scout.take_lasting(edit self, count: Size) -> List<Bool> {
+pub fn Lookahead.take_lasting(edit self, count: Size) -> List<Bool> {
   lasting = replace(edit @lasting, Set())
   first = @count - count
   List.filled_by(count, at => lasting.has(first + at))

@@ -1,9 +1,8 @@
 // Gathers lines into paragraphs, and repairs each one as soon as it's complete.
-import ./comments
 import ./lines { Line, verbatim_lines }
-import ./mailbox
 import ./mending
 import ./moves
+import ./reading
 import ./report
 import ./rereading
 import ./rulings { Rulings }
@@ -18,7 +17,7 @@ pub type Filter {
   width: Int,
   is_tight: Bool,  // Whether to rewrap for marks that have no space after them.
   rulings: Rulings,
-  reader: comments.Reader,
+  reader: reading.Reader,
   finder: verbatim.Finder,
   paragraph: List<Line>,
   pub readonly line_count: Size,
@@ -103,7 +102,7 @@ pub fn Filter.new(
     width,
     is_tight,
     rulings,
-    reader: comments.Reader.new(),
+    reader: reading.Reader.new(),
     finder: verbatim.Finder.new(),
     paragraph: [],
     line_count: 0,
@@ -114,7 +113,7 @@ pub fn Filter.new(
 // Takes the next line of input, without its LF, and returns the lines that are now ready to print.
 pub fn Filter.add(edit self, raw: [u8]) -> List<Line> {
   claim any lines: List<Line> {
-    mailbox.are_read_from(
+    reading.are_read_from(
       lines,
       (old @reader).held() + [raw.strip_suffix("\r") else raw],
       @reader.held(),
@@ -132,14 +131,14 @@ pub fn Filter.add(edit self, raw: [u8]) -> List<Line> {
 // Returns all the lines that are left. Call this at the end of the input.
 pub fn Filter.finish(edit self) -> List<Line> {
   claim any lines: List<Line> {
-    mailbox.are_read_from(lines, (old @reader).held(), [])
+    reading.are_read_from(lines, (old @reader).held(), [])
       and all_words(result) == all_words(old @paragraph + lines)
       and are_last_steps(old @paragraph, lines, result)
   }
 
   claim every line in result { rereading.reads_back(line) }
 
-  lines = @count(@reader.release())
+  lines = @count(@reader.finish())
   ready = @add_lines(lines)
   spec last = @paragraph
   spec count = ready.size

@@ -1,10 +1,10 @@
 // Reads what the filter prints as the next reader would, with its fences, and checks that each line
 // has the speaker, the indentation and the words that it was printed for.
-import ./comments
 import ./filter { Filter }
 import ./helpers { committee, cut_off, rulings_for, run_filter }
 import ./lines { Line }
 import ./quotes
+import ./reading
 import ./rulings { Ruling }
 import ./tightening { Printer }
 
@@ -20,9 +20,9 @@ fn spoken(line: Line) -> Spoken {
 }
 
 fn read_back(printed: [List<u8>]) -> List<Spoken> {
-  var reader = comments.Reader.new(), read = List<Line>()
+  var reader = reading.Reader.new(), read = List<Line>()
   for raw in printed { read.append(reader.add(raw.strip_suffix("\r") else raw)) }
-  (read + reader.release()).map(line => spoken(line))
+  (read + reader.finish()).map(line => spoken(line))
 }
 
 // In this mail, `é` stands for its one byte in Latin-1, which isn't UTF-8.

@@ -64,11 +64,12 @@ fn may_be_tight(line: Line) -> Bool {
 fn Printer.finds_quote(self, lines: [Line]) -> Bool {
   proved require every line in lines { rereading.reads_back(line) }
 
-  var scout = @parser
+  var trial = @parser
   for line in lines {
-    // Once it has taken a `>From` for the end of a fence, the scout may see blank lines elsewhere.
-    read =
-      scout.read(if may_be_tight(line) { quotes.render_tight(line) } else { quotes.render(line) })
+    raw = if may_be_tight(line) { quotes.render_tight(line) } else { quotes.render(line) }
+
+    // Once it has taken a `>From` for the end of a fence, the trial may see blank lines elsewhere.
+    read = trial.read(raw)
     if line.is_blank() or read.is_blank() { break }
     if read.depth > 0 { return true }
   }

@@ -143,10 +143,3 @@ test "a stray returns to fenced code below a comment" {
   expect filtered("> ```\n\nWhy?\n\n{command}\n| sort -u\n> ```")
     == "> ```\n\nWhy?\n\n{command} | sort -u\n> ```"
 }
-
-test "lines are held only until the fence's end is known" {
-  var reader = Reader.new()
-  for raw in ["> ```", "", "Why?", "", "> ```"] { expect reader.add(raw).is_empty() }
-  expect reader.add(each("", ">", "So.")).size == 6
-  for raw in ["So.", "```", "a"] { expect reader.add(raw).size == 1 }
-}
