@@ -6,8 +6,8 @@
 import ./clues
 import ./joining
 import ./lines { Line }
+import ./lists
 import ./moves
-import ./numbering
 import ./patches
 import ./rereading
 import ./speakers { all_words, joined_speech, speech }
@@ -173,7 +173,7 @@ fn judge(lines: [Line], depth: Size, width: Int) -> List<Verdict> {
 
   // Finding how a line looks can mean reading a whole answer, so it's only done once.
   var looks_kept: List<Bool?> =
-    numbering.find_items(lines).map(is_item => if is_item { true } else { none })
+    lists.find_paragraph_items(lines).map(is_item => if is_item { true } else { none })
   var suspects = List<Int>()
   for at in 1..lines.size {
     invariant every each in 1..lines.size {

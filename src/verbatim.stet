@@ -3,8 +3,8 @@
 // about the lines that it could take.
 import ./code
 import ./lines { Line }
+import ./lists
 import ./moves
-import ./numbering
 import ./quotes
 import ./rereading
 import ./spacing
@@ -74,8 +74,8 @@ pub fn Finder.find(edit self, paragraph: [Line]) -> List<Bool> {
 
   if is_ended { @section = none }
 
-  is_item = paragraph.chunks_by(line => line.depth).flat_map(turn => find_items(turn))
-  is_numbered = numbering.find_items(paragraph)
+  is_turn_item = lists.find_turn_items(paragraph)
+  is_paragraph_item = lists.find_paragraph_items(paragraph)
   var is_kept = List<Bool>()
   for at, line in paragraph {
     invariant is_kept.size == at
@@ -91,7 +91,7 @@ pub fn Finder.find(edit self, paragraph: [Line]) -> List<Bool> {
 
     @depth = line.depth
     if @section is none | some(:block) and not line.is_fenced {
-      if is_item[at] or is_numbered[at] { @section = :block }
+      if is_turn_item[at] or is_paragraph_item[at] { @section = :block }
       @section = section_begun_by(line.text) else @section
     }
 
@@ -164,7 +164,7 @@ fn begins_with_kept_lines(lines: [Line]) -> Bool {
 // Losing the space in front of a word such as `|` would turn it into a quote mark, and a line
 // such as `~~~ Ann ~~~` would open a fence if it lost its end. A line that isn't UTF-8 can still
 // have unusual spaces at its ends, which a reader would make plain in a part of it that is.
-fn is_kept_alone(text: [u8]) -> Bool {
+pub fn is_kept_alone(text: [u8]) -> Bool {
   first = words.first(text)
   code.is_code_line(text)
     or quotes.resembles_mark(first)
@@ -179,48 +179,11 @@ pub fn begins_section(text: [u8]) -> Bool { section_begun_by(text) is not none }
 fn section_begun_by(text: [u8]) -> Section? {
   if text.trim() == "--".bytes { return :signature }
   if code.begins_patch(text) { return :patch }
-  if is_list_item(text) or is_header(words.first(text)) or is_sign_off(text) { return :block }
+  if lists.has_common_marker(text) or is_header(words.first(text)) or is_sign_off(text) {
+    return :block
+  }
+
   none
-}
-
-fn is_list_item(text: [u8]) -> Bool {
-  words.is_list_marker(words.first(text)) and words.has_several(text)
-}
-
-// Says which of one speaker's lines are list items because another is marked in the same style. One
-// such line shows nothing, since a line of prose can begin with `—` or `1.5` too.
-fn find_items(lines: [Line]) -> List<Bool> {
-  styles = lines.map(line => {
-    style = try marker_style(line.text)
-    if is_kept_alone(line.text) { none } else { style }
-  })
-
-  var counts = Map<Char, Int>()
-  for style in styles {
-    if style is some(character) { counts.increment(character) }
-  }
-
-  styles.map(style => style is some(character) and counts[character] > 1)
-}
-
-// Returns a character that stands for the way that the line is marked, if it could be a list item.
-fn marker_style(text: [u8]) -> Char? {
-  word = words.first(text)
-  label = word.trim_start_chars("(")
-  if label.first() is some('0'..='9') {
-    has_dash = text.words().get(1) is some(second) and words.is_bullet(second)
-    return if has_dash or label.any(byte => ".):/-".has(byte)) { '1' } else { none }
-  }
-
-  numeral = label.skip(0, ascii_set("IVX"))
-  if numeral > 0 and label[numeral..] is ['.' | ')'] { return 'I' }
-
-  (first, _) = try word.decode_char(0)
-  match first {
-    '+' | '-' => '-'  // The lines of a patch are one list.
-    '*' | '[' => first
-    else => if words.is_symbol(first) { first } else { none }
-  }
 }
 
 // This covers names with a hyphen too, such as `Content-Type:` and `Signed-off-by:`.
