@@ -81,7 +81,3 @@ fn is_technical(word: [u8]) -> Bool {
   is_plain = bare.all(byte => byte >= 128 or byte.is_letter() or byte is '\'' | '-')
   not is_number and (not is_plain or bare.starts_with("-") or word.contains("()"))
 }
-
-pub fn begins_patch(text: [u8]) -> Bool { text.starts_with("diff -") or text.starts_with("@@ -") }
-
-pub fn could_be_in_patch(text: [u8]) -> Bool { text.first() is some(' ' | '\t' | '+' | '-' | '@') }

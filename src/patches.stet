@@ -1,8 +1,24 @@
-// Follows each speaker's patch as the mail is read, since a patch's lines have to be parsed and
-// mended in their own way.
-import ./code
+// Says what a patch's lines look like, and follows patches through the mail. That's done twice,
+// before mending and after it, and each decides different things:
+// - `Tracker` sees the lines as they're parsed, and sets `is_in_patch`. It alone decides that a
+//   mark in a patch's context is text, and that a line never moves.
+// - `Extent` sees the mended lines. It only adds to those that aren't rewrapped.
+//
+// They differ over where a patch begins and ends, and a line that either finds keeps its breaks:
+// - Only `Tracker` goes on below another speaker's patch, or begins in a fence or a signature.
+// - Only `Extent` takes in the first line, or goes on through a fence line, or below a deeper line
+//   that comes next after the first.
 import ./lines { Line }
 import ./words
+
+pub fn begins_patch(text: [u8]) -> Bool { text.starts_with("diff -") or text.starts_with("@@ -") }
+
+fn could_be_in_patch(text: [u8]) -> Bool { text.first() is some(' ' | '\t' | '+' | '-' | '@') }
+
+// Whether the line is one of a patch's own, and not prose that follows them with no blank line.
+pub fn is_patch_line(line: Line) -> Bool {
+  begins_patch(line.text) or (line.is_in_patch and could_be_in_patch(line.text))
+}
 
 type Stage =
   | outside
@@ -41,7 +57,7 @@ pub fn Tracker.record(edit self, line: Line) -> Bool {
 
   is_same_turn = replace(edit @speaker, line.depth) == line.depth
   if @stages.get(line.depth) is none | some(:outside) {
-    if code.begins_patch(line.text) {
+    if begins_patch(line.text) {
       @stages.grow_to(line.depth + 1, :outside)
       @stages[line.depth] = :begun
     }
@@ -49,14 +65,24 @@ pub fn Tracker.record(edit self, line: Line) -> Bool {
     return false
   }
 
-  carries_on = is_patch_like(line.text) or (is_same_turn and not words.is_fence(line.text))
+  is_patch_like = begins_patch(line.text) or could_be_in_patch(line.text)
+  carries_on = is_patch_like or (is_same_turn and not words.is_fence(line.text))
   @stages[line.depth] = if carries_on { :inside } else { :outside }
   carries_on
 }
 
-// Whether the line is one of a patch's own, and not prose that follows them with no blank line.
-pub fn is_patch_line(line: Line) -> Bool {
-  code.begins_patch(line.text) or (line.is_in_patch and code.could_be_in_patch(line.text))
+pub type Extent {
+  pub readonly speaker: Size?,  // Whose the latest patch is, until they go back to prose.
 }
 
-fn is_patch_like(text: [u8]) -> Bool { code.begins_patch(text) or code.could_be_in_patch(text) }
+pub fn Extent.new() -> Extent { Extent { speaker: none } }
+
+// Takes note of the next mended line, and returns whether it begins a patch or carries one on.
+pub fn Extent.record(edit self, line: Line, is_same_turn: Bool, may_begin: Bool) -> Bool {
+  if @speaker == line.depth and not is_same_turn and not could_be_in_patch(line.text) {
+    @speaker = none
+  }
+
+  if may_begin and begins_patch(line.text) { @speaker = line.depth }
+  @speaker == line.depth
+}

@@ -5,6 +5,7 @@ import ./code
 import ./lines { Line }
 import ./lists
 import ./moves
+import ./patches
 import ./quotes
 import ./rereading
 import ./spacing
@@ -24,12 +25,11 @@ const widest_signature = 50
 type Section =
   | block      // A list, headers or a sign-off, which last until the paragraph ends.
   | signature  // It begins with `--`, and lasts through blank lines.
-  | patch      // It lasts until a paragraph begins as no line of a patch could.
 
 pub type Finder {
-  depth: Size,
+  depth: Size,  // That of the last line that it saw.
   section: Section?,
-  patch_depth: Size?,  // The speaker of a patch, which can carry on below others' comments on it.
+  patch: patches.Extent,
 }
 
 // Whether one speaker's lines lead down to this position from one that begins a section.
@@ -59,50 +59,66 @@ pub spec fn is_marking_of(marked: [Line], lines: [Line]) -> Bool {
   }
 }
 
-pub fn Finder.new() -> Finder { Finder { depth: 0, section: none, patch_depth: none } }
+pub fn Finder.new() -> Finder {
+  Finder { depth: 0, section: none, patch: patches.Extent.new() }
+}
 
 // Says which lines of the next paragraph are kept.
 pub fn Finder.find(edit self, paragraph: [Line]) -> List<Bool> {
   claim result.size == paragraph.size
   claim every at in 0..paragraph.size { result[at] or not must_be_kept(paragraph, at) }
 
-  is_ended = match @section {
-    none | some(:block) => true
-    some(:signature) => false
-    some(:patch) => paragraph.first() is some(first) and not code.could_be_in_patch(first.text)
+  var is_kept = @find_sections(paragraph)
+  for at, line in paragraph {
+    is_kept[at] = is_kept[at] or line.is_fenced or line.is_in_patch or is_kept_alone(line.text)
   }
 
-  if is_ended { @section = none }
+  add_runs(paragraph, edit is_kept)
+  is_kept
+}
+
+// Says which lines of the next paragraph are in a section or a patch.
+fn Finder.find_sections(edit self, paragraph: [Line]) -> List<Bool> {
+  claim result.size == paragraph.size
+  claim every at in 0..paragraph.size { result[at] or not is_in_section(paragraph, at) }
+
+  if @section is some(:block) { @section = none }
 
   is_turn_item = lists.find_turn_items(paragraph)
   is_paragraph_item = lists.find_paragraph_items(paragraph)
-  var is_kept = List<Bool>()
+  var found = List<Bool>()
   for at, line in paragraph {
-    invariant is_kept.size == at
-    invariant every done in 0..at { is_kept[done] or not must_be_kept(paragraph, done) }
+    invariant found.size == at
+    invariant every done in 0..at { found[done] or not is_in_section(paragraph, done) }
     invariant if at > 0 and is_in_section(paragraph, at - 1) {
-      @section is not none and @depth == paragraph[at - 1].depth
+      @depth == paragraph[at - 1].depth and (@section is not none or @patch.speaker == @depth)
     }
 
-    if line.depth != @depth {
-      resumes_patch = line.depth == @patch_depth and code.could_be_in_patch(line.text)
-      @section = if resumes_patch { :patch } else { none }
-    }
-
-    @depth = line.depth
-    if @section is none | some(:block) and not line.is_fenced {
-      if is_turn_item[at] or is_paragraph_item[at] { @section = :block }
-      @section = section_begun_by(line.text) else @section
-    }
-
-    if line.depth == @patch_depth { @patch_depth = none }
-    if @section is some(:patch) { @patch_depth = line.depth }
-
-    // The reader also knows of a patch that another speaker's patch has cut into.
-    is_kept.push(
-      @section is not none or line.is_fenced or line.is_in_patch or is_kept_alone(line.text)
-    )
+    found.push(@record(line, is_first: at == 0, is_item: is_turn_item[at] or is_paragraph_item[at]))
   }
+
+  found
+}
+
+// Takes note of the next line, and returns whether it's in a section or a patch.
+fn Finder.record(edit self, line: Line, is_first: Bool, is_item: Bool) -> Bool {
+  is_same_speaker = replace(edit @depth, line.depth) == line.depth
+  if not is_same_speaker { @section = none }
+
+  may_begin = not line.is_fenced and @section is not some(:signature)
+  if @patch.record(line, is_same_speaker and not is_first, may_begin) { return true }
+  if may_begin {
+    if is_item { @section = :block }
+    @section = section_begun_by(line.text) else @section
+  }
+
+  @section is not none
+}
+
+// Adds the lines that could each be prose, but are code or a signature when they're taken together.
+fn add_runs(paragraph: [Line], edit is_kept: [Bool]) {
+  require is_kept.size == paragraph.size
+  claim every at in 0..paragraph.size { is_kept[at] or not (old is_kept)[at] }
 
   for (from, to) in unkept_runs(paragraph, is_kept) {
     run = paragraph[from..to]
@@ -118,8 +134,6 @@ pub fn Finder.find(edit self, paragraph: [Line]) -> List<Bool> {
       is_kept[from + start..to].fill(true)
     }
   }
-
-  is_kept
 }
 
 // Whether the line at this position looks like its own speaker's list, code or signature, and not
@@ -174,11 +188,12 @@ pub fn is_kept_alone(text: [u8]) -> Bool {
 }
 
 // Whether the line is a list item, a header or a sign-off, or begins a signature or a patch.
-pub fn begins_section(text: [u8]) -> Bool { section_begun_by(text) is not none }
+pub fn begins_section(text: [u8]) -> Bool {
+  patches.begins_patch(text) or section_begun_by(text) is not none
+}
 
 fn section_begun_by(text: [u8]) -> Section? {
   if text.trim() == "--".bytes { return :signature }
-  if code.begins_patch(text) { return :patch }
   if lists.has_common_marker(text) or is_header(words.first(text)) or is_sign_off(text) {
     return :block
   }
