@@ -31,7 +31,7 @@ fn Exchange.mail(self, answer: Str) -> Text {
   "{quote[..cut].join("")}{@reply(answer)}{rest}"
 }
 
-table Kept     | text: Str {
+table Verbatim | text: Str {
   letters      | "a) the kitchen\nb) the hall"
   numerals     | "i. the kitchen\nii. the hall"
   numbers      | "1. the kitchen\n2. the hall"
@@ -55,26 +55,26 @@ table Kept     | text: Str {
 
 test "a reply's list, code or signature keeps its speaker and its lines" (
   exchange: Exchange,
-  kept: Kept,
+  verbatim: Verbatim,
   width: OutputWidth,
 ) {
-  mail = exchange.mail(kept.text)
+  mail = exchange.mail(verbatim.text)
   output = filtered(mail, width) + "\n"
   expect spoken_words(output) == spoken_words(mail)
-  expect output.contains("\n{exchange.reply(kept.text)}")
+  expect output.contains("\n{exchange.reply(verbatim.text)}")
 }
 
 test "each list, code and signature stays below a quote that stops in mid-sentence" {
-  kept = each(Kept.all)
+  verbatim = each(Verbatim.all)
   after = each("", "\n> the hall, and when?")
-  expect filtered("{cut_off_question}\n{kept.text}{after}", 80)
-    == "{cut_off_question}\n{kept.text}{after}"
+  expect filtered("{cut_off_question}\n{verbatim.text}{after}", 80)
+    == "{cut_off_question}\n{verbatim.text}{after}"
 }
 
 test "each list, code and signature stays in a damaged paragraph" {
-  kept = each(Kept.all)
-  expect filtered("{cut_off_question}\nboth of\n{cut_off_question}\n{kept.text}", 76)
-    .ends_with(" for\n{kept.text}")
+  verbatim = each(Verbatim.all)
+  expect filtered("{cut_off_question}\nboth of\n{cut_off_question}\n{verbatim.text}", 76)
+    .ends_with(" for\n{verbatim.text}")
 }
 
 // Answers are built from these, so that most of them are a word or two.
@@ -198,7 +198,7 @@ test "a line that begins with a bar moves just if it would without the bar" (
   depth: Depth,
   is_damaged: Bool,
   is_overflow: Bool,
-  kept: Kept?,
+  verbatim: Verbatim?,
   resumes: Bool,
 ) {
   var above = "{marks(depth)}{cut_off_question}\n"
@@ -207,7 +207,7 @@ test "a line that begins with a bar moves just if it would without the bar" (
   if is_damaged { above += "{marks(depth)}both of the halls\n{above}" }
   if is_overflow { above += "{marks(depth)}all of {cut_off_question[7..]}\n" }
 
-  var below = kept.map(own => "\n{quoted(own.text, depth)}") else ""
+  var below = verbatim.map(own => "\n{quoted(own.text, depth)}") else ""
   if resumes { below += "\n{marks(depth + 1)}and so on." }
 
   bar = each("|", ":", " |")
@@ -260,33 +260,33 @@ fn Remark.text(self) -> Text {
     + if @goes_on { " on line 2, too" } else { "" }
 }
 
-test "a comment stays below any line of a patch, and the patch's own strays return" (
+test "a remark stays below any line of a patch, and the patch's own strays return" (
   lines: List<(PatchLine, Bool, Remark?)>,
   depth: Depth,
 ) {
   var mail = "{marks(depth + 1)}@@ -1,9 +1,9 @@", expected = copy mail
   for (line, is_broken, remark) in lines {
     stray = if is_broken { "\n{marks(depth)}other," } else { "" }
-    comment = remark.map(each => "\n{marks(depth)}{each.text()}") else ""
-    mail += "\n{marks(depth + 1)}{line.text}{stray}{comment}"
-    expected += "\n{marks(depth + 1)}{line.text}{if is_broken { " other," } else { "" }}{comment}"
+    below = remark.map(each => "\n{marks(depth)}{each.text()}") else ""
+    mail += "\n{marks(depth + 1)}{line.text}{stray}{below}"
+    expected += "\n{marks(depth + 1)}{line.text}{if is_broken { " other," } else { "" }}{below}"
   }
 
   expect filtered(mail) == expected
 }
 
-test "a comment on a patch may go on to mention code" (line: PatchLine, remark: Remark) {
+test "a remark on a patch may go on to mention code" (line: PatchLine, remark: Remark) {
   mail = "> @@ -1 +1 @@\n> {line.text}\n{remark.text()} on f(x)"
   expect filtered(mail) == mail
 }
 
-test "a comment isn't taken for more of a patch's long fragment" (line: PatchLine, remark: Remark) {
+test "a remark isn't taken for more of a patch's long fragment" (line: PatchLine, remark: Remark) {
   full = "green, although several members would have preferred it to be left as it"
   expect filtered("> @@ -1 +1 @@\n> {line.text}\n{full}\n{remark.text()}")
     .ends_with("\n{remark.text()}")
 }
 
-test "a comment doesn't reach a patch on the end of an earlier program's stray" (remark: Remark) {
+test "a remark doesn't reach a patch on the end of an earlier program's stray" (remark: Remark) {
   stray = "the_number_of_members_who_are_still_connected_to_it, connection->limits,"
   mail = ">> @@ -1 +1 @@\n>> {PatchLine.added.text}\n> {stray}\n{remark.text()}"
   expect spoken_words(filtered(mail)).last() is some((0 | 1, _))

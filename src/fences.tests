@@ -1,11 +1,11 @@
 import ./parsing { Parser }
 
-// Returns each line's depth, with a K after it if it's kept.
+// Returns each line's depth, with an F after it if it's fenced.
 fn verdicts(mail: Str) -> Text {
   var parser = Parser.new(), results = List<Text>()
   for raw in mail.lines() {
     line = parser.read(raw)
-    results.push("{line.depth}{if line.is_fenced { "K" } else { "" }}")
+    results.push("{line.depth}{if line.is_fenced { "F" } else { "" }}")
   }
 
   results.join(" ")
@@ -13,16 +13,16 @@ fn verdicts(mail: Str) -> Text {
 
 test "marks inside a fence belong to the code" {
   fence = each("```", "~~~")
-  expect verdicts("{fence}py\n>>> 1\n\n| a\n{fence}\n> a") == "0K 0K 0K 0K 0K 1"
-  expect verdicts("> {fence}\n> >>> 1\n>\n> {fence}\n> > a") == "1K 1K 1K 1K 2"
+  expect verdicts("{fence}py\n>>> 1\n\n| a\n{fence}\n> a") == "0F 0F 0F 0F 0F 1"
+  expect verdicts("> {fence}\n> >>> 1\n>\n> {fence}\n> > a") == "1F 1F 1F 1F 2"
 }
 
 test "a shorter fence doesn't close a longer one" {
-  expect verdicts("````\n```\n> a\n````\n> a") == "0K 0K 0K 0K 1"
+  expect verdicts("````\n```\n> a\n````\n> a") == "0F 0F 0F 0F 1"
 }
 
 test "a reply ends a fence that was left open, but a stray doesn't" {
-  expect verdicts("> ```\n> f(a,\nb)\n> g()") == "1K 1K 0 1K"
+  expect verdicts("> ```\n> f(a,\nb)\n> g()") == "1F 1F 0 1F"
   expect verdicts("> ```\n> f()\n{each("\n", ">\n")}Why?\n> > a").ends_with(" 0 2")
 }
 

@@ -218,7 +218,7 @@ fn Filter.finish_paragraph(edit self) -> List<Line> {
   claim if mending.has_one_speaker(old @paragraph) { speech(result) == speech(old @paragraph) }
 
   var lines = mend_and_report(replace(edit @paragraph, []), edit @rows)
-  for at, is_kept in @finder.find(lines) { lines[at].is_verbatim = is_kept }
+  for at, is_verbatim in @finder.find(lines) { lines[at].is_verbatim = is_verbatim }
 
   var output = wrapping.rewrap(lines, @width, @is_tight)
 

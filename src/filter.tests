@@ -45,17 +45,17 @@ test "any bytes at all keep their letters, in order" (lines: List<List<u8>>, wid
 }
 
 fn letters(text: [u8]) -> List<u8> {
-  var kept = List<u8>(), at = 0
+  var found = List<u8>(), at = 0
   while at < text.size {
     (character, size) = text.decode_char(at) else ('?', 1)
     if not character.is_space() and character is not '>' | '|' | ':' | '\u{200b}' | '\u{feff}' {
-      kept.extend(text[at..at + size])
+      found.extend(text[at..at + size])
     }
 
     at += size
   }
 
-  kept
+  found
 }
 
 test "short commands, verse and the lines around code keep their breaks" {
@@ -219,11 +219,11 @@ test "a patch's context line isn't a quote" {
   expect filtered(mail) == mail
 }
 
-test "a comment isn't joined to a quoted patch, but the end of a statement is" {
+test "a remark isn't joined to a quoted patch, but the end of a statement is" {
   added = "> +    unsigned long remaining = compute_remaining(connection, limit, flags,"
-  commented = "> @@ -1,2 +1,4 @@\n{added}\nthis needs a lock\n> +        other);"
-  expect filtered("{commented}\n\n> @@ -9,2 +11,4 @@\n{added}\nother);\n> +    return remaining;")
-    == "{commented}\n\n> @@ -9,2 +11,4 @@\n{added} other);\n> +    return remaining;"
+  remarked = "> @@ -1,2 +1,4 @@\n{added}\nthis needs a lock\n> +        other);"
+  expect filtered("{remarked}\n\n> @@ -9,2 +11,4 @@\n{added}\nother);\n> +    return remaining;")
+    == "{remarked}\n\n> @@ -9,2 +11,4 @@\n{added} other);\n> +    return remaining;"
 }
 
 test "a mailbox's >From is the writer's own word, unless its paragraph is a quote" {
@@ -245,7 +245,7 @@ test "a patch ends with the fence that it's in" {
   expect filtered("{fenced}\n > Why?") == "{fenced}\n> Why?"
 }
 
-test "a comment on a patch isn't a sign that the next answer is a stray" {
+test "a remark on a patch isn't a sign that the next answer is a stray" {
   added = "> +    unsigned long remaining = compute_remaining(connection, limit, flags,"
   mail = "> @@ -1 +1 @@\n{added}\nthis needs a lock\n{added}\nSame here"
   expect filtered(mail) == mail

@@ -13,7 +13,7 @@ pub data Line {
   has_own_mark: Bool = false,  // Whether the text begins with what would be a mark elsewhere.
   has_lead_bar: Bool = false,  // Whether it carries on the line above with a `|` or a `:`.
   is_in_patch: Bool = false,   // Whether it carries on a patch that its speaker began above.
-  has_remark: Bool = false,    // Whether it, or a line joined to it, may comment on a patch.
+  has_remark: Bool = false,    // Whether it, or a line joined to it, may be a remark on a patch.
   number: Int = 0,             // Its place in the input, from 1, once the filter has counted it.
   ruling: Ruling? = none,      // What the user has said to do with it.
 }

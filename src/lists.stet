@@ -3,8 +3,8 @@
 //
 // Those styles are of two kinds. Rewrapping treats them alike, but they differ in two ways:
 // - A turn style, such as `—`, `1.2` or `II.`, counts only within a turn, which is a speaker's
-//   lines with nobody else's between. Mending hears of it only from `verbatim.looks_kept`, which
-//   asks about a turn's first two lines.
+//   lines with nobody else's between. Mending hears of it only from `verbatim.looks_verbatim`,
+//   which asks about a turn's first two lines.
 // - A paragraph style, such as `Q1.`, `а)` or `①`, counts across the paragraph. Mending asks for
 //   these items itself, so it spares even one that's alone between two lines of a quote.
 import unicode
@@ -50,10 +50,10 @@ fn find_repeated<Style: Key + Copy>(lines: [Line], style_of: fn([u8]) -> Style?)
   keys.map(key => key is some(list) and counts[list] > 1)
 }
 
-// Code often begins with a symbol, so a line that keeps its breaks anyway makes no list.
+// Code often begins with a symbol, so a line that's verbatim anyway makes no list.
 fn turn_style(text: [u8]) -> TurnStyle? {
   style = try marker_style(text)
-  if verbatim.is_kept_alone(text) { none } else { style }
+  if verbatim.is_verbatim_alone(text) { none } else { style }
 }
 
 fn marker_style(text: [u8]) -> TurnStyle? {

@@ -44,7 +44,7 @@ test "a reader that goes away ends the tool with 141" with scenarios {
   })
 }
 
-// Between them, these make strays, answers, kept lines and every kind of paragraph's end.
+// Between them, these make strays, answers, verbatim lines and every kind of paragraph's end.
 table Sample | text: Str {
   cut_off    | "> > {committee}"
   stray      | "> painted"
@@ -285,7 +285,7 @@ test "a line that isn't movable can't be joined" with scenarios {
   expect_failure("--join {number}", mail, "line {number} can't be joined")
 }
 
-test "a kept line's overflow, a set-off answer and a comment can't be joined" with scenarios {
+test "a kept line's overflow, a set-off answer and a remark can't be joined" with scenarios {
   (arguments, mail) = each(
     ("--join 3 --keep 2", "{overflowing}"),
     ("--join 3", "{cut_off}\n\ngreen"),

@@ -118,15 +118,15 @@ fn overflows(lines: [Line], at: Int, depth: Size, width: Int) -> Bool {
 
 // Whether the line at this position is its own speaker's list, code or signature. A stray such as
 // `b) too short` only looks like one, and the quote's sentence carries on below it.
-fn keeps_its_break(lines: [Line], at: Int, looks_kept: Bool) -> Bool {
+fn is_own_text(lines: [Line], at: Int, looks_verbatim: Bool) -> Bool {
   require 0 < at < lines.size
-  proved require looks_kept or not moves.looks_own(lines, at)
+  proved require looks_verbatim or not moves.looks_own(lines, at)
   claim result or not moves.is_plainly_own(lines, at)
 
   lines[at].is_fenced
     or lines[at].is_in_patch
     or clues.is_hard_break(lines[at - 1], lines[at])
-    or (looks_kept and not clues.is_inside_sentence(lines, at))
+    or (looks_verbatim and not clues.is_inside_sentence(lines, at))
 }
 
 // Says, for each line, whether it could be a fragment at this depth of the line above it, and
@@ -151,12 +151,12 @@ fn judge(lines: [Line], depth: Size, width: Int) -> List<Verdict> {
     }
   }
 
-  // A list, code or a signature keeps its break.
+  // A list, code or a signature stays with its speaker.
   claim every at in 1..lines.size {
     result[at] is :immovable or not moves.is_plainly_own(lines, at)
   }
 
-  // A comment never joins a line of a patch, even by way of other strays.
+  // A remark never joins a line of a patch, even by way of other strays.
   claim moves.spares_remarks(lines, moved(result))
 
   // A kept line stays, and a joined one moves if it's movable.
@@ -172,20 +172,20 @@ fn judge(lines: [Line], depth: Size, width: Int) -> List<Verdict> {
   if width < clues.narrowest_width { return judged }
 
   // Finding how a line looks can mean reading a whole answer, so it's only done once.
-  var looks_kept: List<Bool?> =
+  var looks_verbatim: List<Bool?> =
     lists.find_paragraph_items(lines).map(is_item => if is_item { true } else { none })
   var suspects = List<Int>()
   for at in 1..lines.size {
     invariant every each in 1..lines.size {
-      looks_kept[each] != false or not moves.looks_own(lines, each)
+      looks_verbatim[each] != false or not moves.looks_own(lines, each)
     }
 
     if lines[at - 1].depth <= depth or not overflows(lines, at, depth, width) { continue }
 
-    // A comment on a patch is no evidence of damage, and nor is a list, code or a signature.
+    // A remark is no evidence of damage, and nor is a list, code or a signature.
     if lines[at].has_remark and patches.is_patch_line(lines[at - 1]) { continue }
-    looks_kept[at] = looks_kept[at] else verbatim.looks_kept(lines, at)
-    if looks_kept[at] == false { suspects.push(at) }
+    looks_verbatim[at] = looks_verbatim[at] else verbatim.looks_verbatim(lines, at)
+    if looks_verbatim[at] == false { suspects.push(at) }
   }
 
   damage = clues.find_damage(lines, suspects, width)
@@ -199,7 +199,7 @@ fn judge(lines: [Line], depth: Size, width: Int) -> List<Verdict> {
     is_movable = (follows_stray or lines[at - 1].depth > depth)
       and overflows(lines, at, depth, width)
       and not (lines[at].has_remark and is_below_patch)
-      and not keeps_its_break(lines, at, looks_kept[at] else verbatim.looks_kept(lines, at))
+      and not is_own_text(lines, at, looks_verbatim[at] else verbatim.looks_verbatim(lines, at))
     if not is_movable { continue }
 
     is_stray = match lines[at].ruling {

@@ -71,7 +71,7 @@ test "an interruption stays with its speaker" {
   expect is_left_alone("{cut_off}\nWhich bridge?\n> painted green.")
 }
 
-test "a comment under quoted code stays with its speaker" {
+test "an answer under quoted code stays with its speaker" {
   expect is_left_alone("> +  buffer = allocate(committee->members, committee->count * 2);\nleaks")
 }
 

@@ -53,7 +53,7 @@ pub spec fn reaches_patch(lines: [Line], is_stray: [Bool], at: Int) -> Bool {
   }
 }
 
-// Whether no flagged line takes a comment into a patch.
+// Whether no flagged line takes a remark into a patch.
 pub spec fn spares_remarks(lines: [Line], is_stray: [Bool]) -> Bool {
   require is_stray.size == lines.size
 
@@ -63,7 +63,7 @@ pub spec fn spares_remarks(lines: [Line], is_stray: [Bool]) -> Bool {
 }
 
 // Whether every flagged line has this depth, comes after a deeper line or another flagged one,
-// wouldn't have fit, and isn't plainly a list, code, a signature or a comment on a patch.
+// wouldn't have fit, and isn't plainly a list, code, a signature or a remark on a patch.
 pub spec fn may_move(lines: [Line], depth: Int, is_stray: [Bool]) -> Bool {
   is_stray.size == lines.size and spares_remarks(lines, is_stray) and every at in 0..lines.size {
     if is_stray[at] {

@@ -4,7 +4,7 @@
 //   mark in a patch's context is text, and that a line never moves.
 // - `Extent` sees the mended lines. It only adds to those that aren't rewrapped.
 //
-// They differ over where a patch begins and ends, and a line that either finds keeps its breaks:
+// They differ over where a patch begins and ends, and a line that either finds is verbatim:
 // - Only `Tracker` goes on below another speaker's patch, or begins in a fence or a signature.
 // - Only `Extent` takes in the first line, or goes on through a fence line, or below a deeper line
 //   that comes next after the first.
@@ -37,7 +37,9 @@ pub fn Tracker.is_context(self, depth: Int, spaces: Int) -> Bool {
   spaces > min(depth, 1) and @stages.get(depth) is some(:begun | :inside)
 }
 
-// Whether the line reads as a comment, and a deeper speaker has had a patch for it to be about.
+// A comment is anything that a shallower speaker puts into a quoted patch or fence. A remark is a
+// line whose wording shows that it's no stray of a patch, as it begins with three plain words. This
+// says whether the line is one, and a deeper speaker has had a patch for it to be about.
 pub fn Tracker.could_be_remark(self, line: Line) -> Bool {
   line.depth + 1 < @stages.size and words.begins_with_plain_words(line.text)
 }

@@ -20,7 +20,7 @@ test "text that only resembles a quote is left alone" {
   expect unified("> > {text}") == ">> {text}"
 }
 
-test "indentation and trailing spaces are kept" {
+test "indentation and trailing spaces survive" {
   expect unified("> >     return 0") == ">>     return 0"
   expect unified(">-- ") == "> -- "
 }

@@ -4,6 +4,7 @@ import system
 import ./report
 import ./selections { Selection }
 
+// A kept line is one that `--keep` names, and a joined line one that `--join` does.
 pub type Ruling = keep | join
 
 pub data Rulings {

@@ -31,8 +31,8 @@ pub spec fn is_respacing_of(text: [u8], raw: [u8], count: Int) -> Bool {
       and text.last() == raw[count - 1]
       and is_respacing_of(text[..text.size - 1], raw, count - 1))
     or any start in 0..count {
-      any kept in 0..=text.size {
-        is_plain_form(text[kept..], raw, start, count) and is_respacing_of(text[..kept], raw, start)
+      any cut in 0..=text.size {
+        is_plain_form(text[cut..], raw, start, count) and is_respacing_of(text[..cut], raw, start)
       }
     }
 }

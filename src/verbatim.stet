@@ -1,6 +1,6 @@
-// Finds the lines that keep their own line breaks. They're marked after mending, so that a stray in
-// the middle of a list or a signature doesn't look like a change of speaker. Mending only asks
-// about the lines that it could take.
+// Finds the verbatim lines, which keep their own line breaks and spacing. They're marked after
+// mending, so that a stray in the middle of a list or a signature doesn't look like a change of
+// speaker. Mending only asks about the lines that it could take.
 import ./code
 import ./lines { Line }
 import ./lists
@@ -21,7 +21,7 @@ const header_names: List<Text> = ["From:", "To:", "Cc:", "Bcc:", "Subject:", "Da
 // Wider lines than this are prose, unless something introduces them as a signature.
 const widest_signature = 50
 
-// A stretch of one speaker's lines that are all kept, once one line has begun it.
+// A stretch of one speaker's lines that are all verbatim, once one line has begun it.
 type Section =
   | block      // A list, headers or a sign-off, which last until the paragraph ends.
   | signature  // It begins with `--`, and lasts through blank lines.
@@ -40,8 +40,8 @@ pub spec fn is_in_section(lines: [Line], at: Int) -> Bool {
     or (at > 0 and lines[at - 1].depth == lines[at].depth and is_in_section(lines, at - 1))
 }
 
-// Whether the line at this position has to be kept. Others may be kept too.
-pub spec fn must_be_kept(lines: [Line], at: Int) -> Bool {
+// Whether the line at this position has to be verbatim. Others may be too.
+pub spec fn must_be_verbatim(lines: [Line], at: Int) -> Bool {
   require 0 <= at < lines.size
 
   lines[at].is_fenced
@@ -51,11 +51,11 @@ pub spec fn must_be_kept(lines: [Line], at: Int) -> Bool {
     or is_in_section(lines, at)
 }
 
-// Whether the lines are the same, except that all those that have to be kept are marked.
+// Whether the lines are the same, except that all those that have to be verbatim are marked.
 pub spec fn is_marking_of(marked: [Line], lines: [Line]) -> Bool {
   marked.size == lines.size and every at in 0..lines.size {
     marked[at] == Line { ..lines[at], is_verbatim: marked[at].is_verbatim }
-      and (marked[at].is_verbatim or not must_be_kept(lines, at))
+      and (marked[at].is_verbatim or not must_be_verbatim(lines, at))
   }
 }
 
@@ -63,18 +63,19 @@ pub fn Finder.new() -> Finder {
   Finder { depth: 0, section: none, patch: patches.Extent.new() }
 }
 
-// Says which lines of the next paragraph are kept.
+// Says which lines of the next paragraph are verbatim.
 pub fn Finder.find(edit self, paragraph: [Line]) -> List<Bool> {
   claim result.size == paragraph.size
-  claim every at in 0..paragraph.size { result[at] or not must_be_kept(paragraph, at) }
+  claim every at in 0..paragraph.size { result[at] or not must_be_verbatim(paragraph, at) }
 
-  var is_kept = @find_sections(paragraph)
+  var is_verbatim = @find_sections(paragraph)
   for at, line in paragraph {
-    is_kept[at] = is_kept[at] or line.is_fenced or line.is_in_patch or is_kept_alone(line.text)
+    is_verbatim[at] =
+      is_verbatim[at] or line.is_fenced or line.is_in_patch or is_verbatim_alone(line.text)
   }
 
-  add_runs(paragraph, edit is_kept)
-  is_kept
+  add_runs(paragraph, edit is_verbatim)
+  is_verbatim
 }
 
 // Says which lines of the next paragraph are in a section or a patch.
@@ -116,11 +117,11 @@ fn Finder.record(edit self, line: Line, is_first: Bool, is_item: Bool) -> Bool {
 }
 
 // Adds the lines that could each be prose, but are code or a signature when they're taken together.
-fn add_runs(paragraph: [Line], edit is_kept: [Bool]) {
-  require is_kept.size == paragraph.size
-  claim every at in 0..paragraph.size { is_kept[at] or not (old is_kept)[at] }
+fn add_runs(paragraph: [Line], edit is_verbatim: [Bool]) {
+  require is_verbatim.size == paragraph.size
+  claim every at in 0..paragraph.size { is_verbatim[at] or not (old is_verbatim)[at] }
 
-  for (from, to) in unkept_runs(paragraph, is_kept) {
+  for (from, to) in prose_runs(paragraph, is_verbatim) {
     run = paragraph[from..to]
     touches_code = [from - 1, to].any(at => {
       paragraph.get(at) is some(line)
@@ -129,16 +130,16 @@ fn add_runs(paragraph: [Line], edit is_kept: [Bool]) {
     })
 
     if code.is_code_run(run, touches_code) or is_name_and_address(run) {
-      is_kept[from..to].fill(true)
+      is_verbatim[from..to].fill(true)
     } else if find_signature(run) is some(start) {
-      is_kept[from + start..to].fill(true)
+      is_verbatim[from + start..to].fill(true)
     }
   }
 }
 
 // Whether the line at this position looks like its own speaker's list, code or signature, and not
 // like the end of the line above it.
-pub fn looks_kept(lines: [Line], at: Int) -> Bool {
+pub fn looks_verbatim(lines: [Line], at: Int) -> Bool {
   claim result or not moves.looks_own(lines, at)
 
   above = lines[at - 1]
@@ -150,7 +151,7 @@ pub fn looks_kept(lines: [Line], at: Int) -> Bool {
   if above.depth == line.depth { return false }
 
   // A full line of prose was broken by a program, even if the lines below it begin as it does.
-  begins_with_kept_lines(lines[at..])
+  begins_with_verbatim_lines(lines[at..])
     and (line.columns_with(lines[at + 1]) <= above.columns() or is_code(line))
 }
 
@@ -158,8 +159,8 @@ pub fn is_code(line: Line) -> Bool {
   line.is_fenced or code.is_code_line(line.text) or code.is_code_run([line])
 }
 
-// Whether the first speaker has two lines or more, and the first two are kept.
-fn begins_with_kept_lines(lines: [Line]) -> Bool {
+// Whether the first speaker has two lines or more, and the first two are verbatim.
+fn begins_with_verbatim_lines(lines: [Line]) -> Bool {
   count = lines.find_where(line => line.depth != lines[0].depth) else lines.size
   if count < 2 { return false }
 
@@ -171,14 +172,14 @@ fn begins_with_kept_lines(lines: [Line]) -> Bool {
   }
 
   var finder = Finder.new()
-  is_kept = finder.find(turn)
-  is_kept[0] and is_kept[1]
+  is_verbatim = finder.find(turn)
+  is_verbatim[0] and is_verbatim[1]
 }
 
 // Losing the space in front of a word such as `|` would turn it into a quote mark, and a line
 // such as `~~~ Ann ~~~` would open a fence if it lost its end. A line that isn't UTF-8 can still
 // have unusual spaces at its ends, which a reader would make plain in a part of it that is.
-pub fn is_kept_alone(text: [u8]) -> Bool {
+pub fn is_verbatim_alone(text: [u8]) -> Bool {
   first = words.first(text)
   code.is_code_line(text)
     or quotes.resembles_mark(first)
@@ -213,12 +214,12 @@ fn is_sign_off(text: [u8]) -> Bool {
     and (words.opening(bare) is :capital or text.trim_end().ends_with(","))
 }
 
-// Returns the start and end of each run of one speaker's lines that aren't kept yet.
-fn unkept_runs(lines: [Line], is_kept: [Bool]) -> List<(Int, Int)> {
+// Returns the start and end of each run of one speaker's lines that aren't verbatim yet.
+fn prose_runs(lines: [Line], is_verbatim: [Bool]) -> List<(Int, Int)> {
   var runs = List<(Int, Int)>()
   for at, line in lines {
-    if is_kept[at] { continue }
-    if at > 0 and not is_kept[at - 1] and lines[at - 1].depth == line.depth {
+    if is_verbatim[at] { continue }
+    if at > 0 and not is_verbatim[at - 1] and lines[at - 1].depth == line.depth {
       runs[runs.size - 1].1 = at + 1
     } else {
       runs.push((at, at + 1))

@@ -1,11 +1,11 @@
 import ./helpers { parse_all }
 
-// Returns a letter for each line of the paragraphs: K if it's kept, and w if it may be wrapped.
+// Returns a letter for each line of the paragraphs: V if it's verbatim, and w if it may be wrapped.
 fn verdicts(paragraphs: [Str]) -> Text {
   var finder = Finder.new(), letters = List<Text>()
   for paragraph in paragraphs {
-    is_kept = finder.find(parse_all(paragraph))
-    letters.push(is_kept.map(kept => if kept { "K" } else { "w" }).join(""))
+    is_verbatim = finder.find(parse_all(paragraph))
+    letters.push(is_verbatim.map(each => if each { "V" } else { "w" }).join(""))
   }
 
   letters.join(" ")
@@ -13,38 +13,38 @@ fn verdicts(paragraphs: [Str]) -> Text {
 
 test "a list lasts until its paragraph ends or the speaker changes" {
   marker = each("-", "*", "1.", "(a)")
-  expect verdicts(["We need:\n{marker} paint, and\nbrushes", "That is all."]) == "wKK w"
-  expect verdicts(["> {marker} paint\nWe have some."]) == "Kw"
+  expect verdicts(["We need:\n{marker} paint, and\nbrushes", "That is all."]) == "wVV w"
+  expect verdicts(["> {marker} paint\nWe have some."]) == "Vw"
 }
 
 test "a signature lasts through blank lines, until the speaker changes" {
   expect verdicts(["> Bye.\n> {each("--", "-- ")}\n> ann\n> - a", "> a motto", "Hello."])
-    == "wKKK K w"
+    == "wVVV V w"
 }
 
 test "a sign-off begins a signature" {
   expect verdicts(["See you.\nBest regards,\nann\nchair of the committee", "A postscript."])
-    == "wKKK w"
+    == "wVVV w"
   expect verdicts(["it is the\nbest\nwe have"]) == "www"
 }
 
 test "a name and address need no introduction" {
-  expect verdicts(["Ann Lee\nChair of the Bridge Committee, Acme Inc.\n+1 555 0100"]) == "KKK"
+  expect verdicts(["Ann Lee\nChair of the Bridge Committee, Acme Inc.\n+1 555 0100"]) == "VVV"
   expect verdicts(["THIS MESSAGE IS MEANT ONLY FOR\nTHE PERSON IT NAMES."]) == "ww"
 }
 
-test "headers and trailers are kept" {
+test "headers and trailers are verbatim" {
   expect verdicts(["From: ann\nSubject: the bridge", "Signed-off-by: ann", "Note: it is"])
-    == "KK K w"
+    == "VV V w"
 }
 
-test "code is kept, and the prose around it isn't" {
-  expect verdicts(["Try this one.\n    paint(bridge)\nIt should work."]) == "wKw"
+test "code is verbatim, and the prose around it isn't" {
+  expect verdicts(["Try this one.\n    paint(bridge)\nIt should work."]) == "wVw"
 }
 
 test "a patch lasts until prose begins" {
   expect verdicts(["@@ -1 +1 @@\n It was.\n- red.", " It is.\n+Green.", "That's all."])
-    == "KKK KK w"
+    == "VVV VV w"
 }
 
 test "a symbol or a number that prose happens to begin with makes no list" {
@@ -54,10 +54,10 @@ test "a symbol or a number that prose happens to begin with makes no list" {
 
 test "a patch carries on below a comment, but not once its speaker has gone back to prose" {
   expect verdicts(["> @@ -1 +1 @@", "Why?", ">  It is.", "> That's all.", "Good.", ">  So it is."])
-    == "K w K w w w"
+    == "V w V w w w"
 }
 
 test "short lines below a sentence are a signature, unless they're one more sentence" {
-  expect verdicts(["It is\ngreen.\nAnn", "It is green.\nSo is\nthe door."]) == "wwK www"
-  expect verdicts(["It is green.\nSo is the door.\nAnn Lee\nAcme Inc."]) == "wwKK"
+  expect verdicts(["It is\ngreen.\nAnn", "It is green.\nSo is\nthe door."]) == "wwV www"
+  expect verdicts(["It is green.\nSo is the door.\nAnn Lee\nAcme Inc."]) == "wwVV"
 }

@@ -104,8 +104,8 @@ fn is_soft_break(above: Line, line: Line, shape: Shape, is_mid_paragraph: Bool) 
   full = shape.widest * 3 / 4
   is_lower_case = words.opening(line.text) is :lower_case
 
-  // In mid-paragraph, a short line is a fragment that kept its quote marks. Elsewhere it may be a
-  // greeting, a verse or a command.
+  // In mid-paragraph, a short line is a fragment that still has its quote marks. Elsewhere it may
+  // be a greeting, a verse or a command.
   if is_mid_paragraph {
     return reach > full or line.columns() > full or is_lower_case
   }

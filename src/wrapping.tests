@@ -11,7 +11,7 @@ test "a word that's too wide gets a line of its own" {
   expect wrapped("a https://example.com b", 9) == "a\nhttps://example.com\nb"
 }
 
-test "fragments that kept their quote marks are rewrapped" {
+test "fragments that still have their quote marks are rewrapped" {
   expect wrapped(
     """
       > The committee met on Tuesday and agreed that the new bridge should be
@@ -33,7 +33,7 @@ test "speakers are never merged" {
   expect wrapped(mail, 72) == mail
 }
 
-test "breaks that the author made are kept" {
+test "breaks that the author made stay" {
   mail = each("Hi Ann,\nthanks for this.", "milk\neggs\nbread", "It works.\nIt is slow.")
   expect wrapped(mail, 72) == mail
 

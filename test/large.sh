@@ -34,7 +34,7 @@ cmp lists output
 awk -v line="$line" 'BEGIN { while (n++ < 50000) print ">From " line "."; print "> be" }' > mailbox
 check mailbox '>'
 
-# Each of a patch's long lines has a comment below it, and then a quote in its context.
+# Each of a patch's long lines has a remark below it, and then a quote in its context.
 awk -v line="$line" 'BEGIN {
   print "> @@ -1 +1 @@"
   while (n++ < 50000) print "> +" line "\nthis needs a lock\n>  > so it was"
