@@ -43,11 +43,12 @@ pub type Damage {
   author_width: Int,  // The width of the longest line that a clear fragment restores.
 }
 
-// Weighs the suspects, which are the positions of lines that wouldn't have fit on a deeper line
-// above them. Returns none if they don't show that the paragraph was damaged.
-pub fn find_damage(lines: [Line], suspects: [Int], width: Int) -> Damage? {
+// Weighs the suspects, which are lines that wouldn't have fit on a deeper line above them. Returns
+// none if they don't show that the paragraph was damaged.
+pub fn find_damage(lines: [Line], is_suspect: [Bool], width: Int) -> Damage? {
   var weight = 0, author_width = 0
-  for at in suspects {
+  for at in 0..lines.size {
+    if not is_suspect[at] { continue }
     :fragment(signs) = reading(lines, at, width) else continue
     is_usual_width = lines[at - 1].columns_with(lines[at]) > narrowest_usual_width
     weight += signs + Int(is_usual_width)
