@@ -61,9 +61,11 @@ pub fn Tracker.record(edit self, line: Line, marks: [u8]) {
     @quoted_with == old @quoted_with and @latest_marks == old @latest_marks
   }
 
-  if marks.any(mark => mark is '|' | ':') and not line.is_blank() { @latest_marks = marks }
-  for mark in marks {
-    if mark is '|' | ':' { @quoted_with.push_unique(mark) }
+  if marks.any(mark => mark is '|' | ':') {
+    if not line.is_blank() { @latest_marks = marks }
+    for mark in marks {
+      if mark is '|' | ':' { @quoted_with.push_unique(mark) }
+    }
   }
 
   @deepest = if line.is_blank() { 0 } else { max(@deepest, line.depth) }

@@ -3,7 +3,7 @@ import ./lines { Line }
 
 pub data Fence { depth: Size, marker: List<u8> }
 
-pub fn opened_by(line: Line) -> Fence? {
+pub inline fn opened_by(line: Line) -> Fence? {
   Fence { depth: line.depth, marker: try opening_marker(line.text.trim()) }
 }
 
@@ -15,7 +15,7 @@ fn opening_marker(text: [u8]) -> [u8]? {
   if text.starts_with("~~~") and not text[3..].has('~') { text[..3] } else { none }
 }
 
-pub fn Fence.is_closed_by(self, line: Line) -> Bool {
+pub inline fn Fence.is_closed_by(self, line: Line) -> Bool {
   text = line.text.trim()
   line.depth == @depth and text.starts_with(@marker) and text.all(byte => byte == @marker[0])
 }

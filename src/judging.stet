@@ -99,7 +99,7 @@ fn Round.find_suspects(self) -> List<Bool> {
 
 // Whether the line at this position has the round's depth, is below a deeper line or its strays,
 // and has a first word that wouldn't have fit above it. A remark never overflows from a patch.
-fn Round.could_overflow(self, at: Int, host: Host) -> Bool {
+inline fn Round.could_overflow(self, at: Int, host: Host) -> Bool {
   above = @lines[at - 1]
   line = @lines[at]
   line.depth == @depth
@@ -112,7 +112,7 @@ fn Round.looks_verbatim(self, at: Int) -> Bool {
   @is_paragraph_item[at] or verbatim.looks_verbatim(@lines, at)
 }
 
-fn Round.is_movable(self, at: Int, host: Host, is_suspect: Bool) -> Bool {
+inline fn Round.is_movable(self, at: Int, host: Host, is_suspect: Bool) -> Bool {
   require 0 < at < @lines.size
   proved require not (is_suspect and moves.looks_own(@lines, at))
 

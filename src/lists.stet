@@ -27,7 +27,7 @@ pub fn has_common_marker(text: [u8]) -> Bool {
 }
 
 // Says which of a paragraph's lines are items in a turn style.
-pub fn find_turn_items(paragraph: [Line]) -> List<Bool> {
+pub inline fn find_turn_items(paragraph: [Line]) -> List<Bool> {
   turns = paragraph.chunks_by(line => line.depth)
   turns.flat_map(turn => find_repeated(turn, text => turn_style(text)))
 }
@@ -41,6 +41,8 @@ pub fn find_paragraph_items(paragraph: [Line]) -> List<Bool> {
 
 // Says which of the lines have the same style as another of their speaker's.
 fn find_repeated<Style: Key + Copy>(lines: [Line], style_of: fn([u8]) -> Style?) -> List<Bool> {
+  if lines.size < 2 { return List.filled(lines.size, false) }
+
   keys = lines.map(line => style_of(line.text).map(style => (line.depth, style)))
   var counts = Map<(Size, Style), Int>()
   for key in keys {

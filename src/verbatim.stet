@@ -68,6 +68,8 @@ pub fn Finder.find(edit self, paragraph: [Line]) -> List<Bool> {
   claim result.size == paragraph.size
   claim every at in 0..paragraph.size { result[at] or not must_be_verbatim(paragraph, at) }
 
+  if paragraph.is_empty() { return [] }
+
   var is_verbatim = @find_sections(paragraph)
   for at, line in paragraph {
     is_verbatim[at] =
