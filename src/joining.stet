@@ -112,9 +112,14 @@ pub fn rejoin(lines: [Line], joins_above: [Bool]) -> List<Line> {
     }
 
     if joins_above[at] {
+      // Naming the words before and after the change keeps this proof quick.
+      spec before = all_words(joined)
+      spec spoken = speech(joined)
       edit above = joined[joined.size - 1]
       append(edit above, line.text)
       above.has_remark = above.has_remark or line.has_remark
+      prove all_words(joined) == before + line.text.word_list()
+      prove speech(joined) == spoken + said_by(joined[joined.size - 1].depth, line.text)
     } else {
       joined.push(line)
     }
