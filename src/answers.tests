@@ -302,44 +302,3 @@ test "fewer than three plain words still return to a line of a patch" {
   stray = each("other", "unsigned long", "unsigned long other);")
   expect filtered("{above}\n{stray}") == "{above} {stray}"
 }
-
-// A line of an answer, before a mailbox puts a `>` in front of each `From`.
-table OwnLine | text: Str {
-  long_from   | "From what I can tell, the bridge is still the same colour as before and"
-  short_from  | "From Ann"
-  prose       | "nobody has painted it since the committee met on Tuesday"
-  bar         | "| A -> 1"
-}
-
-type OwnLines = List<OwnLine> where it.size <= 5
-
-fn escaped(lines: [OwnLine]) -> Text {
-  lines.map(line => "{line.text.replace("From ", ">From ")}\n").join("")
-}
-
-test "an answer that has been through a mailbox stays its writer's" (
-  above: OwnLines,
-  below: OwnLines,
-  width: OutputWidth,
-) {
-  answer = escaped([each(OwnLine.long_from, OwnLine.prose)] + above + [:short_from] + below)
-  blank = each("", ">")
-  output = filtered("> Why?\n{blank}\n{answer}{each("", "{blank}\n> Why?")}", width)
-  own = output.lines().filter(line => line != "> Why?" and line != ">")
-  expect own.join(" ").words().list() == answer.words().list()
-  expect own.all(line => not line.starts_with("> "))
-}
-
-test ">From is a quote if any line of its paragraph is quoted in another way" (
-  above: OwnLines,
-  below: OwnLines,
-) {
-  quote = each(">So it is.\n", "> From Bob\n", ">>From Bob\n", " >From Bob\n", ">From\n")
-  from = escaped([OwnLine.short_from] + above)
-  mail = "{each("{from}{quote}", "{quote}{from}")}{escaped(below)}"
-  expect not filtered(mail).contains(">From")
-
-  // Bars are marks in such a paragraph too, if the first comes below a finished line.
-  (before_bar, rest) = mail.cut('|')
-  expect filtered(mail).contains("|") == (rest is not none and not before_bar.ends_with(".\n"))
-}

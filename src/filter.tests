@@ -96,66 +96,6 @@ test "code that's indented with no-break spaces keeps its lines" {
   expect filtered("{code}\n\u{a0} print(\"No.\")") == "{code}\n  print(\"No.\")"
 }
 
-test "a bar in the text doesn't stop a bar from being its quote mark" {
-  expect filtered("| To see how many members came to the meeting on Tuesday, you can\n| run ls|wc.")
-    == "> To see how many members came to the meeting on Tuesday, you can run\n> ls|wc."
-}
-
-table Style | marks: Str | uniform: Str {
-  bar       | "|"        | ">"
-  colon     | ":"        | ">"
-  outer_bar | "| >"      | "> >"
-  inner_bar | "> |"      | "> >"
-  two_bars  | "| |"      | "> >"
-}
-
-table Quoted | text: Str {
-  cut_off    | " {committee}"
-  pipeline   | " ls | wc -l"
-  either     | " painted red|green"
-  condition  | " if (red || green) \{"
-  border     | " +---+---+"
-  row        | " | red | green |"
-  fence      | " ```"
-  blank      | ""
-}
-
-// Some of the replier's own lines come between the quoted ones.
-fn quoted_with(marks: Str, lines: [Quoted?]) -> Text {
-  rest = lines.map(line => if line is some(quoted) { "{marks}{quoted.text}" } else { "painted" })
-  "{marks} Hello.\n{rest.join("\n")}"
-}
-
-test "the style of quoting makes no difference" (style: Style, lines: List<Quoted?>) {
-  expect filtered(quoted_with(style.marks, lines)) == filtered(quoted_with(style.uniform, lines))
-}
-
-test "a shallower blank line doesn't make the reader forget a quote's bars" {
-  expect filtered("| | Is it green?\n|\n| | Try ls | wc first.")
-    == ">> Is it green?\n>\n>> Try ls | wc first."
-}
-
-test "a quote's bars are remembered through blank lines of any depth" (
-  style: Style,
-  blanks: List<Style>,
-  quoted: Quoted,
-) {
-  gap = blanks.map(blank => "{blank.marks}\n").join("")
-  uniform_gap = blanks.map(blank => "{blank.uniform}\n").join("")
-  expect filtered("{style.marks} Hello.\n\n{gap}{style.marks}{quoted.text}")
-    == filtered("{style.uniform} Hello.\n\n{uniform_gap}{style.uniform}{quoted.text}")
-}
-
-test "the replier's own table or tree stays below a quote in bars" {
-  row = each("| red | green |", "|     |", "|   |-- a", "|   `-- a", "|   |   +-- a")
-  expect filtered("| Which?\n\n{row}") == "> Which?\n\n{row}"
-}
-
-test "a tree of files and a box keep their bars" {
-  mail = each("src\n|-- a\n|   |-- b\n|   `-- c", "+-----+\n| Ann |\n|     |\n+-----+")
-  expect filtered(mail) == mail
-}
-
 test "a list keeps its breaks with a marker that isn't a common one" {
   (first, second) = each(("-", "-"), ("◦ ", "◦ "), ("1.1 ", "1.2 "), ("II. ", "III. "))
   mail = "{first}Paint for the railings and the deck, in green or blue.\n{second}Wide brushes."
@@ -190,18 +130,6 @@ test "a block of imports keeps its lines" {
   expect filtered(mail) == mail
 }
 
-const own_bars = "let f = function\n| A -> 1\n| B -> 2"
-
-test "the writer's own bar isn't a quote mark" {
-  mail = "{own_bars}\n\n-- \nAnn Lee\n| Acme Inc."
-  expect filtered(mail) == mail
-}
-
-test "a bar is a quote mark below a colon, and from then on" {
-  expect filtered("{own_bars}\n\nOn Monday, Bob wrote:\n| Is it green?\n\nYes.\n| And is it dry?")
-    == "{own_bars}\n\nOn Monday, Bob wrote:\n> Is it green?\n\nYes.\n> And is it dry?"
-}
-
 test "a patch's context line isn't a quote" {
   mail = """
     > @@ -1,2 +1,2 @@
@@ -226,20 +154,6 @@ test "a remark isn't joined to a quoted patch, but the end of a statement is" {
     == "{remarked}\n\n> @@ -9,2 +11,4 @@\n{added} other);\n> +    return remaining;"
 }
 
-test "a mailbox's >From is the writer's own word, unless its paragraph is a quote" {
-  answer = """
-    >From what I can tell, the bridge is still the same colour as before and
-    nobody has painted it since the committee met on Tuesday.
-    """
-  expect filtered(">From Monday on, the bridge is shut.\n>Is it green yet?\n\n{answer}")
-    == "> From Monday on, the bridge is shut.\n> Is it green yet?\n\n{answer}"
-}
-
-test "unusual spaces don't hide a mailbox's >From" {
-  expect filtered(">From\u{a0}what I can tell") == ">From\u{a0}what I can tell"
-  expect filtered("\u{200b}>From Monday on.\n>Why?") == "> From Monday on.\n> Why?"
-}
-
 test "a patch ends with the fence that it's in" {
   fenced = "```\n@@ -1 +1 @@\n > quoted in the file\n```"
   expect filtered("{fenced}\n > Why?") == "{fenced}\n> Why?"
@@ -249,33 +163,6 @@ test "a remark on a patch isn't a sign that the next answer is a stray" {
   added = "> +    unsigned long remaining = compute_remaining(connection, limit, flags,"
   mail = "> @@ -1 +1 @@\n{added}\nthis needs a lock\n{added}\nSame here"
   expect filtered(mail) == mail
-}
-
-test "the writer's own bars keep their lines below a full line of a quote" {
-  own = each("| a -> 1\n| b -> 2", "| a ->\n    1\n| b -> 2", "| red | green |", "| red | green")
-  expect filtered("{cut_off}\n{own}") == "{cut_off}\n{own}"
-}
-
-test "a bar stays a word where it would have fit, alone, and in a fence or a patch" {
-  mail = each(
-    "> ls\n| sort -u",
-    "{cut_off}\n{each("|", ":")}",
-    "> ```\n> ls\n| sort -u\n> ```",
-    "> @@ -1 +1 @@\n> +open(path, O_CREAT\n| O_EXCL);",
-  )
-
-  expect filtered(mail) == mail
-}
-
-test "a line with a second bar is judged with its first" {
-  command = "> grep -h \"connection refused\" /var/log/app/server.log /var/log/app/db.log"
-  stray = each("| sort -u | wc -l", "| sort -u|wc -l", "| | sort")
-  expect filtered("{command}\n{stray}") == "{command}\n{stray}"
-  expect filtered("{command}\n|> sort") == "{command} |> sort"
-}
-
-test "a quote's sentence may carry on with a bar" {
-  expect filtered(">{cut_off}\nOxford\n> : vert") == ">{cut_off}\n>> Oxford : vert"
 }
 
 test "commands and queries keep their lines, though a word ends in .* or /..." {

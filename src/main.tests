@@ -156,7 +156,7 @@ const misjudged = """
 
   """
 
-fn expect_output(arguments: Str, input: Str, lines: Str) {
+pub fn expect_output(arguments: Str, input: Str, lines: Str) {
   with_tool(() => {
     expect run_command(arguments, input) == CommandResult { stdout: "{lines}\n" }
   })
@@ -398,44 +398,6 @@ test "the help lists --tight, which takes no value" with scenarios {
     expect run_command("--help").stdout.contains("  --tight  ")
     expect run_command("--tight=yes", input: "> a").exit_code == 2
   })
-}
-
-const broken_at_bars = """
-  > grep -h "connection refused" /var/log/app/server.log /var/log/app/db.log
-  | sort -u
-
-  > Le comité s'est réuni mardi et a retenu trois couleurs pour le pont neuf
-  : vert,
-  > bleu et gris.
-
-  let f = function
-  | A -> 1
-
-  > Is it green?
-  | Not yet.
-
-  """
-
-test "a stray keeps the pipe or the colon that it begins with" with scenarios {
-  expect_output("", broken_at_bars, """
-    > grep -h "connection refused" /var/log/app/server.log /var/log/app/db.log | sort -u
-
-    > Le comité s'est réuni mardi et a retenu trois couleurs pour le pont
-    > neuf : vert, bleu et gris.
-
-    let f = function
-    | A -> 1
-
-    > Is it green?
-    > Not yet.
-    """)
-}
-
-test "a stray that begins with a bar has a row, and can be kept" with scenarios {
-  expect_output("--report --keep 2", broken_at_bars, """
-    line 2: left at 0, width 74: | sort -u
-    line 5: moved from 0 to 1, width 74: : vert,
-    """)
 }
 
 const indented = """
