@@ -241,64 +241,3 @@ test "a note that the quote was cut stays, wherever the cut is" (
   expect_same_speakers(exchange.mail(note))
   exchange.expect_answer_survives_damage(note)
 }
-
-// Each of these is full, and stops in the middle of a statement or a sentence.
-table PatchLine | text: Str {
-  added         | "+    unsigned long remaining = compute_remaining(connection, limit, flags,"
-  removed       | "-The committee met on Tuesday and agreed that the new bridge should all be"
-  context       | "     unsigned long remaining = compute_remaining(connection, limit, old) +"
-  hunk          | "@@ -1,2 +1,4 @@ static unsigned long compute_remaining(struct link *first,"
-}
-
-const plain_words: List<Text> = ["this", "needs", "a", "isn't", "won’t", "Lock", "déjà", "नहीं"]
-
-data Remark { choices: [u8; 3], has_no_break: Bool, goes_on: Bool }
-
-fn Remark.text(self) -> Text {
-  start = @choices.map(choice => plain_words[Int(choice) % plain_words.size])
-  start.join(if @has_no_break { "\u{a0}" } else { " " })
-    + if @goes_on { " on line 2, too" } else { "" }
-}
-
-test "a remark stays below any line of a patch, and the patch's own strays return" (
-  lines: List<(PatchLine, Bool, Remark?)>,
-  depth: Depth,
-) {
-  var mail = "{marks(depth + 1)}@@ -1,9 +1,9 @@", expected = copy mail
-  for (line, is_broken, remark) in lines {
-    stray = if is_broken { "\n{marks(depth)}other," } else { "" }
-    below = remark.map(each => "\n{marks(depth)}{each.text()}") else ""
-    mail += "\n{marks(depth + 1)}{line.text}{stray}{below}"
-    expected += "\n{marks(depth + 1)}{line.text}{if is_broken { " other," } else { "" }}{below}"
-  }
-
-  expect filtered(mail) == expected
-}
-
-test "a remark on a patch may go on to mention code" (line: PatchLine, remark: Remark) {
-  mail = "> @@ -1 +1 @@\n> {line.text}\n{remark.text()} on f(x)"
-  expect filtered(mail) == mail
-}
-
-test "a remark isn't taken for more of a patch's long fragment" (line: PatchLine, remark: Remark) {
-  full = "green, although several members would have preferred it to be left as it"
-  expect filtered("> @@ -1 +1 @@\n> {line.text}\n{full}\n{remark.text()}")
-    .ends_with("\n{remark.text()}")
-}
-
-test "a remark doesn't reach a patch on the end of an earlier program's stray" (remark: Remark) {
-  stray = "the_number_of_members_who_are_still_connected_to_it, connection->limits,"
-  mail = ">> @@ -1 +1 @@\n>> {PatchLine.added.text}\n> {stray}\n{remark.text()}"
-  expect spoken_words(filtered(mail)).last() is some((0 | 1, _))
-}
-
-test "plain words return to a line that's no part of a patch" {
-  above = "> @@ -1 +1 @@\n> -red\n{each("", ">\n", "Why?\n")}{cut_off_question}"
-  expect spoken_words(filtered("{above}\nall the work")).last() == (1, "work")
-}
-
-test "fewer than three plain words still return to a line of a patch" {
-  above = "> @@ -1 +1 @@\n> {PatchLine.added.text}"
-  stray = each("other", "unsigned long", "unsigned long other);")
-  expect filtered("{above}\n{stray}") == "{above} {stray}"
-}

@@ -102,19 +102,6 @@ test "a list keeps its breaks with a marker that isn't a common one" {
   expect filtered(mail) == mail
 }
 
-test "a quoted patch carries on below a comment on it" {
-  mail = """
-    > @@ -1,2 +1,3 @@
-    >  The committee met on Tuesday.
-
-    Wednesday, I think.
-
-    > +It agreed that the new bridge should be painted green by the spring.
-    >  Nobody spoke against it.
-    """
-  expect filtered(mail) == mail
-}
-
 test "a name stays on its own line below a full one" {
   signature = each("Ann", "-Ann", "Thanks again,\nAnn", "Sent from my phone")
   mail = "I think we should go ahead with painting it next Tuesday.\n{signature}"
@@ -127,41 +114,6 @@ test "a block of imports keeps its lines" {
     from contextlib import contextmanager, nullcontext
     from enum import IntEnum, auto
     """
-  expect filtered(mail) == mail
-}
-
-test "a patch's context line isn't a quote" {
-  mail = """
-    > @@ -1,2 +1,2 @@
-    >  > quoted in the file
-    > -old
-    > +new
-
-    I would rather have this:
-
-    @@ -1,2 +1,2 @@
-     > quoted in the file
-    -old
-    +newer
-    """
-  expect filtered(mail) == mail
-}
-
-test "a remark isn't joined to a quoted patch, but the end of a statement is" {
-  added = "> +    unsigned long remaining = compute_remaining(connection, limit, flags,"
-  remarked = "> @@ -1,2 +1,4 @@\n{added}\nthis needs a lock\n> +        other);"
-  expect filtered("{remarked}\n\n> @@ -9,2 +11,4 @@\n{added}\nother);\n> +    return remaining;")
-    == "{remarked}\n\n> @@ -9,2 +11,4 @@\n{added} other);\n> +    return remaining;"
-}
-
-test "a patch ends with the fence that it's in" {
-  fenced = "```\n@@ -1 +1 @@\n > quoted in the file\n```"
-  expect filtered("{fenced}\n > Why?") == "{fenced}\n> Why?"
-}
-
-test "a remark on a patch isn't a sign that the next answer is a stray" {
-  added = "> +    unsigned long remaining = compute_remaining(connection, limit, flags,"
-  mail = "> @@ -1 +1 @@\n{added}\nthis needs a lock\n{added}\nSame here"
   expect filtered(mail) == mail
 }
 

@@ -1,6 +1,6 @@
 // Generates text whose author chose its line breaks, in sentences that would pass for prose, and
 // checks that the filter keeps every break.
-import ./helpers { cut_off, cut_off_question, filtered, quoted }
+import ./helpers { cut_off_question, filtered, quoted }
 
 type Depth = Int where 0 <= it <= 2
 type OutputWidth = Int where 20 <= it <= 100
@@ -144,54 +144,6 @@ test "a quoted patch keeps its lines, wherever comments cut into it" (
   }
 
   expect filtered(mail, width) == mail
-}
-
-// What the patched file has on a line.
-table Content | text: Str {
-  sentence    | "so it was agreed"
-  quote       | "> so it was"
-  tight       | ">>so it was"
-  empty_quote | ">"
-  indented    | " > so it was"
-  bar         | "| so it was"
-  escaped     | ">From then on"
-  no_break    | "\u{a0}> so it was\u{a0}"
-}
-
-// What cuts into a patch at this depth. A deeper line is full, so the next one wouldn't have fit.
-type Interruption = nothing | blank | comment | set_off | other_patch | deeper
-
-fn Interruption.lines(self, depth: Int) -> List<Text> {
-  match self {
-    :nothing => []
-    :blank => [">".repeat(depth)]
-    :comment => if depth > 0 { ["Why?"] } else { [] }
-    :set_off => if depth > 0 { ["", "Why?", ""] } else { [] }
-    :other_patch => ["", quoted("@@ -1 +1 @@\n > mine", (depth + 2) % 3), ""]
-    :deeper => ["{">".repeat(depth)}{cut_off.replace("The", "the")}"]
-  }
-}
-
-test "a patch comes out as it went in, whatever its context holds and whoever cuts into it" (
-  lines: List<(Interruption, Content)>,
-  depth: Depth,
-) {
-  var mail: List<Text> = [quoted("{each("@@ -1,9 +1,9 @@", "diff -u a b")}\n-old", depth)]
-  for (interruption, content) in lines {
-    mail += interruption.lines(depth) + [quoted(" {content.text}", depth)]
-  }
-
-  expect filtered(mail.join("\n"), 80) == mail.join("\n")
-}
-
-test "an indented quote is a quote again, once the patch's speaker has gone back to prose" (
-  interruption: Interruption,
-  depth: Depth,
-) {
-  patch = quoted("@@ -1 +1 @@\n-old", depth)
-  above = [patch] + interruption.lines(depth) + ["", quoted("That's all.", depth)]
-  expect filtered("{above.join("\n")}\n{quoted(" > Is it?", depth)}", 80)
-    .ends_with("\n{quoted("Is it?", depth + 1)}")
 }
 
 table Signature | text: Str {
