@@ -1,4 +1,4 @@
-// Generates quoted fences with comments in them, and compares what the filter makes of the quote
+// Writes quoted fences with comments in them, and compares what the filter makes of the quote
 // with what it makes of the same quote alone.
 import ./helpers { filtered, quoted }
 
@@ -142,4 +142,36 @@ test "a stray returns to fenced code below a comment" {
   command = "> grep -h \"connection refused\" /var/log/app/server.log /var/log/app/db.log"
   expect filtered("> ```\n\nWhy?\n\n{command}\n| sort -u\n> ```")
     == "> ```\n\nWhy?\n\n{command} | sort -u\n> ```"
+}
+
+const mended_quote = """
+  >> The committee met on Tuesday and agreed that the new bridge should be
+  >> painted green.
+  """
+
+test "a quoted fence goes on below comments on it" {
+  commented = """
+    > ```
+    > #!/bin/sh
+
+    Why not bash?
+
+    > echo "The backup has finished. Please check the log before you go home"
+
+    That is too long.
+
+    > >>> a
+    > exit 0
+    > ```
+    >
+    """
+  expect filtered("{commented}\n{quoted(broken, 1, is_spaced: true)}")
+    == "{commented}\n{mended_quote}"
+}
+
+test "a quoted fence ends at a comment, if its speaker's next one has code below it" {
+  trimmed = "> ```\n> make bridge\n\nWhy make?\n"
+  next = ">\n> ```\n> >>> paint(bridge)\n> ```"
+  expect filtered("{trimmed}\n{quoted(broken, 1, is_spaced: true)}\n{next}")
+    == "{trimmed}\n{mended_quote}\n{next}"
 }

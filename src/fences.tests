@@ -1,3 +1,4 @@
+import ./helpers { filtered }
 import ./parsing { Parser }
 
 // Returns each line's depth, with an F after it if it's fenced.
@@ -28,4 +29,9 @@ test "a reply ends a fence that was left open, but a stray doesn't" {
 
 test "inline code and ornaments open no fence" {
   expect verdicts("{each("```a``` is inline", "~~~~~~~~", "~~~ Ann ~~~")}\n> a") == "0 1"
+}
+
+test "fenced code is not rewrapped" {
+  mail = "> ```\n> {"word ".repeat(30)}\n> more\n>\n> >>> a  b\n> ```"
+  expect filtered(mail) == mail
 }

@@ -25,3 +25,44 @@ test "between the lines of a damaged quote, mending spares only a paragraph styl
   expect filtered("{cut_off}\npainted\n{cut_off}\n{first}\n{cut_off}\n{second}", 999)
     .ends_with("be{joint}{second}")
 }
+
+test "a list gets its strays back, and keeps its own line breaks" {
+  expect filtered("""
+    > > - The committee met on Tuesday and agreed that the new bridge should
+    > be
+    > >   painted green
+    > > - no date was set
+    """)
+    == """
+      >> - The committee met on Tuesday and agreed that the new bridge should be
+      >>   painted green
+      >> - no date was set
+      """
+}
+
+test "a list keeps its breaks with a marker that isn't a common one" {
+  (first, second) = each(("-", "-"), ("◦ ", "◦ "), ("1.1 ", "1.2 "), ("II. ", "III. "))
+  mail = "{first}Paint for the railings and the deck, in green or blue.\n{second}Wide brushes."
+  expect filtered(mail) == mail
+}
+
+test "a list that's numbered Q1. keeps its breaks, and gets its strays back" {
+  first = "> Q1. Should the new bridge be painted green before the river rises in"
+  second = "> Q2. Who is going to pay for the paint?"
+  expect filtered("{first}\nspring?\n{second}") == "{first} spring?\n{second}"
+}
+
+test "a list in another alphabet, or with circled numbers, keeps its breaks" {
+  mail = each(
+    "а) Нужно ли покрасить новый мост в зелёный цвет до весны или позже?\nб) Кто заплатит за краску?",
+    "① Should the new bridge be painted green before the spring?\n② Who is going to pay for the paint?",
+  )
+
+  expect filtered(mail) == mail
+}
+
+test "one line that begins Q1. makes no list" {
+  start = "The committee agreed that the new bridge should be painted green in"
+  expect filtered("{start}\nQ1. Work begins once the river is low.")
+    == "{start} Q1.\nWork begins once the river is low."
+}

@@ -1,6 +1,6 @@
-// Generates mail with every kind of space around its words, and compares what the filter makes of
-// it with the same mail in plain spaces.
-import ./helpers { committee, filtered }
+// Writes mail with every kind of space around its words, and checks that the filter makes the same
+// of it as of plain spaces.
+import ./helpers { committee, cut_off, filtered }
 
 table Space   | text: Str  | plain: Str {
   ordinary    | " "        | " "
@@ -51,4 +51,20 @@ test "lines that look the same are read the same" (lines: List<(Margin, Body, Sp
 test "spaces between words, and bytes that aren't UTF-8, are left as they are" {
   line = each("> 10\u{a0}km \u{a0}long".bytes, concat(["\u{a0}", [u8(0xe9)]])[..])
   expect with_plain_edges(line) == line
+}
+
+// Mail that began as HTML has no-break spaces wherever two spaces, or an empty line, were meant.
+test "a line of no-break spaces is blank" {
+  expect filtered("{cut_off}\n\u{a0}\n> painted") == "{cut_off}\n \n> painted"
+}
+
+test "a no-break space doesn't hide a quote mark" {
+  expect filtered(">\u{a0}>\u{a0}one two three", 12) == ">> one two\n>> three"
+  expect filtered(":\u{a0}Is it green?\n:\u{a0}\n:\u{a0}>\u{a0}It was blue.")
+    == "> Is it green?\n>\n>> It was blue."
+}
+
+test "code that's indented with no-break spaces keeps its lines" {
+  code = "if the_bridge is not painted or the_committee has not met on Tuesday:"
+  expect filtered("{code}\n\u{a0} print(\"No.\")") == "{code}\n  print(\"No.\")"
 }

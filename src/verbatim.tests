@@ -1,4 +1,4 @@
-import ./helpers { parse_all }
+import ./helpers { cut_off, filtered, parse_all }
 
 // Returns a letter for each line of the paragraphs: V if it's verbatim, and w if it may be wrapped.
 fn verdicts(paragraphs: [Str]) -> Text {
@@ -60,4 +60,15 @@ test "a patch carries on below a comment, but not once its speaker has gone back
 test "short lines below a sentence are a signature, unless they're one more sentence" {
   expect verdicts(["It is\ngreen.\nAnn", "It is green.\nSo is\nthe door."]) == "wwV www"
   expect verdicts(["It is green.\nSo is the door.\nAnn Lee\nAcme Inc."]) == "wwVV"
+}
+
+test "a stray doesn't end a signature" {
+  expect filtered("> -- \n{cut_off}\npainted\n> green, as the motto says\n> and so it was")
+    == "> -- \n{cut_off} painted\n> green, as the motto says\n> and so it was"
+}
+
+test "a name stays on its own line below a full one" {
+  signature = each("Ann", "-Ann", "Thanks again,\nAnn", "Sent from my phone")
+  mail = "I think we should go ahead with painting it next Tuesday.\n{signature}"
+  expect filtered(mail) == mail
 }
