@@ -1,4 +1,5 @@
 // What the tests share: ways to write mail, to put it through the filter, and to read the result.
+// Those that run the command itself are in main.tests.
 import ./filter { Filter }
 import ./lines { Line }
 import ./quotes
@@ -13,6 +14,19 @@ pub const cut_off = "> {committee}"
 
 pub const cut_off_question =
   "> Could you tell me which of the following things we still have to order for"
+
+// The filter leaves a stray on line 2 of this, and takes an answer on line 5.
+pub const misjudged = """
+  > When the figures have been checked, please send the full report on to
+  Margaret.
+
+  > The build fails on the older machines whenever the cache directory is
+  works for me
+
+  > Is it green?
+  Yes.
+
+  """
 
 // `> > ` if they're spaced, as most mail programs write them, or else `>> `, as the filter does.
 pub fn marks(depth: Int, is_spaced: Bool = false) -> Text {

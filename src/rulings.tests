@@ -1,7 +1,11 @@
-// Names lines of generated mail, and checks the mail and the report against each other, and against
-// a model that shares no code with the filter.
+// Tries `--keep` and `--join`. For generated mail, it checks the mail and the report against each
+// other, and against a model that shares no code with the filter.
+import server/scenarios { CommandResult, run_command }
 import ./filter { Filter }
-import ./helpers { committee, quoted, render_all, rulings_for, run_filter, spoken_words }
+import ./helpers {
+  committee, cut_off, misjudged, quoted, render_all, rulings_for, run_filter, spoken_words,
+}
+import ./main { expect_failure, expect_output, with_tool }
 
 type Depth = Int where 0 <= it <= 3
 type Width = Int where 20 <= it <= 100
@@ -165,4 +169,113 @@ test "just the movable lines have rows, and no others move" (
 
   outcome = outcome_of(mail, width)
   expect outcome.rows == model_report(mail, outcome.depths.filter_map(depth => depth))
+}
+
+test "a joined line moves, and a kept one stays" with scenarios {
+  arguments = each("--join 2 --keep 5,7-8", "--keep 5 --join 2,2-2 --keep 3")
+  expect_output(arguments, misjudged, misjudged.replace("Margaret", "> Margaret").trim_end())
+}
+
+test "a joined line takes its strays along, and its overflow follows" with scenarios {
+  mail = """
+    > > The committee met on Tuesday and agreed that the new bridge
+    should
+    > be painted green, although several members would have preferred
+    something
+    > darker.
+    """
+  expect_output("--report --join 3 --width 40", mail, """
+    line 2: moved from 0 to 2, width 65: should
+    line 3: moved from 1 to 2, width 70: be painted green, although several members would have preferred
+    line 4: moved from 0 to 2, width 65: something
+    line 5: moved from 1 to 2, width 70: darker.
+    """)
+}
+
+const overflowing = """
+  > {committee}
+  painted green, although several members wanted something a lot darker.
+  Work will begin in the spring, once the river has gone down and the old
+  paint has been stripped.
+
+  """
+
+test "overflow follows a joined line, and stays with a kept one" with scenarios {
+  expect_output(
+    "--report --join 3 --keep 7",
+    "{overflowing}\n{overflowing}",
+    """
+      line 2: moved from 0 to 1, width 71: painted green, although several members wanted something a lot darker.
+      line 3: moved from 0 to 1, width 71: Work will begin in the spring, once the river has gone down and the old
+      line 4: moved from 0 to 1, width 71: paint has been stripped.
+      line 7: left at 0, width 71: painted green, although several members wanted something a lot darker.
+      """,
+  )
+}
+
+test "lines that move anyway may be joined, and are rewrapped" with scenarios {
+  expect_output("--join 2-4 --width 60", overflowing, """
+    > The committee met on Tuesday and agreed that the new
+    > bridge should be painted green, although several members
+    > wanted something a lot darker. Work will begin in the
+    > spring, once the river has gone down and the old paint has
+    > been stripped.
+    """)
+}
+
+test "a kept line gets its strays back, and is rewrapped" with scenarios {
+  full = "> painted green, although several members would have preferred it to be"
+  expect_output("--keep 2", ">{cut_off}\n{full}\nblue.", ">{cut_off}\n{full}\n> blue.")
+}
+
+test "naming a line neither adds nor removes a sign of damage" with scenarios {
+  expect_output(
+    "--report --keep 2",
+    "{cut_off}\npainted\n{cut_off}\nAnn's.",
+    "line 2: left at 0, width 71: painted\nline 4: moved from 0 to 1, width 71: Ann's.",
+  )
+  expect_output(
+    "--report --join 2",
+    "{cut_off}\nBob's.\n{cut_off}\nAnn's.",
+    "line 2: moved from 0 to 1, width 71: Bob's.\nline 4: left at 0, width 71: Ann's.",
+  )
+}
+
+test "a line that isn't movable can't be joined" with scenarios {
+  mail = "Hello Bob,\n\n{cut_off}\n> painted green, or\nblue.\n"
+  number = each(1..=5)
+  expect_failure("--join {number}", mail, "line {number} can't be joined")
+}
+
+test "a kept line's overflow, a set-off answer and a remark can't be joined" with scenarios {
+  (arguments, mail) = each(
+    ("--join 3 --keep 2", "{overflowing}"),
+    ("--join 3", "{cut_off}\n\ngreen"),
+    ("--join 3", "> @@ -1 +1 @@\n> +{committee}\nthis needs a lock"),
+  )
+  expect_failure(arguments, mail, "line 3 can't be joined")
+}
+
+test "the lowest line that fails either way is named" with scenarios {
+  (arguments, message) = each(
+    ("--keep 5-9", "no line 9"),
+    ("--keep 30,20-25 --join 12", "no line 12"),
+    ("--keep 9 --join 8,7,2", "line 7 can't be joined"),
+    ("--keep 1-99999999999999999999", "no line 9"),
+    ("--join {"9".repeat(300)}", "no line {"9".repeat(300)}"),
+  )
+  expect_failure(arguments, misjudged, message)
+}
+
+test "an empty mail has no first line" with scenarios {
+  expect_failure(each("--keep 1", "--join 1"), "", "no line 1")
+}
+
+test "wrong LINES, or a line that's in both options, is a wrong option" with scenarios {
+  arguments =
+    each("--keep 4-5 --join 2,5", "--keep=", "--join 2,", "--join 0", "--keep 5-4", "--keep")
+  with_tool(() => {
+    outcome = run_command(arguments, input: misjudged)
+    expect outcome.exit_code == 2 and outcome.stdout == ""
+  })
 }
