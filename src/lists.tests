@@ -1,4 +1,6 @@
+import server/scenarios
 import ./helpers { cut_off, filtered, parse_all }
+import ./main { expect_output }
 import ./quotes
 
 test "a label needs a space and a word after it" {
@@ -65,4 +67,29 @@ test "one line that begins Q1. makes no list" {
   start = "The committee agreed that the new bridge should be painted green in"
   expect filtered("{start}\nQ1. Work begins once the river is low.")
     == "{start} Q1.\nWork begins once the river is low."
+}
+
+test "answers between its items break up a list in a turn style, and no other" with scenarios {
+  own = "II. Paint the railings and the deck before the spring.\nIII. Strip the rails."
+  roman = """
+    > II. Should we paint the railings before the spring?
+    Yes.
+    > III. Who is going to pay for all of the paint?
+    """
+  lettered = roman.replace("III.", "Q2.").replace("II.", "Q1.")
+  expect_output(
+    "--width 40",
+    "{own}\n\n{roman}\n\n{lettered}\n",
+    """
+      {own}
+
+      > II. Should we paint the railings
+      > before the spring?
+      Yes.
+      > III. Who is going to pay for all of
+      > the paint?
+
+      {lettered}
+      """,
+  )
 }

@@ -1,6 +1,6 @@
 // Runs the real main on a simulated machine. Only this file can see main, so it has the helpers
 // with which other subjects' tests run the command.
-import server/scenarios { CommandResult, run_command, start_command }
+import server/scenarios { CommandResult, run_command, start_command, write_file }
 import ./helpers { committee, filtered }
 
 pub fn with_tool(scene: fn()) {
@@ -36,6 +36,15 @@ test "keeps CR LF line endings, and drops a byte-order mark" with scenarios {
   })
 }
 
+test "mends a file that begins with a byte-order mark" with scenarios {
+  with_tool(() => {
+    start = committee.trim_suffix(" be")
+    write_file("mail", "\u{feff}> > {start}\n> be\n> > painted green.\n\nno\n\n> Why not?")
+    expect run_command("mail")
+      == CommandResult { stdout: ">> {committee}\n>> painted green.\n\nno\n\n> Why not?\n" }
+  })
+}
+
 test "rewraps to the width that's given" with scenarios {
   with_tool(() => {
     expect run_command("-w 9", input: "> > one two three").stdout == ">> one\n>> two\n>> three\n"
@@ -47,6 +56,8 @@ test "reports a missing file and a wrong option" with scenarios {
   with_tool(() => {
     expect run_command("x")
       == CommandResult { exit_code: 1, stderr: "mendquotes: \"x\": no such file or folder\n" }
+    expect run_command("missing")
+      == CommandResult { exit_code: 1, stderr: "mendquotes: \"missing\": no such file or folder\n" }
     expect run_command("--nonsense").exit_code == 2
   })
 }

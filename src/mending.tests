@@ -1,4 +1,6 @@
+import server/scenarios
 import ./helpers { cut_off, parse_all, render_all }
+import ./main { expect_output }
 
 fn mended(paragraph: Str) -> Text { render_all(mend(parse_all(paragraph)).lines) }
 
@@ -212,4 +214,25 @@ test "a line below its own speaker's is movable only if that one moved" {
   full = "green, although several members would have preferred it to be blue."
   expect verdicts_on("{cut_off}\nall {full}\nSo") == [:immovable, :moved(71), :left(71)]
   expect verdicts_on("{cut_off}\nAll {full}\nSo") == [:immovable, :left(71), :immovable]
+}
+
+test "cut notes and answers stay, and a link returns" with scenarios {
+  answers = """
+    {cut_off}
+    [snip]
+    > paid for by the council.
+
+    {cut_off}
+    Why not?
+
+    {cut_off}
+    yes
+
+    > The committee met on Tuesday and agreed to paint the new bridge :)
+    sounds good to me
+
+    > The minutes of Tuesday's meeting are here:
+    """
+  link = "https://example.com/minutes"
+  expect_output("", "{answers}\n{link}\n", "{answers} {link}")
 }

@@ -1,5 +1,7 @@
 // Where a patch begins and ends, what's text in it, and which lines may join it.
+import server/scenarios
 import ./helpers { cut_off, cut_off_question, filtered, marks, quoted, spoken_words }
+import ./main { expect_output }
 
 type Depth = Int where 0 <= it <= 2
 
@@ -84,6 +86,25 @@ test "an indented quote is a quote again, once the patch's speaker has gone back
   above = [patch] + interruption.lines(depth) + ["", quoted("That's all.", depth)]
   expect filtered("{above.join("\n")}\n{quoted(" > Is it?", depth)}", 80)
     .ends_with("\n{quoted("Is it?", depth + 1)}")
+}
+
+test "a patch goes on below another speaker's, until its own goes back to prose" with scenarios {
+  both = """
+    > @@ -1,2 +1,2 @@
+    > -The bridge is red.
+
+    @@ -1 +1 @@
+    +The bridge is blue, and so are all of its railings.
+
+    >  > so it was
+    > +The bridge is green, and so are all of its railings.
+    >
+    """
+  expect_output(
+    "--width 40",
+    "{both}\n> That is all that I have changed in this version.\n",
+    "{both}\n> That is all that I have changed in\n> this version.",
+  )
 }
 
 // Each mail ends with a line that would lose a space if it were rewrapped.

@@ -149,6 +149,16 @@ test "tight code keeps its indentation, however often it's read again" with scen
   expect_output("--tight", "{each(indented_code, tight)}\n", tight)
 }
 
+test "a tight fence goes on below a comment that has its own" with scenarios {
+  from = "> From Monday on, the bridge is shut."
+  comment = "Try this:\n```\n>>> paint(rails)\n```"
+  expect_output(
+    "--tight",
+    "{from}\n\n> ```\n> >>> paint(bridge)\n\n{comment}\n\n> > 42\n> ```\n>\n> > Is it green?\n",
+    "{from}\n\n>```\n>>>> paint(bridge)\n\n{comment}\n\n>> 42\n>```\n>\n>>Is it green?",
+  )
+}
+
 test "a tight patch of several paragraphs comes out in order" with scenarios {
   expect_output(
     each("--tight", "--tight --keep 1"),

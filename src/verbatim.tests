@@ -1,4 +1,6 @@
+import server/scenarios
 import ./helpers { cut_off, filtered, parse_all }
+import ./main { expect_output }
 
 // Returns a letter for each line of the paragraphs: V if it's verbatim, and w if it may be wrapped.
 fn verdicts(paragraphs: [Str]) -> Text {
@@ -71,4 +73,35 @@ test "a name stays on its own line below a full one" {
   signature = each("Ann", "-Ann", "Thanks again,\nAnn", "Sent from my phone")
   mail = "I think we should go ahead with painting it next Tuesday.\n{signature}"
   expect filtered(mail) == mail
+}
+
+test "headers, a signature and a sign-off are left, and the prose between is rewrapped"
+    with scenarios {
+  headers =
+    "> From: Ann Lee <ann@example.com>\n> Subject: the colour of the new bridge at Oxford\n>"
+  signature = """
+    > --\u{20}
+    > Ann Lee, chair of the bridge committee
+    >
+    > paint early and paint often, as we say
+
+    """
+  sign_off = "Best regards,\nBob, who looks after all the brushes"
+  mail = """
+    {headers}
+    > The bridge is green now and the river is low.
+    {signature}
+    I will come and look at it on Monday.
+    {sign_off}
+
+    """
+  expect_output("--width 30", mail, """
+    {headers}
+    > The bridge is green now and
+    > the river is low.
+    {signature}
+    I will come and look at it on
+    Monday.
+    {sign_off}
+    """)
 }

@@ -1,4 +1,6 @@
+import server/scenarios
 import ./helpers { parse_all, render_all }
+import ./main { expect_output }
 
 fn wrapped(paragraph: Str, width: Int) -> Text { render_all(rewrap(parse_all(paragraph), width)) }
 
@@ -65,4 +67,13 @@ test "a tight quote has one more column, and an unquoted line has none" {
 test "a tight line is left whole only if its marks leave no column" {
   expect wrapped_tight(">>>> one two", 5) == ">>>>one\n>>>>two"
   expect wrapped_tight(">>>> one two", 4) == ">>>>one two"
+}
+
+test "a narrow width counts columns, and neither splits a link nor starts a line with >"
+    with scenarios {
+  expect_output(
+    "--width 12",
+    "> 日本 日本 日本\n\n> so it is x > y here\n\n> see https://example.com now.\n",
+    "> 日本 日本\n> 日本\n\n> so it is\n> x > y here\n\n> see\n> https://example.com\n> now.",
+  )
 }
