@@ -52,7 +52,7 @@ somebody really wrote below the quote.
 For each paragraph, mendquotes takes the widest deeper line as its *estimated width*, the width at
 which the damage happened. A line can be a stray only if its first word wouldn't have fit on the line
 above at that width. It then looks for *signs of damage*: the quote's sentence runs into such a line,
-or runs out of it into the quote below. Without them, it moves nothing.
+or runs out of it into the quote below. Without them, it moves only lines that you name.
 
 A *verbatim* line keeps its own line breaks and spacing, though it still gets its strays back. Lists,
 code, headers and signatures are verbatim, and so are these two:
@@ -165,8 +165,8 @@ even in mail that nothing broke. `--keep` puts that right. It can happen in thes
 
 ### Quote marks
 - Unfenced text that begins with `>` is read as a quote, and the report has no row for that. It
-  happens to `>= 5`, to a `>>>` prompt, and to a merge conflict's `>>>>>>>` line, which can then take
-  the code below it for a stray.
+  happens to `>= 5`, to a `>>>` prompt, to R's `>` even after two spaces, and to a merge conflict's
+  `>>>>>>>` line, which can then take the code below it for a stray.
 - A `>` after a tab isn't a mark.
 - Your own `| A -> 1` or `: > file` becomes a quote wherever a bar is a mark, as it is at the start of
   a paragraph. A stray loses its bar in the same way, below a line such as `> find .` or in mail that
