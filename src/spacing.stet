@@ -152,7 +152,10 @@ pub proof fn dropping_marks_hides_none(raw: [u8], margin: Int) {
   claim not could_hide_mark(raw[margin..])
 
   if raw[margin..].utf8() is not none {
+    // The marks are ASCII, so the whole line is UTF-8 too.
     utf8_ascii(raw[..margin])
+
+    // And an unusual space is the same one, wherever it's counted from.
     prove every at in 0..raw.size - margin {
       has_unusual_space_at(raw[margin..], at) == has_unusual_space_at(raw, margin + at)
     }
